@@ -1,0 +1,113 @@
+// Fractions of any size.
+import big { Integer, Nat }
+
+// A fraction in lowest terms, with its sign in the numerator, so `==` compares values.
+pub type Rational { pub readonly numerator: Integer, pub readonly denominator: Nat }
+  claim @denominator.value() > 0
+
+pub spec fn Rational.top(self) -> Int { @numerator.value() }
+pub spec fn Rational.bottom(self) -> Int { @denominator.value() }
+
+// Says that this fraction has the value `top / bottom`.
+pub spec fn Rational.equals(self, top: Int, bottom: Int) -> Bool {
+  bottom != 0 and @top() * bottom == top * @bottom()
+}
+
+pub fn Rational.whole(take number: Integer) -> Rational {
+  claim result.top() == (old number).value() and result.bottom() == 1
+
+  Rational { numerator: number, denominator: Nat.from_u64(1) }
+}
+
+pub fn Rational.from_int(number: Int) -> Rational {
+  claim result.top() == number and result.bottom() == 1
+
+  Rational.whole(Integer.from_int(number))
+}
+
+pub fn Rational.is_zero(self) -> Bool {
+  claim result == (@top() == 0)
+
+  @numerator.is_zero()
+}
+
+pub fn Rational.is_whole(self) -> Bool {
+  claim result == (@bottom() == 1)
+
+  @denominator.to_u64() == 1
+}
+
+pub fn Rational.is_one(self) -> Bool { @is_whole() and @numerator.to_int() == 1 }
+
+pub fn Rational.neg(self) -> Rational {
+  claim result.equals(-@top(), @bottom())
+
+  Rational { numerator: @numerator.neg(), denominator: @denominator }
+}
+
+pub fn Rational.abs(self) -> Rational {
+  if @numerator.negative { @neg() } else { self }
+}
+
+pub fn Rational.add(self, other: Rational) -> Rational {
+  claim result.equals(@top() * other.bottom() + other.top() * @bottom(), @bottom() * other.bottom())
+
+  if @is_whole() and other.is_whole() { return Rational.whole(@numerator.add(other.numerator)) }
+  sum = scaled(@numerator, other.denominator).add(scaled(other.numerator, @denominator))
+  in_lowest_terms(sum, @denominator.mul(other.denominator))
+}
+
+pub fn Rational.mul(self, other: Rational) -> Rational {
+  claim result.equals(@top() * other.top(), @bottom() * other.bottom())
+
+  product = @numerator.mul(other.numerator)
+  if @is_whole() and other.is_whole() { return Rational.whole(product) }
+  in_lowest_terms(product, @denominator.mul(other.denominator))
+}
+
+// Returns one divided by this fraction, or none if it's zero.
+pub fn Rational.inverse(self) -> Rational? {
+  claim (result is none) == (@top() == 0)
+  claim if result is some(inverse) { inverse.equals(@bottom(), @top()) }
+
+  if @is_zero() { return none }
+  Rational {
+    numerator: Integer.from_sign_and_magnitude(@numerator.negative, @denominator),
+    denominator: @numerator.magnitude,
+  }
+}
+
+pub fn Rational.pow(self, exponent: Size) -> Rational {
+  claim result.top() == big.power(@top(), exponent)
+  claim result.bottom() == big.power(@bottom(), exponent)
+
+  // Powers of numbers that share no factor don't share one either.
+  Rational { numerator: @numerator.pow(exponent), denominator: @denominator.pow(exponent) }
+}
+
+fn scaled(number: Integer, factor: Nat) -> Integer {
+  claim result.value() == number.value() * factor.value()
+
+  Integer.from_sign_and_magnitude(number.negative, number.magnitude.mul(factor))
+}
+
+fn in_lowest_terms(numerator: Integer, denominator: Nat) -> Rational {
+  proved require denominator.value() > 0
+  claim result.equals(numerator.value(), denominator.value())
+
+  common = numerator.magnitude.gcd(denominator)
+  magnitude = divide_exactly(numerator.magnitude, common)
+  Rational {
+    numerator: Integer.from_sign_and_magnitude(numerator.negative, magnitude),
+    denominator: divide_exactly(denominator, common),
+  }
+}
+
+// The library's gcd isn't proved, so this checks that it really divides the number.
+fn divide_exactly(number: Nat, divisor: Nat) -> Nat {
+  claim divisor.value() > 0 and result.value() * divisor.value() == number.value()
+
+  division = number.div_rem(divisor) else panic("a greatest common divisor is zero")
+  if not division.remainder.is_zero() { panic("a greatest common divisor leaves a remainder") }
+  division.quotient
+}
