@@ -1,0 +1,71 @@
+// What an entry is expected to be, such as `list(polynomial(x, y), 3)`.
+import scan { Scanner }
+import ./names
+
+pub type Shape = scalar(Scalar) | list(item: Shape, size: Size?)
+
+// What an arithmetic expression has to come to.
+pub type Scalar = integer | rational | polynomial(variables: List<Text>)
+
+pub fn parse(text: Str) -> Shape {
+  var input = scan.new(text, scan.Comments { line: "#" })
+  shape = parse_shape(edit input) catch TooDeep(_) { fail input.error("it's nested too deeply") }
+  input.expect_end()
+  shape
+}
+
+fn parse_shape(edit input: Scanner) -> Shape {
+  max_depth 100
+
+  if eat_kind(edit input, "list") {
+    input.expect_token("(")
+    item = parse_shape(edit input)
+    size: Size? = if input.eat_token(",") { parse_size(edit input) } else { none }
+    input.expect_token(")")
+    return :list(item, size)
+  }
+
+  :scalar(
+    parse_scalar(edit input) else fail input.error("expected integer, rational, polynomial or list")
+  )
+}
+
+fn parse_scalar(edit input: Scanner) -> Scalar? {
+  if eat_kind(edit input, "integer") { return :integer }
+  if eat_kind(edit input, "rational") { return :rational }
+  if not eat_kind(edit input, "polynomial") { return none }
+
+  input.expect_token("(")
+  var variables = List<Text>()
+  loop {
+    variables.push(parse_new_name(edit input, variables))
+    if not input.eat_token(",") { break }
+  }
+
+  input.expect_token(")")
+  :polynomial(variables)
+}
+
+fn eat_kind(edit input: Scanner, kind: Str) -> Bool { input.eat_keyword(kind, names.word_bytes) }
+
+fn parse_new_name(edit input: Scanner, taken: [Text]) -> Text {
+  starts_well = input.skip_to_token() is some(first) and first.is_letter()
+  if not starts_well {
+    fail input.error("expected a name that begins with a letter")
+  }
+
+  start = input.offset()
+  name: Text = input.eat_word(names.word_bytes)
+  if taken.has(name) { fail input.error_at(start, "{name} is declared twice") }
+  name
+}
+
+fn parse_size(edit input: Scanner) -> Size {
+  _ = input.skip_to_token()
+  start = input.offset()
+  if input.eat_word(names.digits).to_int() is some(number) and Size.of(number) is some(size) {
+    return size
+  }
+
+  fail input.error_at(start, "expected a size")
+}

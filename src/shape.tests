@@ -1,0 +1,22 @@
+fn problem_with(text: Str) -> Text {
+  _ = parse(text) catch e { return "{e.column}: {e.message}" }
+  "none"
+}
+
+test "scalars and lists" {
+  expect parse("integer") == :scalar(:integer)
+  expect parse(" list( rational ,5 ) # the a-invariants") == :list(:scalar(:rational), 5)
+  expect parse("list(list(polynomial(y, x_1)))")
+    == :list(:list(:scalar(:polynomial(["y", "x_1"])), none), none)
+}
+
+test "a mistake is pointed out" {
+  expect problem_with("integers").starts_with("1: expected integer, rational")
+  expect problem_with("polynomial()") == "12: expected a name that begins with a letter"
+  expect problem_with("polynomial(x, x)") == "15: x is declared twice"
+  expect problem_with("list(integer, -1)") == "15: expected a size"
+  expect problem_with("list(integer, 99999999999999999999)") == "15: expected a size"
+  expect problem_with("list(integer").starts_with("13: expected")
+  expect problem_with("integer integer").starts_with("9: ")
+  expect problem_with("list(".repeat(200)) == "501: it's nested too deeply"
+}
