@@ -2,3 +2,6 @@
 
 pub const digits = ascii_set("0123456789")
 pub const word_bytes = ascii_set_where(c => c is 'a'..='z' | 'A'..='Z' | '0'..='9' | '_')
+
+// Returns true if a number, a variable, a sign or a parenthesized expression can begin this way.
+pub fn starts_operand(byte: u8) -> Bool { word_bytes.has(byte) or byte is '(' | '+' | '-' }

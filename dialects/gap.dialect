@@ -1,0 +1,5 @@
+# GAP
+list = [ _, _ ]
+end = ;
+comment = # _
+continuation = \

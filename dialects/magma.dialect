@@ -1,0 +1,7 @@
+# Magma
+list = [_, _]
+list = [* _, _ *]
+end = ;
+comment = // _
+comment = /* _ */
+continuation = \

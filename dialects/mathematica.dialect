@@ -1,0 +1,6 @@
+# Mathematica
+list = {_, _}
+times = _*_
+times = _ _
+comment = (* _ *)
+continuation = \

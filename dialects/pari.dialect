@@ -1,0 +1,5 @@
+# PARI/GP
+list = [_, _]
+comment = \\ _
+comment = /* _ */
+continuation = \

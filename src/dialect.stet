@@ -1,0 +1,154 @@
+// A notation, and the description that it's read from. README.md gives that format.
+import ./forms { Series }
+import ./names
+import ./template { Mark, Template }
+
+// Any of a kind's forms is read, and the first one that fits a value is printed.
+pub type Dialect {
+  pub readonly lists: List<Series> = [],
+  // Each operator has at least one spelling. A blank one means factors that stand side by side.
+  pub readonly times: List<Mark> = [],
+  pub readonly divide: List<Mark> = [],
+  pub readonly power: List<Mark> = [],
+  pub readonly comments: List<Comment> = [],
+  // What ends an entry. If it's none, the end of the line does.
+  pub readonly end: Mark? = none,
+  // What joins a line to the next one, even in the middle of a number.
+  pub readonly continuation: Text? = none,
+}
+
+// With no `close`, it runs to the end of the line.
+pub data Comment { open: Text, close: Text? }
+
+pub data BadDescription { line: Int, message: Text }
+
+table Key      | hint: Str {
+  list         | "an example with two items, such as [_, _]"
+  times        | "a symbol between two operands, such as _*_, or else _ _"
+  divide       | "a symbol between two operands, such as _/_"
+  power        | "a symbol between two operands, such as _^_"
+  comment      | "an example such as # _ or /* _ */"
+  end          | "one symbol, such as ;, and only one line"
+  continuation | "one symbol, such as \\, and only one line"
+}
+
+data Setting { line: Int, key: Key, example: Text }
+
+pub fn parse(description: Str) -> Dialect {
+  settings = parse_settings(description)
+  var dialect = Dialect {}
+  for setting in settings {
+    if dialect.apply(setting) is none {
+      fail setting.problem("{setting.key.name} needs {setting.key.hint}")
+    }
+  }
+
+  if dialect.times.is_empty() { dialect.times.push(Mark("*")) }
+  if dialect.divide.is_empty() { dialect.divide.push(Mark("/")) }
+  if dialect.power.is_empty() { dialect.power.push(Mark("^")) }
+  for setting in settings { dialect.check_for_clashes(setting) }
+  dialect
+}
+
+fn parse_settings(description: Str) -> List<Setting> {
+  var settings = List<Setting>()
+  for index, text in description.lines() {
+    line = index + 1
+    if text.is_blank() or text.trim().starts_with("#") { continue }
+    (word, some(example)) = text.cut('=')
+      else fail BadDescription { line, message: "expected KEY = EXAMPLE" }
+
+    key = Key.from_name(word.trim()) else {
+      known = Key.all.map(each => each.name).join(", ")
+      fail BadDescription { line, message: "the key has to be one of {known}" }
+    }
+
+    settings.push(Setting { line, key, example: example.trim() })
+  }
+
+  settings
+}
+
+fn Setting.problem(self, message: Str) -> BadDescription { BadDescription { line: @line, message } }
+
+// Returns none if the example doesn't suit its key.
+fn Dialect.apply(edit self, setting: Setting) -> ()? {
+  example = Template(setting.example)
+  match setting.key {
+    :list => @lists.push(try forms.list_form(example))
+    :times => @times.push(try operator_in(example, may_be_blank: true))
+    :divide => @divide.push(try operator_in(example))
+    :power => @power.push(try operator_in(example))
+    :comment => @comments.push(try comment_in(example))
+    :end if @end is none => @end = try symbol_in(example)
+    :continuation if @continuation is none => @continuation = (try symbol_in(example)).text
+    :end | :continuation => return none
+  }
+
+  some(())
+}
+
+fn operator_in(example: Template, may_be_blank: Bool = false) -> Mark? {
+  [before, operator, after] = example.marks else return none
+  if example.holes != "_ _" or not before.is_blank() or not after.is_blank() { return none }
+  is_allowed = if operator.is_blank() { may_be_blank } else { is_symbol(operator.text.trim()) }
+  if is_allowed { operator } else { none }
+}
+
+fn comment_in(example: Template) -> Comment? {
+  [open, close] = example.marks else return none
+  if example.holes != "_" or open.is_blank() { return none }
+  Comment { open: open.text.trim(), close: if close.is_blank() { none } else { close.text.trim() } }
+}
+
+fn symbol_in(example: Template) -> Mark? {
+  [mark] = example.marks else return none
+  if is_symbol(mark.text) { mark } else { none }
+}
+
+// Signs and parentheses mean the same in every dialect's arithmetic, so no symbol can have them.
+fn is_symbol(text: Str) -> Bool {
+  not text.is_empty()
+    and text.bytes.all(byte => not (names.starts_operand(byte) or byte.is_space() or byte == ')'))
+}
+
+// Refuses a setting under which data could be misread without any error, as `1//2` would be if
+// `//` began a comment too.
+fn Dialect.check_for_clashes(self, setting: Setting) {
+  if setting.key is :comment { return }
+  for comment in @comments {
+    if setting.example.contains(comment.open) {
+      fail setting.problem("`{comment.open}` would begin a comment")
+    }
+  }
+
+  marks = Template(setting.example).marks
+  match setting.key {
+    :times | :divide | :power => if @operators().count(each => each.tokens == marks[1].tokens) > 1 {
+      fail setting.problem("{marks[1].quoted()} is already an operator")
+    }
+    :list => for mark in marks[1..] { @check_ends_arithmetic(mark, setting) }
+    :end => @check_ends_arithmetic(marks[0], setting)
+    :comment | :continuation => {}
+  }
+}
+
+fn Dialect.operators(self) -> List<Mark> { @times + @divide + @power }
+
+// A mark that follows a value mustn't look like more of that value.
+fn Dialect.check_ends_arithmetic(self, mark: Mark, setting: Setting) {
+  for operator in @operators() + [Mark("+"), Mark("-")] {
+    rest = mark.text.trim().strip_prefix(operator.text.trim()) else continue
+    if rest.is_blank() or names.starts_operand(rest.trim()[0]) {
+      fail setting.problem("{mark.quoted()} would be read as arithmetic")
+    }
+  }
+}
+
+const built_in_files: [(Str, Str)] = embed "../dialects/"
+
+// Returns one of the dialects that come with the program.
+pub fn built_in(name: Str) -> Dialect? {
+  (_, description) = try built_in_files.first_where(file => file.0 == "{name}.dialect")
+  parse(description) catch e { panic("line {e.line} of a built-in dialect is wrong") }
+}

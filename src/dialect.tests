@@ -1,0 +1,52 @@
+fn problem_with(description: Str) -> Text {
+  _ = parse(description) catch e { return "{e.line}: {e.message}" }
+  "none"
+}
+
+test "a description is read, and operators have defaults" {
+  dialect = parse("# Mine\r\n\r\nlist = <_; _>\r\ndivide = _ // _\ncomment = % _\nend = .")
+  expect dialect.lists == [Series { open: Mark("<"), separator: Mark("; "), close: Mark(">") }]
+  expect dialect.operators() == [Mark("*"), Mark(" // "), Mark("^")]
+  expect dialect.comments == [Comment { open: "%", close: none }]
+  expect dialect.end == Mark(".")
+}
+
+test "every built-in dialect is well formed" {
+  expect built_in_files.size == 5
+  expect built_in(each("gap", "magma", "mathematica", "pari", "sage")) is not none
+  expect built_in("maple") is none
+}
+
+test "a line that makes no sense is pointed out" {
+  expect problem_with("\nlist [_, _]") == "2: expected KEY = EXAMPLE"
+  expect problem_with("lists = [_, _]").starts_with("1: the key has to be one of list, ")
+  expect problem_with("end = ;\nend = .").starts_with("2: end needs one symbol")
+}
+
+test "an example has to suit its key" {
+  (key, example) = each(
+    ("list", "[_]"),
+    ("list", "_, _"),
+    ("list", "[_ _]"),
+    ("list", "[_|_|"),
+    ("list", ""),
+    ("times", "*"),
+    ("times", "_ times _"),
+    ("power", "_ _"),
+    ("divide", "_-_"),
+    ("comment", "_ #"),
+    ("end", ""),
+    ("continuation", "_"),
+  )
+  expect problem_with("{key} = {example}").starts_with("1: {key} needs ")
+}
+
+test "a dialect in which data could be misread is refused" {
+  expect problem_with("divide = _//_\ncomment = // _") == "1: `//` would begin a comment"
+  expect problem_with("power = _*_") == "1: `*` is already an operator"
+  expect problem_with("list = [_ / _]") == "1: `/` would be read as arithmetic"
+  expect problem_with("list = [_ - _]") == "1: `-` would be read as arithmetic"
+  expect problem_with("times = _ _\nlist = [_ and _]") == "2: `and` would be read as arithmetic"
+  expect problem_with("end = *") == "1: `*` would be read as arithmetic"
+  expect problem_with("list = [* _ -> _ *]") == "none"
+}

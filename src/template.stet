@@ -1,0 +1,53 @@
+// The examples that a dialect description is made of, such as `[_, _]`.
+import scan
+import ./names
+
+// The fixed text around a value. It's printed as it was written, and read token by token, with any
+// spacing. A token is a word, or any other single character.
+pub data Mark { text: Text, tokens: List<Text> }
+
+pub fn Mark.new(text: Str) -> Mark {
+  var input = scan.new(text), tokens = List<Text>()
+  while input.skip_to_token() is not none { tokens.push(next_token(edit input)) }
+  Mark { text, tokens }
+}
+
+pub fn Mark.is_blank(self) -> Bool { @tokens.is_empty() }
+
+// Returns the mark as a message shows it.
+pub fn Mark.quoted(self) -> Text { "`{@text.trim()}`" }
+
+// An example, cut at its holes. `holes` spells them in order, as in "_ _", and there's a mark
+// before, between and after them.
+pub data Template { holes: Text, marks: List<Mark> }
+
+pub fn Template.new(example: Str) -> Template {
+  var input = scan.new(example), holes = List<Text>(), marks = List<Mark>(), pending = ""
+  while not input.is_at_end() {
+    token = next_token(edit input)
+    if token == "_" {
+      holes.push(token)
+      marks.push(Mark(pending))
+      pending.clear()
+    } else {
+      pending.add(token)
+    }
+  }
+
+  marks.push(Mark(pending))
+  Template { holes: holes.join(" "), marks }
+}
+
+fn next_token(edit input: scan.Scanner) -> Text {
+  word = input.eat_while(names.word_bytes)
+  if not word.is_empty() { return word }
+  "{input.next() else panic("the caller saw that there's more")}"
+}
+
+test "an example is cut at each underscore that stands alone" {
+  template = Template("make_list([ _, _ ])")
+  expect template.holes == "_ _"
+  expect template.marks.map(mark => mark.text) == ["make_list([ ", ", ", " ])"]
+  expect template.marks[0].tokens == ["make_list", "(", "["]
+  expect Template("⟨_⟩").marks[1].tokens == ["⟩"]
+}
