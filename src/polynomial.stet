@@ -23,7 +23,7 @@ pub proof fn same_terms_make_the_same_polynomial(a: Polynomial, b: Polynomial) {
   same_members_sorted(a.terms, b.terms, (left, right) => right.monomial < left.monomial)
 }
 
-pub type ExponentTooLarge {}
+pub data ExponentTooLarge {}
 
 pub fn Polynomial.constant(take number: Rational) -> Polynomial { Polynomial.single([], number) }
 

@@ -1,0 +1,121 @@
+// A position in a table's text, which knows the dialect's spacing and comments.
+import ./dialect { Dialect }
+import ./names
+import ./template { Mark }
+
+// Why an entry can't be accepted, and the byte offset of the trouble.
+pub data Rejection { offset: Size, message: Text }
+
+pub data Cursor {
+  text: Str,
+  dialect: read Dialect,
+  at: Size = 0,
+  // Whether a line break counts as a space here, as it does inside brackets.
+  spans_lines: Bool = true,
+}
+
+const indentation = ascii_set(" \t\r")
+
+pub fn Cursor.rest(self) -> [u8] { @text.bytes[@at..] }
+
+// Skips spaces and comments, and returns the next byte without consuming it.
+pub fn Cursor.peek(edit self) -> u8? {
+  loop {
+    byte = try @text.get(@at)
+    if indentation.has(byte) or (byte == '\n' and @spans_lines) {
+      @at += 1
+    } else if not @eat_comment() and not @eat_continuation() {
+      return byte
+    }
+  }
+}
+
+// Consumes `symbol` if it's the very next thing, with no space before it.
+pub fn Cursor.eat_exactly(edit self, symbol: Str) -> Bool {
+  if not @rest().starts_with(symbol) { return false }
+  @at += symbol.size
+  true
+}
+
+// Consumes the whole mark, or else nothing.
+pub fn Cursor.eat(edit self, mark: Mark) -> Bool {
+  start = @at
+  for token in mark.tokens {
+    _ = @peek()
+    is_found = if names.word_bytes.has(token[0]) {
+      @eat_word() == token
+    } else {
+      @eat_exactly(token)
+    }
+
+    if not is_found {
+      @at = start
+      return false
+    }
+  }
+
+  true
+}
+
+pub fn Cursor.expect_mark(edit self, mark: Mark) {
+  if not @eat(mark) { fail @expected(mark.quoted()) }
+}
+
+pub fn Cursor.eat_word(edit self) -> Text { @eat_while(names.word_bytes) }
+
+// Consumes a number's digits. Algebra systems break a long one over several lines.
+pub fn Cursor.eat_digits(edit self) -> Text {
+  var digits = @eat_while(names.digits)
+  while @eat_continuation() { digits.add(@eat_while(names.digits)) }
+  digits
+}
+
+// Returns a rejection that points at the next token.
+pub fn Cursor.expected(edit self, what: Str) -> Rejection {
+  found = match @peek() {
+    none => "the end of the input"
+    some('\n') => "the end of the line"
+    some(_) => "`{@text[@at..].chars.first() else panic("there's a next byte")}`"
+  }
+
+  Rejection { offset: @at, message: "expected {what}, but found {found}" }
+}
+
+fn Cursor.eat_while(edit self, set: AsciiSet) -> Text {
+  start = @at
+  @at = @text.skip(start, set)
+  @text[start..@at]
+}
+
+fn Cursor.eat_comment(edit self) -> Bool {
+  start = @at
+  for comment in @dialect.comments {
+    if not @eat_exactly(comment.open) { continue }
+    if comment.close is some(close) {
+      length = @rest().find_bytes(close) else {
+        @at = @text.size
+        fail Rejection { offset: start, message: "this comment is never closed" }
+      }
+
+      @at += length + close.size
+    } else {
+      @at += @rest().find_or_end('\n')
+    }
+
+    return true
+  }
+
+  false
+}
+
+fn Cursor.eat_continuation(edit self) -> Bool {
+  symbol = @dialect.continuation else return false
+  start = @at
+  if @eat_exactly(symbol) and (@eat_exactly("\n") or @eat_exactly("\r\n")) {
+    @at = @text.skip(@at, indentation)
+    return true
+  }
+
+  @at = start
+  false
+}

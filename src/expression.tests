@@ -1,0 +1,75 @@
+import ./dialect
+
+// Lists each term's coefficient and exponents, and then any text that wasn't read.
+fn outcome(text: Str, dialect_name: Str = "pari") -> Text {
+  notation = dialect.built_in(dialect_name) else panic("no such dialect")
+  var input = Cursor { text, dialect: notation, spans_lines: false }
+  value = read_polynomial(edit input, ["x", "y"]) catch e { return "{e.offset}: {e.message}" }
+  terms = value.terms.map(term => {
+    "{term.coefficient.numerator}/{term.coefficient.denominator}{term.monomial}"
+  })
+
+  terms.join(" ") + text[input.at..]
+}
+
+test "operators bind as they do in mathematics" {
+  expect outcome("1 + 2*3^2") == "19/1[]"
+  expect outcome("-2^2") == "-4/1[]"
+  expect outcome("(-2)^2") == "4/1[]"
+  expect outcome("10 - 3 - 2") == "5/1[]"
+  expect outcome("12/2/3") == "2/1[]"
+  expect outcome("12/-8*3") == "-9/2[]"
+  expect outcome("2^-2*3") == "3/4[]"
+  expect outcome("1 - -007") == "8/1[]"
+  expect outcome("x^0") == "1/1[]"
+}
+
+test "polynomials are multiplied out" {
+  expect outcome("(y + x)^2/2") == "1/2[2] 1/1[1, 1] 1/2[0, 2]"
+  expect outcome("(x - 1)*(x + 1) - x^(4/2)") == "-1/1[]"
+  expect outcome("1/(x - x + 2)") == "1/2[]"
+}
+
+test "each dialect has its own operators and comments" {
+  expect outcome("x**2", "sage") == "1/1[2]"
+  expect outcome("x**2", "pari") == "1/1[1]**2"
+  expect outcome("1/2 x^2y (* twice *) (2)", "mathematica") == "1/1[2, 1]"
+  expect outcome("2 x", "pari") == "2/1[]x"
+  expect outcome("1 2", "mathematica") == "1/1[]2"
+  expect outcome("2 *]", "magma") == "2/1[]*]"
+  expect outcome("6 /* six */ / 4 // four", "magma") == "3/2[]"
+}
+
+test "a line break ends an expression, unless it's in parentheses or continued" {
+  expect outcome("1\n-2") == "1/1[]\n-2"
+  expect outcome("(1\n-2)\n-3") == "-1/1[]\n-3"
+  expect outcome("12\\\n  34\\\r\n56 \\\n+ 1") == "123457/1[]"
+}
+
+test "a long number keeps every digit" {
+  digits = "9876543210".repeat(each(2, 501, 2000))
+  expect outcome("-{digits}") == "-{digits}/1[]"
+  expect outcome("{digits}000/{digits}00") == "10/1[]"
+}
+
+test "what has no exact value is rejected" {
+  expect outcome("1/(2 - 2)") == "2: division by zero"
+  expect outcome("0^-1") == "2: division by zero"
+  expect outcome("0^0") == "2: 0^0 has no agreed value"
+  expect outcome("1/x") == "2: only division by a number is allowed"
+  expect outcome("x^-1") == "2: only division by a number is allowed"
+  expect outcome("4^(1/2)") == "2: an exponent has to be an integer"
+  expect outcome("2^x") == "2: an exponent has to be an integer"
+  expect outcome("2^3^2") == "2: a power of a power needs parentheses"
+  expect outcome("1 + 0.5") == "4: a decimal may have been rounded, so write it as a fraction"
+  expect outcome("x^99999999999999999999") == "0: an exponent is too large"
+}
+
+test "what isn't arithmetic is rejected" {
+  expect outcome("x + xy") == "4: expected x or y, but found `xy`"
+  expect outcome("(1 + 2") == "6: expected `)`, but found the end of the input"
+  expect outcome("π") == "0: expected a polynomial, but found `π`"
+  expect outcome("1 /* one") == "2: this comment is never closed"
+  expect outcome("(".repeat(999) + "1" + ")".repeat(999)) == "1/1[]"
+  expect outcome("(".repeat(100_000)) == "0: the parentheses are nested too deeply"
+}
