@@ -25,7 +25,7 @@ pub fn read_rational(edit input: Cursor) -> Rational {
 }
 
 fn read_sum(edit input: Cursor, variables: [Text]) -> Polynomial {
-  max_depth 1000
+  max_depth 750  // This is about as deep as the stack is known to go.
 
   first = read_product(edit input, variables)
   var sign = eat_sign(edit input)

@@ -70,6 +70,6 @@ test "what isn't arithmetic is rejected" {
   expect outcome("(1 + 2") == "6: expected `)`, but found the end of the input"
   expect outcome("π") == "0: expected a polynomial, but found `π`"
   expect outcome("1 /* one") == "2: this comment is never closed"
-  expect outcome("(".repeat(999) + "1" + ")".repeat(999)) == "1/1[]"
+  expect outcome("(".repeat(749) + "1" + ")".repeat(749)) == "1/1[]"
   expect outcome("(".repeat(100_000)) == "0: the parentheses are nested too deeply"
 }

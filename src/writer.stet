@@ -1,0 +1,100 @@
+// Prints values in a dialect.
+import ./cursor { Cursor }
+import ./dialect { Dialect }
+import ./forms { Series }
+import ./polynomial { Polynomial, Term }
+import ./rational { Rational }
+import ./reader
+import ./shape { Shape }
+import ./value { Value }
+
+pub data Unwritable { message: Text }
+
+// Returns an entry's line. Anyone can describe a dialect, even an ambiguous one, so the line is
+// read back before it's trusted.
+pub fn entry_line(value: Value, shape: Shape, dialect: Dialect) -> Text {
+  claim if succeeds { meaning_of(result, shape, dialect) == value }
+
+  var line = ""
+  write_value(edit line, value, dialect)
+  if dialect.end is some(end) { line.add(end.text) }
+  line.push('\n')
+  if meaning_of(line, shape, dialect) != value {
+    fail Unwritable { message: "in the output's dialect, this wouldn't read back as it is" }
+  }
+
+  line
+}
+
+// Returns none unless the text is exactly one entry.
+fn meaning_of(text: Str, shape: Shape, dialect: Dialect) -> Value? {
+  var input = Cursor { text, dialect }
+  {
+    value = reader.read_entry(edit input, shape)
+    if reader.has_entry(edit input) { none } else { some(value) }
+  } catch _ {
+    none
+  }
+}
+
+fn write_value(edit out: Text, value: Value, dialect: Dialect) {
+  match value {
+    :number(number) => write_rational(edit out, number, dialect)
+    :polynomial(polynomial, variables) => write_polynomial(edit out, polynomial, variables, dialect)
+    :list(items) => {
+      form = dialect.lists.first() else fail no_form_for("a list")
+      write_series(edit out, items, form, dialect)
+    }
+  }
+}
+
+fn no_form_for(kind: Str) -> Unwritable {
+  Unwritable { message: "the output's dialect has no way to write {kind}" }
+}
+
+fn write_series(edit out: Text, items: [Value], form: Series, dialect: Dialect) {
+  out.add(form.open.text)
+  for index, item in items {
+    if index > 0 { out.add(form.separator.text) }
+    write_value(edit out, item, dialect)
+  }
+
+  out.add(form.close.text)
+}
+
+fn write_rational(edit out: Text, number: Rational, dialect: Dialect) {
+  out.add(number.numerator.decimal())
+  if not number.is_whole() {
+    out.add("{dialect.divide[0].text}{number.denominator.decimal()}")
+  }
+}
+
+fn write_polynomial(edit out: Text, polynomial: Polynomial, variables: [Text], dialect: Dialect) {
+  if polynomial.terms.is_empty() { out.add("0") }
+  for index, term in polynomial.terms {
+    out.add(sign_before_term(index == 0, term.coefficient.numerator.negative))
+    write_unsigned_term(edit out, term, variables, dialect)
+  }
+}
+
+table sign_before_term(is_first: Bool, is_negative: Bool) -> Str {
+  true  | false => ""
+  true  | true  => "-"
+  false | false => " + "
+  false | true  => " - "
+}
+
+fn write_unsigned_term(edit out: Text, term: Term, variables: [Text], dialect: Dialect) {
+  start = out.size
+  coefficient = term.coefficient.abs()
+  if term.monomial.is_empty() or not coefficient.is_one() {
+    write_rational(edit out, coefficient, dialect)
+  }
+
+  for index, exponent in term.monomial {
+    if exponent == 0 { continue }
+    if out.size > start { out.add(dialect.times[0].text) }
+    out.add(variables[index])
+    if exponent > 1 { out.add("{dialect.power[0].text}{exponent}") }
+  }
+}

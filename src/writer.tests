@@ -1,0 +1,27 @@
+import ./helpers { translated }
+
+test "a polynomial has one spelling" {
+  text = each("(x - y/2)*(x + 1) - 3", "-3 + x - y*(1 + x)/2 + x*x", "x^2-2/4*y*x+x-y/2-3+0*y^7")
+  expect translated(text, "polynomial(x, y)", "pari", "pari") == "x^2 - 1/2*x*y + x - 1/2*y - 3"
+  expect translated(text, "polynomial(y, x)", "pari", "pari") == "-1/2*y*x - 1/2*y + x^2 + x - 3"
+}
+
+test "zero and one are only printed where they're needed" {
+  expect translated("[x - x, 1, -1, -1*x^1, -0/5]", "list(polynomial(x))", "pari", "gap")
+    == "[ 0, 1, -1, -x, 0 ];"
+}
+
+test "the first spelling of each operator is printed" {
+  mine = "list = <_; _>\ntimes = _ _\ndivide = _//_\npower = _ ** _\npower = _^_\nend = ."
+  expect translated("[2/3*x^2*y, 1]", "list(polynomial(x, y))", "pari", mine)
+    == "<2//3 x ** 2 y; 1>."
+}
+
+test "what a dialect can't say isn't printed" {
+  expect translated("[1]", "list(integer)", "pari", "")
+    == "the output's dialect has no way to write a list"
+
+  // Here `x*y` would begin a comment.
+  expect translated("2*x*y", "polynomial(x, y)", "pari", "comment = *y _")
+    == "in the output's dialect, this wouldn't read back as it is"
+}
