@@ -14,15 +14,13 @@ pub data Cursor {
   spans_lines: Bool = true,
 }
 
-const indentation = ascii_set(" \t\r")
-
 pub fn Cursor.rest(self) -> [u8] { @text.bytes[@at..] }
 
 // Skips spaces and comments, and returns the next byte without consuming it.
 pub fn Cursor.peek(edit self) -> u8? {
   loop {
     byte = try @text.get(@at)
-    if indentation.has(byte) or (byte == '\n' and @spans_lines) {
+    if names.indentation.has(byte) or (byte == '\n' and @spans_lines) {
       @at += 1
     } else if not @eat_comment() and not @eat_continuation() {
       return byte
@@ -112,7 +110,7 @@ fn Cursor.eat_continuation(edit self) -> Bool {
   symbol = @dialect.continuation else return false
   start = @at
   if @eat_exactly(symbol) and (@eat_exactly("\n") or @eat_exactly("\r\n")) {
-    @at = @text.skip(@at, indentation)
+    @at = @text.skip(@at, names.indentation)
     return true
   }
 

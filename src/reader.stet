@@ -2,6 +2,7 @@
 import ./cursor { Cursor, Rejection }
 import ./expression
 import ./forms { Series }
+import ./names
 import ./shape { Scalar, Shape }
 import ./template { Mark }
 import ./value { Value }
@@ -24,6 +25,26 @@ pub fn read_entry(edit input: Cursor, shape: Shape) -> Value {
   }
 
   value
+}
+
+// Moves past the rejected entry that began at `start`, to the next line that seems to begin one.
+// A wrong guess only costs a message, since a table with a rejected entry is never printed.
+pub fn skip_rejected_entry(edit input: Cursor, start: Size) {
+  text = input.text.bytes
+  first_line = if text[..start].find_last('\n') is some(newline) { newline + 1 } else { 0 }
+  margin = text.skip(first_line, names.indentation) - first_line
+  var at = start
+  while text[at..].find('\n') is some(length) {
+    line = at + length + 1
+    at = text.skip(line, names.indentation)
+    is_inside = at < input.at or at - line > margin or text.get(at) is some('\n' | ')' | ']' | '}')
+    if not is_inside {
+      input.at = at
+      return
+    }
+  }
+
+  input.at = text.size
 }
 
 fn read_value(edit input: Cursor, shape: Shape) -> Value {
