@@ -1,5 +1,6 @@
 # GAP
 list = [ _, _ ]
+record = rec( NAME := _, NAME := _ )
 end = ;
 comment = # _
 continuation = \

@@ -1,6 +1,7 @@
 # Magma
 list = [_, _]
 list = [* _, _ *]
+record = <_, _>
 end = ;
 comment = // _
 comment = /* _ */

@@ -1,5 +1,6 @@
 # Mathematica
 list = {_, _}
+record = <|"NAME" -> _, "NAME" -> _|>
 times = _*_
 times = _ _
 comment = (* _ *)

@@ -1,11 +1,12 @@
 // A notation, and the description that it's read from. README.md gives that format.
-import ./forms { Series }
+import ./forms { RecordForm, Series }
 import ./names
 import ./template { Mark, Template }
 
 // Any of a kind's forms is read, and the first one that fits a value is printed.
 pub type Dialect {
   pub readonly lists: List<Series> = [],
+  pub readonly records: List<RecordForm> = [],
   // Each operator has at least one spelling. A blank one means factors that stand side by side.
   pub readonly times: List<Mark> = [],
   pub readonly divide: List<Mark> = [],
@@ -24,6 +25,7 @@ pub data BadDescription { line: Int, message: Text }
 
 table Key      | hint: Str {
   list         | "an example with two items, such as [_, _]"
+  record       | "an example with two fields, such as rec(NAME := _, NAME := _) or [_, _]"
   times        | "a symbol between two operands, such as _*_, or else _ _"
   divide       | "a symbol between two operands, such as _/_"
   power        | "a symbol between two operands, such as _^_"
@@ -76,6 +78,7 @@ fn Dialect.apply(edit self, setting: Setting) -> ()? {
   example = Template(setting.example)
   match setting.key {
     :list => @lists.push(try forms.list_form(example))
+    :record => @records.push(try forms.record_form(example))
     :times => @times.push(try operator_in(example, may_be_blank: true))
     :divide => @divide.push(try operator_in(example))
     :power => @power.push(try operator_in(example))
@@ -90,14 +93,14 @@ fn Dialect.apply(edit self, setting: Setting) -> ()? {
 
 fn operator_in(example: Template, may_be_blank: Bool = false) -> Mark? {
   [before, operator, after] = example.marks else return none
-  if example.holes != "_ _" or not before.is_blank() or not after.is_blank() { return none }
+  if example.has_names() or not before.is_blank() or not after.is_blank() { return none }
   is_allowed = if operator.is_blank() { may_be_blank } else { is_symbol(operator.text.trim()) }
   if is_allowed { operator } else { none }
 }
 
 fn comment_in(example: Template) -> Comment? {
   [open, close] = example.marks else return none
-  if example.holes != "_" or open.is_blank() { return none }
+  if example.has_names() or open.is_blank() { return none }
   Comment { open: open.text.trim(), close: if close.is_blank() { none } else { close.text.trim() } }
 }
 
@@ -122,12 +125,14 @@ fn Dialect.check_for_clashes(self, setting: Setting) {
     }
   }
 
-  marks = Template(setting.example).marks
+  Template { holes, marks } = Template(setting.example)
   match setting.key {
     :times | :divide | :power => if @operators().count(each => each.tokens == marks[1].tokens) > 1 {
       fail setting.problem("{marks[1].quoted()} is already an operator")
     }
-    :list => for mark in marks[1..] { @check_ends_arithmetic(mark, setting) }
+    :list | :record => for index, hole in holes {
+      if hole is :value { @check_ends_arithmetic(marks[index + 1], setting) }
+    }
     :end => @check_ends_arithmetic(marks[0], setting)
     :comment | :continuation => {}
   }

@@ -30,6 +30,10 @@ test "an example has to suit its key" {
     ("list", "[_ _]"),
     ("list", "[_|_|"),
     ("list", ""),
+    ("list", "[NAME, _]"),
+    ("record", "(NAME = _)"),
+    ("record", "(NAME = _, NAME: _)"),
+    ("record", "(_: NAME, _: NAME)"),
     ("times", "*"),
     ("times", "_ times _"),
     ("power", "_ _"),

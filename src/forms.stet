@@ -12,6 +12,18 @@ fn Series.of(open: Mark, separator: Mark, close: Mark) -> Series? {
 }
 
 pub fn list_form(example: Template) -> Series? {
+  if example.has_names() { return none }
   [open, separator, close] = example.marks else return none
   Series.of(open, separator, close)
+}
+
+// `assign` stands between a field's name and its value. With none, the fields go by position.
+pub data RecordForm { series: Series, assign: Mark? }
+
+pub fn record_form(example: Template) -> RecordForm? {
+  if list_form(example) is some(series) { return RecordForm { series, assign: none } }
+  if example.holes != [:field_name, :value, :field_name, :value] { return none }
+  [open, assign, separator, assign_again, close] = example.marks else return none
+  if assign.is_blank() or assign.tokens != assign_again.tokens { return none }
+  RecordForm { series: try Series.of(open, separator, close), assign }
 }

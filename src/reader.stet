@@ -1,11 +1,11 @@
 // Reads entries. The shape says what comes next, so brackets never have to be guessed at.
 import ./cursor { Cursor, Rejection }
 import ./expression
-import ./forms { Series }
+import ./forms { RecordForm, Series }
 import ./names
-import ./shape { Scalar, Shape }
+import ./shape { Field, Scalar, Shape }
 import ./template { Mark }
-import ./value { Value }
+import ./value { NamedValue, Value }
 
 // Skips to the next entry, and returns false if there are no more.
 pub fn has_entry(edit input: Cursor) -> Bool {
@@ -48,10 +48,14 @@ pub fn skip_rejected_entry(edit input: Cursor, start: Size) {
 }
 
 fn read_value(edit input: Cursor, shape: Shape) -> Value {
+  dialect = input.dialect
   match shape {
     :scalar(scalar) => read_scalar(edit input, scalar)
-    :list(item, size) => read_any(edit input, input.dialect.lists, "a list", (edit from, form) => {
+    :list(item, size) => read_any(edit input, dialect.lists, "a list", (edit from, form) => {
       read_list(edit from, form, item, size)
+    })
+    :record(fields) => read_any(edit input, dialect.records, "a record", (edit from, form) => {
+      read_record(edit from, form, fields)
     })
   }
 }
@@ -118,6 +122,59 @@ fn read_list(edit input: Cursor, form: Series, item: Shape, size: Size?) -> Valu
   }
 
   :list(items)
+}
+
+fn read_record(edit input: Cursor, form: RecordForm, fields: [Field]) -> Value {
+  offset = input.at
+  input.expect_mark(form.series.open)
+  var found = Map<Size, Value>()
+  loop {
+    index = if form.assign is some(assign) {
+      read_field_name(edit input, assign, fields, found)
+    } else {
+      found.size
+    }
+
+    field = fields.get(index) else fail Rejection {
+      offset,
+      message: "expected only {fields.size.with_noun("field", "fields")}",
+    }
+
+    found[index] = read_value(edit input, field.shape)
+    if not continues(edit input, form.series) { break }
+  }
+
+  var values = List<NamedValue>()
+  for index, field in fields {
+    value = found.swap_remove(index)
+      else fail Rejection { offset, message: "the field {field.name} is missing" }
+
+    values.push(NamedValue { name: field.name, value })
+  }
+
+  :record(values)
+}
+
+// Reads a name and the mark after it, and returns the index of that field.
+fn read_field_name(
+  edit input: Cursor,
+  assign: Mark,
+  fields: [Field],
+  found: Map<Size, Value>,
+) -> Size {
+  _ = input.peek()
+  offset = input.at
+  name = input.eat_word()
+  if name.is_empty() { fail input.expected("a field's name") }
+  index = fields.find_where(field => field.name == name)
+    else fail Rejection { offset, message: "the shape has no field {name}" }
+
+  if found.has(index) {
+    fail Rejection { offset, message: "the field {name} is given twice" }
+  }
+
+  input.expect_mark(assign)
+  index
 }
 
 // Consumes a separator or the closing mark, and returns true if it was a separator.

@@ -33,3 +33,22 @@ test "an entry that doesn't have the shape is rejected" {
   expect in_pari("(1, 2]", "list(integer)", "sage") == "5: expected `,` or `)`, but found `]`"
   expect in_pari("[1]", "list(integer)", "") == "0: the input's dialect has no way to write a list"
 }
+
+const curve = "record(N: integer, a: list(integer))"
+
+test "a record's fields go by name in any order, or by position" {
+  expect in_pari("rec(a := [1], N := 11);", curve, "gap") == "[11, [1]]"
+  expect in_pari(`{"a": (1), "N": 11}`, curve, "sage") == "[11, [1]]"
+  expect in_pari(`<|"N"->11, "a"->{1}|>`, curve, "mathematica") == "[11, [1]]"
+  expect in_pari("<11, [1]>;", curve, "magma") == "[11, [1]]"
+}
+
+test "a record needs each of its fields once" {
+  expect in_pari("rec(N := 1);", curve, "gap") == "0: the field a is missing"
+  expect in_pari("rec(N := 1, N := 1);", curve, "gap") == "12: the field N is given twice"
+  expect in_pari("rec(n := 1);", curve, "gap") == "4: the shape has no field n"
+  expect in_pari("rec();", curve, "gap") == "4: expected a field's name, but found `)`"
+  expect in_pari("record(N := 1);", curve, "gap") == "0: expected a record, but found `r`"
+  expect in_pari("[11]", curve) == "0: the field a is missing"
+  expect in_pari("[11, [1], 0]", curve) == "0: expected only 2 fields"
+}

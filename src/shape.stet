@@ -2,7 +2,9 @@
 import scan { Scanner }
 import ./names
 
-pub type Shape = scalar(Scalar) | list(item: Shape, size: Size?)
+pub type Shape = scalar(Scalar) | list(item: Shape, size: Size?) | record(List<Field>)
+
+pub data Field { name: Text, shape: Shape }
 
 // What an arithmetic expression has to come to.
 pub type Scalar = integer | rational | polynomial(variables: List<Text>)
@@ -25,9 +27,23 @@ fn parse_shape(edit input: Scanner) -> Shape {
     return :list(item, size)
   }
 
-  :scalar(
-    parse_scalar(edit input) else fail input.error("expected integer, rational, polynomial or list")
-  )
+  if eat_kind(edit input, "record") { return :record(parse_fields(edit input)) }
+  if parse_scalar(edit input) is some(scalar) { return :scalar(scalar) }
+  fail input.error("expected integer, rational, polynomial, list or record")
+}
+
+fn parse_fields(edit input: Scanner) -> List<Field> {
+  input.expect_token("(")
+  var fields = List<Field>()
+  loop {
+    name = parse_new_name(edit input, fields.map(field => field.name))
+    input.expect_token(":")
+    fields.push(Field { name, shape: parse_shape(edit input) })
+    if not input.eat_token(",") { break }
+  }
+
+  input.expect_token(")")
+  fields
 }
 
 fn parse_scalar(edit input: Scanner) -> Scalar? {

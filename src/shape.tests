@@ -20,3 +20,13 @@ test "a mistake is pointed out" {
   expect problem_with("integer integer").starts_with("9: ")
   expect problem_with("list(".repeat(200)) == "501: it's nested too deeply"
 }
+
+test "records" {
+  fields = [
+    Field { name: "N", shape: :scalar(:integer) },
+    Field { name: "j", shape: :scalar(:rational) },
+  ]
+  expect parse("record(N: integer, j: rational)") == :record(fields)
+  expect problem_with("record(a: integer, a: integer)") == "20: a is declared twice"
+  expect problem_with("record()") == "8: expected a name that begins with a letter"
+}

@@ -17,16 +17,18 @@ pub fn Mark.is_blank(self) -> Bool { @tokens.is_empty() }
 // Returns the mark as a message shows it.
 pub fn Mark.quoted(self) -> Text { "`{@text.trim()}`" }
 
-// An example, cut at its holes. `holes` spells them in order, as in "_ _", and there's a mark
-// before, between and after them.
-pub data Template { holes: Text, marks: List<Mark> }
+// `_` stands for a value, and `NAME` for the name of a record's field.
+pub type Hole = value | field_name
+
+// An example, cut at its holes. There's a mark before, between and after them.
+pub data Template { holes: List<Hole>, marks: List<Mark> } where marks.size == holes.size + 1
 
 pub fn Template.new(example: Str) -> Template {
-  var input = scan.new(example), holes = List<Text>(), marks = List<Mark>(), pending = ""
+  var input = scan.new(example), holes = List<Hole>(), marks = List<Mark>(), pending = ""
   while not input.is_at_end() {
     token = next_token(edit input)
-    if token == "_" {
-      holes.push(token)
+    if token is "_" | "NAME" {
+      holes.push(if token == "_" { :value } else { :field_name })
       marks.push(Mark(pending))
       pending.clear()
     } else {
@@ -35,8 +37,10 @@ pub fn Template.new(example: Str) -> Template {
   }
 
   marks.push(Mark(pending))
-  Template { holes: holes.join(" "), marks }
+  Template { holes, marks }
 }
+
+pub fn Template.has_names(self) -> Bool { @holes.has(:field_name) }
 
 fn next_token(edit input: scan.Scanner) -> Text {
   word = input.eat_while(names.word_bytes)
@@ -46,7 +50,7 @@ fn next_token(edit input: scan.Scanner) -> Text {
 
 test "an example is cut at each underscore that stands alone" {
   template = Template("make_list([ _, _ ])")
-  expect template.holes == "_ _"
+  expect template.holes == [:value, :value]
   expect template.marks.map(mark => mark.text) == ["make_list([ ", ", ", " ])"]
   expect template.marks[0].tokens == ["make_list", "(", "["]
   expect Template("⟨_⟩").marks[1].tokens == ["⟩"]

@@ -6,3 +6,6 @@ pub type Value =
   | number(Rational)
   | polynomial(Polynomial, variables: List<Text>)
   | list(List<Value>)
+  | record(List<NamedValue>)  // The fields are in the shape's order.
+
+pub data NamedValue { name: Text, value: Value }

@@ -6,7 +6,7 @@ import ./polynomial { Polynomial, Term }
 import ./rational { Rational }
 import ./reader
 import ./shape { Shape }
-import ./value { Value }
+import ./value { NamedValue, Value }
 
 pub data Unwritable { message: Text }
 
@@ -45,6 +45,7 @@ fn write_value(edit out: Text, value: Value, dialect: Dialect) {
       form = dialect.lists.first() else fail no_form_for("a list")
       write_series(edit out, items, form, dialect)
     }
+    :record(fields) => write_record(edit out, fields, dialect)
   }
 }
 
@@ -60,6 +61,18 @@ fn write_series(edit out: Text, items: [Value], form: Series, dialect: Dialect) 
   }
 
   out.add(form.close.text)
+}
+
+fn write_record(edit out: Text, fields: [NamedValue], dialect: Dialect) {
+  form = dialect.records.first() else fail no_form_for("a record")
+  out.add(form.series.open.text)
+  for index, field in fields {
+    if index > 0 { out.add(form.series.separator.text) }
+    if form.assign is some(assign) { out.add("{field.name}{assign.text}") }
+    write_value(edit out, field.value, dialect)
+  }
+
+  out.add(form.series.close.text)
 }
 
 fn write_rational(edit out: Text, number: Rational, dialect: Dialect) {

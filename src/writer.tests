@@ -25,3 +25,11 @@ test "what a dialect can't say isn't printed" {
   expect translated("2*x*y", "polynomial(x, y)", "pari", "comment = *y _")
     == "in the output's dialect, this wouldn't read back as it is"
 }
+
+test "the shape says whether brackets are a list or a record" {
+  expect translated("[1, 2]", "list(integer)", "pari", "sage") == "[1, 2]"
+  expect translated("[1, 2]", "record(b: integer, a: integer)", "pari", "sage")
+    == `{'b': 1, 'a': 2}`
+  expect translated("[[1]]", "record(a: record(b: integer))", "pari", "gap")
+    == "rec( a := rec( b := 1 ) );"
+}
