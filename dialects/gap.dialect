@@ -1,6 +1,8 @@
 # GAP
 list = [ _, _ ]
 record = rec( NAME := _, NAME := _ )
+matrix = [ ]
+matrix = [ [ _, _ ], [ _, _ ] ]
 end = ;
 comment = # _
 continuation = \

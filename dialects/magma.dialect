@@ -2,6 +2,9 @@
 list = [_, _]
 list = [* _, _ *]
 record = <_, _>
+matrix = Matrix(Integers(), 0, 0, [])
+matrix = Matrix([[_, _], [_, _]])
+matrix = [[_, _], [_, _]]
 end = ;
 comment = // _
 comment = /* _ */

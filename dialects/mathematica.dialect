@@ -1,6 +1,8 @@
 # Mathematica
 list = {_, _}
 record = <|"NAME" -> _, "NAME" -> _|>
+matrix = {}
+matrix = {{_, _}, {_, _}}
 times = _*_
 times = _ _
 comment = (* _ *)

@@ -1,6 +1,12 @@
 # PARI/GP
 list = [_, _]
 record = [_, _]
+matrix = [;]
+matrix = Mat(_)
+matrix = Mat([_, _])
+matrix = [_, _; _, _]
+matrix = Mat([_, _; _, _])
+matrix = [[_, _], [_, _]]
 comment = \\ _
 comment = /* _ */
 continuation = \

@@ -3,6 +3,10 @@ list = [_, _]
 list = (_, _)
 record = {'NAME': _, 'NAME': _}
 record = {"NAME": _, "NAME": _}
+matrix = matrix([])
+matrix = matrix([[_, _], [_, _]])
+matrix = Matrix([[_, _], [_, _]])
+matrix = [[_, _], [_, _]]
 power = _^_
 power = _**_
 comment = # _

@@ -34,6 +34,10 @@ test "an example has to suit its key" {
     ("record", "(NAME = _)"),
     ("record", "(NAME = _, NAME: _)"),
     ("record", "(_: NAME, _: NAME)"),
+    ("matrix", "[_, _, _]"),
+    ("matrix", "[_, _, _, _]"),
+    ("matrix", "[_, _; _: _]"),
+    ("matrix", "_"),
     ("times", "*"),
     ("times", "_ times _"),
     ("power", "_ _"),

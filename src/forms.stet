@@ -27,3 +27,34 @@ pub fn record_form(example: Template) -> RecordForm? {
   if assign.is_blank() or assign.tokens != assign_again.tokens { return none }
   RecordForm { series: try Series.of(open, separator, close), assign }
 }
+
+// Some systems spell the smallest matrices in ways of their own.
+pub type MatrixForm =
+  | empty(Mark)                        // [;]
+  | one_cell(open: Mark, close: Mark)  // Mat(_)
+  | one_row(Series)                    // Mat([_, _])
+  | rows(Series, row_separator: Mark)  // [_, _; _, _]
+
+pub fn matrix_form(example: Template) -> MatrixForm? {
+  if example.has_names() or example.marks.any(mark => mark.is_blank()) { return none }
+  match example.marks {
+    [whole] => :empty(whole)
+    [open, close] => :one_cell(open, close)
+    [open, separator, close] => :one_row(try Series.of(open, separator, close))
+    [open, separator, row_separator, separator_again, close] => {
+      if separator_again.tokens != separator.tokens { return none }
+      if [separator, close].any(mark => mark.tokens == row_separator.tokens) { return none }
+      :rows(try Series.of(open, separator, close), row_separator)
+    }
+    else => none
+  }
+}
+
+pub table can_hold(form: MatrixForm, rows: Size, columns: Size) -> Bool {
+  :empty(_)       | 0 | _ => true
+  _               | 0 | _ => false
+  :one_cell(_, _) | 1 | 1 => true
+  :one_row(_)     | 1 | _ => true
+  :rows(_, _)     | _ | _ => true
+  _               | _ | _ => false
+}

@@ -1,7 +1,8 @@
 // Reads entries. The shape says what comes next, so brackets never have to be guessed at.
 import ./cursor { Cursor, Rejection }
 import ./expression
-import ./forms { RecordForm, Series }
+import ./forms { MatrixForm, RecordForm, Series }
+import ./matrix { Matrix }
 import ./names
 import ./shape { Field, Scalar, Shape }
 import ./template { Mark }
@@ -56,6 +57,9 @@ fn read_value(edit input: Cursor, shape: Shape) -> Value {
     })
     :record(fields) => read_any(edit input, dialect.records, "a record", (edit from, form) => {
       read_record(edit from, form, fields)
+    })
+    :matrix(cell, size) => read_any(edit input, dialect.matrices, "a matrix", (edit from, form) => {
+      read_matrix(edit from, form, cell, size)
     })
   }
 }
@@ -175,6 +179,59 @@ fn read_field_name(
 
   input.expect_mark(assign)
   index
+}
+
+fn read_matrix(edit input: Cursor, form: MatrixForm, cell: Scalar, size: (Size, Size)?) -> Value {
+  offset = input.at
+  rows = read_rows(edit input, form, cell)
+  matrix = Matrix(rows) catch uneven {
+    lengths =
+      "row 1 has length {uneven.first_length}, but row {uneven.row} has length {uneven.length}"
+    fail Rejection { offset, message: "the matrix has uneven rows: {lengths}" }
+  }
+
+  found = matrix.size()
+  if size is some(wanted) and found != wanted {
+    message = "expected a {wanted.0} by {wanted.1} matrix, but found a {found.0} by {found.1} one"
+    fail Rejection { offset, message }
+  }
+
+  :matrix(matrix)
+}
+
+fn read_rows(edit input: Cursor, form: MatrixForm, cell: Scalar) -> List<List<Value>> {
+  match form {
+    :empty(whole) => {
+      input.expect_mark(whole)
+      []
+    }
+    :one_cell(open, close) => {
+      input.expect_mark(open)
+      only = read_scalar(edit input, cell)
+      input.expect_mark(close)
+      [[only]]
+    }
+    :one_row(series) => read_cells(edit input, series, [], cell)
+    :rows(series, row_separator) => read_cells(edit input, series, [row_separator], cell)
+  }
+}
+
+fn read_cells(
+  edit input: Cursor,
+  form: Series,
+  row_separators: [Mark],
+  cell: Scalar,
+) -> List<List<Value>> {
+  marks = [form.separator] + row_separators + [form.close]
+  input.expect_mark(form.open)
+  var rows = List<List<Value>>(), row = List<Value>()
+  loop {
+    row.push(read_scalar(edit input, cell))
+    found = read_one_of(edit input, marks)
+    ends_row = found > 0
+    if ends_row { rows.push(replace(edit row, [])) }
+    if found == marks.size - 1 { return rows }
+  }
 }
 
 // Consumes a separator or the closing mark, and returns true if it was a separator.

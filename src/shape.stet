@@ -2,7 +2,11 @@
 import scan { Scanner }
 import ./names
 
-pub type Shape = scalar(Scalar) | list(item: Shape, size: Size?) | record(List<Field>)
+pub type Shape =
+  | scalar(Scalar)
+  | list(item: Shape, size: Size?)
+  | record(List<Field>)
+  | matrix(cell: Scalar, size: (Size, Size)?)  // The size is its rows, and then its columns.
 
 pub data Field { name: Text, shape: Shape }
 
@@ -28,8 +32,9 @@ fn parse_shape(edit input: Scanner) -> Shape {
   }
 
   if eat_kind(edit input, "record") { return :record(parse_fields(edit input)) }
+  if eat_kind(edit input, "matrix") { return parse_matrix(edit input) }
   if parse_scalar(edit input) is some(scalar) { return :scalar(scalar) }
-  fail input.error("expected integer, rational, polynomial, list or record")
+  fail input.error("expected integer, rational, polynomial, list, record or matrix")
 }
 
 fn parse_fields(edit input: Scanner) -> List<Field> {
@@ -44,6 +49,20 @@ fn parse_fields(edit input: Scanner) -> List<Field> {
 
   input.expect_token(")")
   fields
+}
+
+fn parse_matrix(edit input: Scanner) -> Shape {
+  input.expect_token("(")
+  cell = parse_scalar(edit input) else fail input.error("expected integer, rational or polynomial")
+  var size: (Size, Size)? = none
+  if input.eat_token(",") {
+    rows = parse_size(edit input)
+    input.expect_token(",")
+    size = (rows, parse_size(edit input))
+  }
+
+  input.expect_token(")")
+  :matrix(cell, size)
 }
 
 fn parse_scalar(edit input: Scanner) -> Scalar? {

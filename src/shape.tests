@@ -30,3 +30,10 @@ test "records" {
   expect problem_with("record(a: integer, a: integer)") == "20: a is declared twice"
   expect problem_with("record()") == "8: expected a name that begins with a letter"
 }
+
+test "matrices" {
+  expect parse("matrix(integer)") == :matrix(:integer, none)
+  expect parse("matrix(polynomial(t), 2, 3)") == :matrix(:polynomial(["t"]), (2, 3))
+  expect problem_with("matrix(list(integer))") == "8: expected integer, rational or polynomial"
+  expect problem_with("matrix(integer, 2)").starts_with("18: expected")
+}

@@ -1,4 +1,5 @@
 // An entry's meaning, free of any notation. Each part has one normal form, so `==` compares values.
+import ./matrix { Matrix }
 import ./polynomial { Polynomial }
 import ./rational { Rational }
 
@@ -7,5 +8,6 @@ pub type Value =
   | polynomial(Polynomial, variables: List<Text>)
   | list(List<Value>)
   | record(List<NamedValue>)  // The fields are in the shape's order.
+  | matrix(Matrix<Value>)
 
 pub data NamedValue { name: Text, value: Value }

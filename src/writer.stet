@@ -2,10 +2,12 @@
 import ./cursor { Cursor }
 import ./dialect { Dialect }
 import ./forms { Series }
+import ./matrix { Matrix }
 import ./polynomial { Polynomial, Term }
 import ./rational { Rational }
 import ./reader
 import ./shape { Shape }
+import ./template { Mark }
 import ./value { NamedValue, Value }
 
 pub data Unwritable { message: Text }
@@ -46,6 +48,7 @@ fn write_value(edit out: Text, value: Value, dialect: Dialect) {
       write_series(edit out, items, form, dialect)
     }
     :record(fields) => write_record(edit out, fields, dialect)
+    :matrix(matrix) => write_matrix(edit out, matrix, dialect)
   }
 }
 
@@ -55,12 +58,15 @@ fn no_form_for(kind: Str) -> Unwritable {
 
 fn write_series(edit out: Text, items: [Value], form: Series, dialect: Dialect) {
   out.add(form.open.text)
+  write_items(edit out, items, form.separator, dialect)
+  out.add(form.close.text)
+}
+
+fn write_items(edit out: Text, items: [Value], separator: Mark, dialect: Dialect) {
   for index, item in items {
-    if index > 0 { out.add(form.separator.text) }
+    if index > 0 { out.add(separator.text) }
     write_value(edit out, item, dialect)
   }
-
-  out.add(form.close.text)
 }
 
 fn write_record(edit out: Text, fields: [NamedValue], dialect: Dialect) {
@@ -73,6 +79,31 @@ fn write_record(edit out: Text, fields: [NamedValue], dialect: Dialect) {
   }
 
   out.add(form.series.close.text)
+}
+
+fn write_matrix(edit out: Text, matrix: Matrix<Value>, dialect: Dialect) {
+  (rows, columns) = matrix.size()
+  form = dialect.matrices.first_where(each => forms.can_hold(each, rows, columns))
+    else fail no_form_for("a {rows} by {columns} matrix")
+
+  match form {
+    :empty(whole) => out.add(whole.text)
+    :one_cell(open, close) => {
+      out.add(open.text)
+      write_value(edit out, matrix.rows[0][0], dialect)
+      out.add(close.text)
+    }
+    :one_row(series) => write_series(edit out, matrix.rows[0], series, dialect)
+    :rows(series, row_separator) => {
+      out.add(series.open.text)
+      for index, row in matrix.rows {
+        if index > 0 { out.add(row_separator.text) }
+        write_items(edit out, row, series.separator, dialect)
+      }
+
+      out.add(series.close.text)
+    }
+  }
 }
 
 fn write_rational(edit out: Text, number: Rational, dialect: Dialect) {

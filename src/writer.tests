@@ -33,3 +33,12 @@ test "the shape says whether brackets are a list or a record" {
   expect translated("[[1]]", "record(a: record(b: integer))", "pari", "gap")
     == "rec( a := rec( b := 1 ) );"
 }
+
+test "a matrix is printed in the first form that can hold it" {
+  matrices = `{{}, {{1}}, {{1, 2}}, {{1}, {2}}, {{1, t}, {t t, 2/4}}}`
+  expect translated(matrices, "list(matrix(polynomial(t)))", "mathematica", "pari")
+    == "[[;], Mat(1), Mat([1, 2]), [1; 2], [1, t; t^2, 1/2]]"
+  expect translated("[1, 2]", "matrix(integer)", "pari", "sage") == "matrix([[1, 2]])"
+  expect translated("[;]", "matrix(integer)", "pari", "matrix = [_, _; _, _]")
+    == "the output's dialect has no way to write a 0 by 0 matrix"
+}
