@@ -5,6 +5,9 @@ record = <_, _>
 matrix = Matrix(Integers(), 0, 0, [])
 matrix = Matrix([[_, _], [_, _]])
 matrix = [[_, _], [_, _]]
+point = [_, _, _]
+point = (_ : _ : _)
+point = [_, _]
 end = ;
 comment = // _
 comment = /* _ */

@@ -3,6 +3,8 @@ list = {_, _}
 record = <|"NAME" -> _, "NAME" -> _|>
 matrix = {}
 matrix = {{_, _}, {_, _}}
+point = {_, _}
+point = {_, _, _}
 times = _*_
 times = _ _
 comment = (* _ *)

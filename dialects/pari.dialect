@@ -7,6 +7,8 @@ matrix = Mat([_, _])
 matrix = [_, _; _, _]
 matrix = Mat([_, _; _, _])
 matrix = [[_, _], [_, _]]
+point = [0]
+point = [_, _]
 comment = \\ _
 comment = /* _ */
 continuation = \

@@ -7,6 +7,11 @@ matrix = matrix([])
 matrix = matrix([[_, _], [_, _]])
 matrix = Matrix([[_, _], [_, _]])
 matrix = [[_, _], [_, _]]
+point = (_, _, _)
+point = (_ : _ : _)
+point = (_, _)
+point = [_, _, _]
+point = [_, _]
 power = _^_
 power = _**_
 comment = # _

@@ -1,5 +1,5 @@
 // A notation, and the description that it's read from. README.md gives that format.
-import ./forms { MatrixForm, RecordForm, Series }
+import ./forms { MatrixForm, PointForm, RecordForm, Series }
 import ./names
 import ./template { Mark, Template }
 
@@ -8,6 +8,7 @@ pub type Dialect {
   pub readonly lists: List<Series> = [],
   pub readonly records: List<RecordForm> = [],
   pub readonly matrices: List<MatrixForm> = [],
+  pub readonly points: List<PointForm> = [],
   // Each operator has at least one spelling. A blank one means factors that stand side by side.
   pub readonly times: List<Mark> = [],
   pub readonly divide: List<Mark> = [],
@@ -28,6 +29,7 @@ table Key      | hint: Str {
   list         | "an example with two items, such as [_, _]"
   record       | "an example with two fields, such as rec(NAME := _, NAME := _) or [_, _]"
   matrix       | "an example such as [_, _; _, _], or of one row, one cell or none"
+  point        | "an example such as (_ : _ : _) or [_, _], or the point at infinity"
   times        | "a symbol between two operands, such as _*_, or else _ _"
   divide       | "a symbol between two operands, such as _/_"
   power        | "a symbol between two operands, such as _^_"
@@ -82,6 +84,7 @@ fn Dialect.apply(edit self, setting: Setting) -> ()? {
     :list => @lists.push(try forms.list_form(example))
     :record => @records.push(try forms.record_form(example))
     :matrix => @matrices.push(try forms.matrix_form(example))
+    :point => @points.push(try forms.point_form(example))
     :times => @times.push(try operator_in(example, may_be_blank: true))
     :divide => @divide.push(try operator_in(example))
     :power => @power.push(try operator_in(example))
@@ -133,7 +136,7 @@ fn Dialect.check_for_clashes(self, setting: Setting) {
     :times | :divide | :power => if @operators().count(each => each.tokens == marks[1].tokens) > 1 {
       fail setting.problem("{marks[1].quoted()} is already an operator")
     }
-    :list | :record | :matrix => for index, hole in holes {
+    :list | :record | :matrix | :point => for index, hole in holes {
       if hole is :value { @check_ends_arithmetic(marks[index + 1], setting) }
     }
     :end => @check_ends_arithmetic(marks[0], setting)

@@ -38,6 +38,8 @@ test "an example has to suit its key" {
     ("matrix", "[_, _, _, _]"),
     ("matrix", "[_, _; _: _]"),
     ("matrix", "_"),
+    ("point", "[_]"),
+    ("point", "(_ : _, _)"),
     ("times", "*"),
     ("times", "_ times _"),
     ("power", "_ _"),

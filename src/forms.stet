@@ -1,5 +1,6 @@
 // The ways that a dialect can bracket each kind of value. Each is made from an example, and is none
 // if the example doesn't show that kind.
+import ./point { Point }
 import ./template { Mark, Template }
 
 // Items in a row, as in `[_, _]`.
@@ -50,11 +51,36 @@ pub fn matrix_form(example: Template) -> MatrixForm? {
   }
 }
 
-pub table can_hold(form: MatrixForm, rows: Size, columns: Size) -> Bool {
+pub table can_hold_matrix(form: MatrixForm, rows: Size, columns: Size) -> Bool {
   :empty(_)       | 0 | _ => true
   _               | 0 | _ => false
   :one_cell(_, _) | 1 | 1 => true
   :one_row(_)     | 1 | _ => true
   :rows(_, _)     | _ | _ => true
   _               | _ | _ => false
+}
+
+pub type PointForm =
+  | infinity(Mark)      // [0]
+  | affine(Series)      // [_, _]
+  | projective(Series)  // (_ : _ : _)
+
+pub fn point_form(example: Template) -> PointForm? {
+  if example.has_names() { return none }
+  match example.marks {
+    [whole] if not whole.is_blank() => :infinity(whole)
+    [open, separator, close] => :affine(try Series.of(open, separator, close))
+    [open, separator, separator_again, close] if separator_again.tokens == separator.tokens => {
+      :projective(try Series.of(open, separator, close))
+    }
+    else => none
+  }
+}
+
+pub fn can_hold_point(form: PointForm, point: Point) -> Bool {
+  match form {
+    :infinity(_) => point == Point.infinity()
+    :affine(_) => point.is_affine()
+    :projective(_) => true
+  }
 }

@@ -1,9 +1,11 @@
 // Reads entries. The shape says what comes next, so brackets never have to be guessed at.
 import ./cursor { Cursor, Rejection }
 import ./expression
-import ./forms { MatrixForm, RecordForm, Series }
+import ./forms { MatrixForm, PointForm, RecordForm, Series }
 import ./matrix { Matrix }
 import ./names
+import ./point { Point }
+import ./rational { Rational }
 import ./shape { Field, Scalar, Shape }
 import ./template { Mark }
 import ./value { NamedValue, Value }
@@ -60,6 +62,9 @@ fn read_value(edit input: Cursor, shape: Shape) -> Value {
     })
     :matrix(cell, size) => read_any(edit input, dialect.matrices, "a matrix", (edit from, form) => {
       read_matrix(edit from, form, cell, size)
+    })
+    :point => read_any(edit input, dialect.points, "a point", (edit from, form) => {
+      :point(read_point(edit from, form))
     })
   }
 }
@@ -232,6 +237,35 @@ fn read_cells(
     if ends_row { rows.push(replace(edit row, [])) }
     if found == marks.size - 1 { return rows }
   }
+}
+
+fn read_point(edit input: Cursor, form: PointForm) -> Point {
+  offset = input.at
+  match form {
+    :infinity(whole) => {
+      input.expect_mark(whole)
+      Point.infinity()
+    }
+    :affine(series) => {
+      x = read_coordinate(edit input, series.open)
+      y = read_coordinate(edit input, series.separator)
+      input.expect_mark(series.close)
+      Point.affine(x, y)
+    }
+    :projective(series) => {
+      x = read_coordinate(edit input, series.open)
+      y = read_coordinate(edit input, series.separator)
+      z = read_coordinate(edit input, series.separator)
+      input.expect_mark(series.close)
+      Point.projective(x, y, z)
+        else fail Rejection { offset, message: "a point's coordinates can't all be zero" }
+    }
+  }
+}
+
+fn read_coordinate(edit input: Cursor, mark_before: Mark) -> Rational {
+  input.expect_mark(mark_before)
+  expression.read_rational(edit input)
 }
 
 // Consumes a separator or the closing mark, and returns true if it was a separator.

@@ -76,3 +76,16 @@ test "a matrix has the declared size" {
   expect in_pari("[1; 2]", "matrix(integer, 1, 2)")
     == "0: expected a 1 by 2 matrix, but found a 2 by 1 one"
 }
+
+test "a point is the same however it's scaled" {
+  expect in_pari(each("(2 : -5 : 8)", "(-1/2, 5/4, -2)", "((1/4), -5/8)"), "point", "sage")
+    == "[1/4, -5/8]"
+  expect in_pari("[(0 : -3 : 0), (0 : 0 : 1)];", "list(point)", "magma") == "[[0], [0, 0]]"
+}
+
+test "what isn't a point is rejected" {
+  expect in_pari("(0 : 0 : 0)", "point", "sage") == "0: a point's coordinates can't all be zero"
+  expect in_pari("(1 : 2)", "point", "sage") == "6: expected `:`, but found `)`"
+  expect in_pari("[1]", "point") == "2: expected `,`, but found `]`"
+  expect in_pari("[1, 2, 3]", "point") == "5: expected `]`, but found `,`"
+}

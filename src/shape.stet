@@ -7,6 +7,7 @@ pub type Shape =
   | list(item: Shape, size: Size?)
   | record(List<Field>)
   | matrix(cell: Scalar, size: (Size, Size)?)  // The size is its rows, and then its columns.
+  | point
 
 pub data Field { name: Text, shape: Shape }
 
@@ -33,8 +34,9 @@ fn parse_shape(edit input: Scanner) -> Shape {
 
   if eat_kind(edit input, "record") { return :record(parse_fields(edit input)) }
   if eat_kind(edit input, "matrix") { return parse_matrix(edit input) }
+  if eat_kind(edit input, "point") { return :point }
   if parse_scalar(edit input) is some(scalar) { return :scalar(scalar) }
-  fail input.error("expected integer, rational, polynomial, list, record or matrix")
+  fail input.error("expected integer, rational, polynomial, list, record, matrix or point")
 }
 
 fn parse_fields(edit input: Scanner) -> List<Field> {

@@ -1,5 +1,6 @@
 // An entry's meaning, free of any notation. Each part has one normal form, so `==` compares values.
 import ./matrix { Matrix }
+import ./point { Point }
 import ./polynomial { Polynomial }
 import ./rational { Rational }
 
@@ -9,5 +10,6 @@ pub type Value =
   | list(List<Value>)
   | record(List<NamedValue>)  // The fields are in the shape's order.
   | matrix(Matrix<Value>)
+  | point(Point)
 
 pub data NamedValue { name: Text, value: Value }

@@ -3,6 +3,7 @@ import ./cursor { Cursor }
 import ./dialect { Dialect }
 import ./forms { Series }
 import ./matrix { Matrix }
+import ./point { Point }
 import ./polynomial { Polynomial, Term }
 import ./rational { Rational }
 import ./reader
@@ -49,6 +50,7 @@ fn write_value(edit out: Text, value: Value, dialect: Dialect) {
     }
     :record(fields) => write_record(edit out, fields, dialect)
     :matrix(matrix) => write_matrix(edit out, matrix, dialect)
+    :point(point) => write_point(edit out, point, dialect)
   }
 }
 
@@ -83,7 +85,7 @@ fn write_record(edit out: Text, fields: [NamedValue], dialect: Dialect) {
 
 fn write_matrix(edit out: Text, matrix: Matrix<Value>, dialect: Dialect) {
   (rows, columns) = matrix.size()
-  form = dialect.matrices.first_where(each => forms.can_hold(each, rows, columns))
+  form = dialect.matrices.first_where(each => forms.can_hold_matrix(each, rows, columns))
     else fail no_form_for("a {rows} by {columns} matrix")
 
   match form {
@@ -103,6 +105,18 @@ fn write_matrix(edit out: Text, matrix: Matrix<Value>, dialect: Dialect) {
 
       out.add(series.close.text)
     }
+  }
+}
+
+fn write_point(edit out: Text, point: Point, dialect: Dialect) {
+  form = dialect.points.first_where(each => forms.can_hold_point(each, point))
+    else fail no_form_for(if point.is_affine() { "a point" } else { "this point at infinity" })
+
+  coordinates: List<Value> = [:number(point.x), :number(point.y), :number(point.z)]
+  match form {
+    :infinity(whole) => out.add(whole.text)
+    :affine(series) => write_series(edit out, coordinates[..2], series, dialect)
+    :projective(series) => write_series(edit out, coordinates, series, dialect)
   }
 }
 

@@ -42,3 +42,16 @@ test "a matrix is printed in the first form that can hold it" {
   expect translated("[;]", "matrix(integer)", "pari", "matrix = [_, _; _, _]")
     == "the output's dialect has no way to write a 0 by 0 matrix"
 }
+
+test "the same brackets can be a list, a record, a matrix or a point" {
+  expect translated("[[0], [1, 2]]", "list(list(integer))", "pari", "sage") == "[[0], [1, 2]]"
+  expect translated("[[0], [1, 2]]", "list(point)", "pari", "sage") == "[(0, 1, 0), (1, 2, 1)]"
+  expect translated("[[0], [1, 2]]", "record(a: point, b: matrix(integer))", "pari", "sage")
+    == `{'a': (0, 1, 0), 'b': matrix([[1, 2]])}`
+}
+
+test "only (0 : 1 : 0) is printed as the point at infinity" {
+  expect translated("(2 : 4 : 0)", "point", "sage", "mathematica") == `{1/2, 1, 0}`
+  expect translated("(2 : 4 : 0)", "point", "sage", "pari")
+    == "the output's dialect has no way to write this point at infinity"
+}
