@@ -1,5 +1,6 @@
 // Translates whole tables, and collects what there is to print.
 import scan
+import ./catalog { Catalog, Place }
 import ./cursor { Cursor, Rejection }
 import ./dialect { Dialect }
 import ./reader
@@ -9,7 +10,7 @@ import ./writer
 pub type Batch {
   shape: Shape,
   target: Dialect,
-  lines: List<Text> = [],
+  catalog: Catalog = Catalog.new(),
   // A message for each entry that was rejected.
   pub readonly rejections: List<Text> = [],
 }
@@ -27,7 +28,7 @@ pub fn Batch.add_table(edit self, name: Str, text: Str, dialect: Dialect) {
 
     if not is_more { return }
     start = input.at
-    @add_entry(edit input) catch e {
+    @add_entry(edit input, Place { file: name, line: source.lines.line_at(start) }) catch e {
       rejection = match e {
         Rejection(rejection) => {
           reader.skip_rejected_entry(edit input, start)
@@ -41,16 +42,36 @@ pub fn Batch.add_table(edit self, name: Str, text: Str, dialect: Dialect) {
   }
 }
 
-fn Batch.add_entry(edit self, edit input: Cursor) {
+fn Batch.add_entry(edit self, edit input: Cursor, place: Place) {
   value = reader.read_entry(edit input, @shape)
-  @lines.push(writer.entry_line(value, @shape, @target))
+  @catalog.add(writer.entry_line(value, @shape, @target), place)
 }
 
 // Returns the translation, unless an entry was rejected: part of a table could pass for all of it.
-pub fn Batch.output(self) -> Text? {
+pub fn Batch.output(self, drops_duplicates: Bool) -> Text? {
   claim (result is none) == (@rejections.size > 0)
 
-  if @rejections.is_empty() { @lines.join("") } else { none }
+  if not @rejections.is_empty() { return none }
+  var output = ""
+  for index, entry in @catalog.entries {
+    if entry.first == index or not drops_duplicates { output.add(entry.text) }
+  }
+
+  output
+}
+
+// Returns a message for each entry that has the same value as an earlier one.
+pub fn Batch.duplicates(self) -> List<Text> {
+  var messages = List<Text>()
+  for index, entry in @catalog.entries {
+    if entry.first == index { continue }
+    original = @catalog.entries[entry.first].place
+    messages.push(
+      "{entry.place.file}:{entry.place.line}: duplicate of {original.file}:{original.line}"
+    )
+  }
+
+  messages
 }
 
 type Source { name: Str, lines: scan.LineIndex }

@@ -6,12 +6,13 @@ import ./batch { Batch }
 import ./dialect { Dialect }
 import ./shape { Shape }
 
-// Translates tables of exact mathematical data from one notation to another, as in:
+// Translates tables of exact mathematical data from one notation to another, and finds duplicates:
 // mathtrans --shape 'list(rational)' --to gap --from pari a.txt --from sage b.txt
 // A DIALECT is gap, magma, mathematica, pari, sage, or a file that describes one.
 data Options {
   shape: Text,   // what each entry is, such as 'list(polynomial(x), 3)'
   to: cli.File,  // the dialect to print
+  unique: Bool,  // print only the first of equal entries
   inputs: List<Input>,
 }
 
@@ -19,7 +20,10 @@ type Input =
   | dialect(cli.File)  // the dialect of the files that follow, or of standard input
   | file(cli.FileOrDash)
 
-Options is cli.Cli { shape as "-s --shape SHAPE", to as "-t --to DIALECT" }
+Options is cli.Cli {
+  shape as "-s --shape SHAPE", to as "-t --to DIALECT", unique as "-u --unique"
+}
+
 Input is cli.Cli { dialect as "-f --from DIALECT", file as "FILE" }
 
 // A mistake in how the command was set up, as opposed to one in the data.
@@ -91,7 +95,8 @@ fn main() -> u8 {
     }
   }
 
-  output = batch.output() else {
+  for message in batch.duplicates() { Log.line(system.unquoted_line(message)) }
+  output = batch.output(drops_duplicates: options.unique) else {
     for message in batch.rejections { Log.line(system.unquoted_line(message)) }
     count = batch.rejections.size.with_noun("entry", "entries")
     return report_error(1, "rejected {count}, so nothing was printed")

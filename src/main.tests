@@ -31,6 +31,20 @@ test "standard input is read if there's no file, or for a dash" with scenarios {
   })
 }
 
+test "duplicates are found across dialects, and --unique drops them" with scenarios {
+  with_tool(() => {
+    write_file("p", "[(x + 1)^2, [1/2, 3]]\n[x^2 + 2*x + 1, [3, 1/2]]\n[1 + x*(2 + x), [2/4, 3]]")
+    write_file("s", `{'P': (1 : 6 : 2), 'f': 2*x + x**2 + 1}`)
+    arguments = "-s 'record(f: polynomial(x), P: point)' -t pari -f pari p -f sage s"
+    first = "[x^2 + 2*x + 1, [1/2, 3]]\n"
+    second = "[x^2 + 2*x + 1, [3, 1/2]]\n"
+    stderr = "p:3: duplicate of p:1\ns:1: duplicate of p:1\n"
+    expect run_command(arguments)
+      == CommandResult { stdout: first + second + first + first, stderr }
+    expect run_command("-u {arguments}") == CommandResult { stdout: first + second, stderr }
+  })
+}
+
 test "every bad entry is reported, and nothing is printed" with scenarios {
   with_tool(() => {
     input = "[1]\n[1/0,\n  2,\n]\n[3, 4\n[5]\n/* é */ [1/2]\n[6]\n/* [7]\n"
