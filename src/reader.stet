@@ -25,9 +25,18 @@ pub fn read_entry(edit input: Cursor, shape: Shape) -> Value {
   } else {
     input.spans_lines = false
     if input.peek() is some(next) and next != '\n' { fail input.expected("the end of the line") }
+    if shape is :scalar(_) { check_not_wrapped(edit input) }
   }
 
   value
+}
+
+// A sum that was wrapped before a sign would otherwise pass for two entries.
+fn check_not_wrapped(edit input: Cursor) {
+  if has_entry(edit input) and input.rest() is ['+', ..] | ['-', ' ', ..] {
+    message = "this sign seems to continue the line before; if so, put the entry in parentheses"
+    fail Rejection { offset: input.at, message }
+  }
 }
 
 // Moves past the rejected entry that began at `start`, to the next line that seems to begin one.

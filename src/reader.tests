@@ -23,6 +23,12 @@ test "an entry ends with its line, or with the dialect's symbol" {
   expect in_pari("[1] [2]", "list(integer)") == "4: expected the end of the line, but found `[`"
 }
 
+test "a wrapped sum isn't taken for two entries" {
+  sum = "x^2\n  {each("+ 1", "+1", "- 1")}"
+  expect in_pari(sum, "polynomial(x)").starts_with("6: this sign seems to continue the line before")
+  expect in_pari("(x^2\n  - 1)", "polynomial(x)") == "x^2 - 1"
+}
+
 test "an entry that doesn't have the shape is rejected" {
   expect in_pari("[4/2, 1/2]", "list(integer)") == "6: expected an integer, but found a fraction"
   expect in_pari("[x]", "list(rational)") == "1: expected a number, but found `x`"
