@@ -20,3 +20,25 @@
 5. What's printed means, in the new dialect, just what I wrote in the old one.
 6. Two entries are called duplicates exactly when they have the same value.
 7. No entry goes missing without my being told.
+
+## Other rules that a user would notice
+- An expression counts by its value, so `6/3` is an integer, and `x - x + 1` is the polynomial 1.
+- Decimals such as `0.5` are rejected, and so are `0^0`, `a^b^c` without parentheses, and division
+  by anything but a number, even if it would come out exactly.
+- `-2^2` is -4. Factors that stand side by side bind as `*` does, so `1/2 x` is half of x, and the
+  second one can't be a number, so `{1 2}` is rejected.
+- An exponent can be at most 2^56. Parentheses nest up to 749 deep, and shapes up to 100.
+- A name is ASCII letters, digits and underscores, and begins with a letter. Variables aren't renamed.
+- Where entries are bare expressions that end with their line, a line after the first can't begin
+  with `+`, or with `-` and a space, since it may be the rest of a wrapped sum.
+- A list can't end with a separator. A matrix's rows can't be empty, though it may have no rows.
+- The order of a list matters, so the same points in another order aren't a duplicate. Entries that
+  were written identically are duplicates too.
+- An entry is rejected if the output's dialect has no form for it, as pari has none for `(1 : 0 : 0)`.
+- After a rejected entry, checking resumes at the next line that's indented no further than that
+  entry was, and doesn't begin with a closing bracket. So one mistake can hide another, or be
+  reported twice.
+- A dialect is refused if a separator would be read as arithmetic, a form contains the start of a
+  comment, or two operators share a symbol. Spaces alone can't separate items. Comments don't nest.
+- A built-in dialect's name wins over a file's, so write `./sage` for the file.
+- Files are UTF-8, and may have a byte-order mark or CR LF line ends. An empty table is valid.
