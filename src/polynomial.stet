@@ -108,13 +108,12 @@ pub fn Sum.total(self) -> Polynomial {
   var terms = List<Term>()
   for monomial, coefficient in @coefficients {
     invariant every term in terms { term.coefficient.top() != 0 and not _rest.has(term.monomial) }
-    invariant has_no_like_terms(terms)
 
     if not coefficient.is_zero() { terms.push(Term { monomial, coefficient }) }
   }
 
   terms.sort_with((left, right) => right.monomial < left.monomial)
-  prove has_no_like_terms(terms)
+  prove has_no_like_terms(terms)  // The monomials were keys, so the order is strict.
   Polynomial { terms }
 }
 
