@@ -1,5 +1,6 @@
 // Fractions of any size.
 import big { Integer, Nat }
+import ./gcd { gcd }
 
 // A fraction in lowest terms, with its sign in the numerator, so `==` compares values.
 pub type Rational { pub readonly numerator: Integer, pub readonly denominator: Nat }
@@ -95,7 +96,7 @@ fn in_lowest_terms(numerator: Integer, denominator: Nat) -> Rational {
   proved require denominator.value() > 0
   claim result.equals(numerator.value(), denominator.value())
 
-  common = numerator.magnitude.gcd(denominator)
+  common = gcd(numerator.magnitude, denominator)
   magnitude = divide_exactly(numerator.magnitude, common)
   Rational {
     numerator: Integer.from_sign_and_magnitude(numerator.negative, magnitude),
@@ -103,7 +104,7 @@ fn in_lowest_terms(numerator: Integer, denominator: Nat) -> Rational {
   }
 }
 
-// The library's gcd isn't proved, so this checks that it really divides the number.
+// Checks that the divisor really divides the number.
 fn divide_exactly(number: Nat, divisor: Nat) -> Nat {
   claim divisor.value() > 0 and result.value() * divisor.value() == number.value()
 
