@@ -1,4 +1,5 @@
 // The number theory that lowest terms rest on. None of it runs.
+import big { power }
 
 // A common divisor of two numbers, with the evidence that it's the greatest.
 spec data Euclid {
@@ -115,4 +116,90 @@ pub proof fn reversible_sums_keep_gcd(a: Int, b: Int, p: Int, q: Int, r: Int, s:
 pub proof fn remainder_keeps_gcd(a: Int, b: Int) {
   require b != 0
   claim gcd(b, a % b) == gcd(a, b)
+}
+
+pub spec fn are_coprime(a: Int, b: Int) -> Bool { gcd(a, b) == 1 }
+
+// Two numbers share no factor if some weighted sum of them is 1.
+proof fn coprime_by_weights(a: Int, b: Int, a_weight: Int, b_weight: Int) {
+  require a_weight * a + b_weight * b == 1
+  claim are_coprime(a, b)
+
+  evidence_settles_gcd(a, b, Euclid { divisor: 1, a_part: a, b_part: b, a_weight, b_weight })
+}
+
+pub proof fn coprime_to_one(a: Int) {
+  claim are_coprime(a, 1)
+
+  coprime_by_weights(a, 1, 0, 1)
+}
+
+pub proof fn coprime_in_any_order_or_sign(a: Int, b: Int) {
+  require are_coprime(a, b)
+  claim are_coprime(b, a) and are_coprime(-a, b) and are_coprime(-b, -a)
+
+  found = euclid(a, b)
+  coprime_by_weights(b, a, found.b_weight, found.a_weight)
+  coprime_by_weights(-a, b, -found.a_weight, found.b_weight)
+  coprime_by_weights(-b, -a, -found.b_weight, -found.a_weight)
+}
+
+pub proof fn coprime_after_cancelling(a: Int, b: Int, a_part: Int, b_part: Int) {
+  require gcd(a, b) > 0, a == a_part * gcd(a, b), b == b_part * gcd(a, b)
+  claim are_coprime(a_part, b_part)
+
+  found = euclid(a, b)
+  cancel(found.a_weight * a_part + found.b_weight * b_part, 1, found.divisor)
+  coprime_by_weights(a_part, b_part, found.a_weight, found.b_weight)
+}
+
+pub proof fn cancel(a: Int, b: Int, factor: Int) {
+  require factor != 0, a * factor == b * factor
+  claim a == b
+}
+
+proof fn coprime_to_product(a: Int, b: Int, c: Int) {
+  require are_coprime(a, b), are_coprime(a, c)
+  claim are_coprime(a, b * c)
+
+  first = euclid(a, b)
+  second = euclid(a, c)
+  a_weight = first.a_weight + first.b_weight * b * second.a_weight
+  coprime_by_weights(a, b * c, a_weight, first.b_weight * second.b_weight)
+}
+
+proof fn coprime_to_power(a: Int, b: Int, exponent: Int) {
+  require are_coprime(a, b)
+  decreases exponent
+  claim are_coprime(a, power(b, exponent))
+
+  if exponent <= 0 {
+    coprime_to_one(a)
+  } else {
+    coprime_to_power(a, b, exponent - 1)
+    coprime_to_product(a, b, power(b, exponent - 1))
+  }
+}
+
+pub proof fn powers_stay_coprime(a: Int, b: Int, exponent: Int) {
+  require are_coprime(a, b)
+  claim are_coprime(power(a, exponent), power(b, exponent))
+
+  coprime_to_power(a, b, exponent)
+  coprime_in_any_order_or_sign(a, power(b, exponent))
+  coprime_to_power(power(b, exponent), a, exponent)
+  coprime_in_any_order_or_sign(power(b, exponent), power(a, exponent))
+}
+
+// If a/b and c/d are equal, and both are in lowest terms, they're written alike.
+pub proof fn lowest_terms_are_unique(a: Int, b: Int, c: Int, d: Int) {
+  require b > 0, d > 0, are_coprime(a, b), are_coprime(c, d), a * d == c * b
+  claim a == c and b == d
+
+  first = euclid(a, b)
+  second = euclid(c, d)
+  b_part = second.a_weight * a + second.b_weight * b
+  d_part = first.a_weight * c + first.b_weight * d
+  divide_each_other(b, d, b_part, d_part)
+  cancel(a, c, b)
 }

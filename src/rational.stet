@@ -1,10 +1,12 @@
 // Fractions of any size.
 import big { Integer, Nat }
+import ./divisors { are_coprime }
 import ./gcd { gcd }
 
 // A fraction in lowest terms, with its sign in the numerator, so `==` compares values.
 pub type Rational { pub readonly numerator: Integer, pub readonly denominator: Nat }
   claim @denominator.value() > 0
+  claim are_coprime(@numerator.value(), @denominator.value())
 
 pub spec fn Rational.top(self) -> Int { @numerator.value() }
 pub spec fn Rational.bottom(self) -> Int { @denominator.value() }
@@ -14,9 +16,30 @@ pub spec fn Rational.equals(self, top: Int, bottom: Int) -> Bool {
   bottom != 0 and @top() * bottom == top * @bottom()
 }
 
+// No fraction can be cancelled any further.
+pub proof fn only_one_divides_both_parts(number: Rational, divisor: Nat) {
+  require divisor.value() > 0
+  require number.top() % divisor.value() == 0 and number.bottom() % divisor.value() == 0
+  claim divisor.value() == 1
+
+  divisors.common_divisor_divides_gcd(number.top(), number.bottom(), divisor.value())
+}
+
+// A number has one spelling, however it was worked out.
+pub proof fn same_value_makes_the_same_fraction(a: Rational, b: Rational) {
+  claim (a == b) == a.equals(b.top(), b.bottom())
+
+  if a.equals(b.top(), b.bottom()) {
+    divisors.lowest_terms_are_unique(a.top(), a.bottom(), b.top(), b.bottom())
+    a.numerator.equals_by_value(b.numerator)
+    a.denominator.equals_by_value(b.denominator)
+  }
+}
+
 pub fn Rational.whole(take number: Integer) -> Rational {
   claim result.top() == (old number).value() and result.bottom() == 1
 
+  proof divisors.coprime_to_one(number.value())
   Rational { numerator: number, denominator: Nat.from_u64(1) }
 }
 
@@ -38,15 +61,22 @@ pub fn Rational.is_whole(self) -> Bool {
   @denominator.to_u64() == 1
 }
 
-pub fn Rational.is_one(self) -> Bool { @is_whole() and @numerator.to_int() == 1 }
+pub fn Rational.is_one(self) -> Bool {
+  claim result == (@top() == 1 and @bottom() == 1)
+
+  @is_whole() and @numerator.to_int() == 1
+}
 
 pub fn Rational.neg(self) -> Rational {
   claim result.equals(-@top(), @bottom())
 
+  proof divisors.coprime_in_any_order_or_sign(@top(), @bottom())
   Rational { numerator: @numerator.neg(), denominator: @denominator }
 }
 
 pub fn Rational.abs(self) -> Rational {
+  claim result.equals(max(@top(), -@top()), @bottom())
+
   if @numerator.negative { @neg() } else { self }
 }
 
@@ -72,6 +102,7 @@ pub fn Rational.inverse(self) -> Rational? {
   claim if result is some(inverse) { inverse.equals(@bottom(), @top()) }
 
   if @is_zero() { return none }
+  proof divisors.coprime_in_any_order_or_sign(@top(), @bottom())
   Rational {
     numerator: Integer.from_sign_and_magnitude(@numerator.negative, @denominator),
     denominator: @numerator.magnitude,
@@ -82,7 +113,7 @@ pub fn Rational.pow(self, exponent: Size) -> Rational {
   claim result.top() == big.power(@top(), exponent)
   claim result.bottom() == big.power(@bottom(), exponent)
 
-  // Powers of numbers that share no factor don't share one either.
+  proof divisors.powers_stay_coprime(@top(), @bottom(), exponent)
   Rational { numerator: @numerator.pow(exponent), denominator: @denominator.pow(exponent) }
 }
 
@@ -97,18 +128,25 @@ fn in_lowest_terms(numerator: Integer, denominator: Nat) -> Rational {
   claim result.equals(numerator.value(), denominator.value())
 
   common = gcd(numerator.magnitude, denominator)
-  magnitude = divide_exactly(numerator.magnitude, common)
+  proof divisors.gcd_divides_both(numerator.magnitude.value(), denominator.value())
+  top = divide_exactly(numerator.magnitude, common)
+  bottom = divide_exactly(denominator, common)
+  proof divisors.coprime_after_cancelling(
+    numerator.magnitude.value(),
+    denominator.value(),
+    top.value(),
+    bottom.value(),
+  )
+  proof divisors.coprime_in_any_order_or_sign(top.value(), bottom.value())
   Rational {
-    numerator: Integer.from_sign_and_magnitude(numerator.negative, magnitude),
-    denominator: divide_exactly(denominator, common),
+    numerator: Integer.from_sign_and_magnitude(numerator.negative, top),
+    denominator: bottom,
   }
 }
 
-// Checks that the divisor really divides the number.
 fn divide_exactly(number: Nat, divisor: Nat) -> Nat {
-  claim divisor.value() > 0 and result.value() * divisor.value() == number.value()
+  proved require divisor.value() > 0 and number.value() % divisor.value() == 0
+  claim result.value() * divisor.value() == number.value()
 
-  division = number.div_rem(divisor) else panic("a greatest common divisor is zero")
-  if not division.remainder.is_zero() { panic("a greatest common divisor leaves a remainder") }
-  division.quotient
+  (number.div_rem(divisor) else panic("the divisor isn't zero")).quotient
 }
