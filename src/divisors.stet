@@ -158,6 +158,8 @@ pub proof fn cancel(a: Int, b: Int, factor: Int) {
   claim a == b
 }
 
+pub proof fn zero_product(a: Int, b: Int) { claim (a * b == 0) == (a == 0 or b == 0) }
+
 proof fn coprime_to_product(a: Int, b: Int, c: Int) {
   require are_coprime(a, b), are_coprime(a, c)
   claim are_coprime(a, b * c)
