@@ -1,4 +1,7 @@
 // Polynomials with rational coefficients, in any number of variables.
+part proofs/polynomial
+
+import ./fraction { Fraction, whole }
 import ./rational { Rational }
 
 // The exponent of each variable, in the order that the variables were declared. Zeros at the end
@@ -14,6 +17,39 @@ pub type Polynomial { pub readonly terms: List<Term> }
     every j in 0..i { @terms[i].monomial < @terms[j].monomial }
   }
 
+// A polynomial is what its coefficients are, and each operation's claim gives all of them.
+pub spec fn Polynomial.coefficient(self, monomial: Monomial) -> Fraction {
+  opaque
+
+  claim result.is_reduced()
+  claim every term in @terms {
+    if term.monomial == monomial { result == term.coefficient.value() }
+  }
+
+  claim result == whole(0) or any term in @terms { term.monomial == monomial }
+
+  term = @terms.first_where(each => each.monomial == monomial) else return whole(0)
+  term.coefficient.value()
+}
+
+// Says that the polynomial has no other term. It has none at all if `value` is zero.
+pub spec fn Polynomial.is_just(self, value: Fraction, monomial: Monomial) -> Bool {
+  every other: Monomial {
+    @coefficient(other) == if other == monomial { value } else { whole(0) }
+  }
+}
+
+// Equal polynomials are stored alike, however they were worked out.
+pub proof fn same_coefficients_make_the_same_polynomial(a: Polynomial, b: Polynomial) {
+  require every monomial: Monomial { a.coefficient(monomial) == b.coefficient(monomial) }
+  claim a == b
+
+  prove every term in a.terms { b.terms.has(term) } by { coefficient_finds_the_term(b, a, term) }
+  prove every term in b.terms { a.terms.has(term) } by { coefficient_finds_the_term(a, b, term) }
+
+  same_terms_make_the_same_polynomial(a, b)
+}
+
 // The order in which terms were written leaves no trace.
 pub proof fn same_terms_make_the_same_polynomial(a: Polynomial, b: Polynomial) {
   require every term in a.terms { b.terms.has(term) }
@@ -25,22 +61,39 @@ pub proof fn same_terms_make_the_same_polynomial(a: Polynomial, b: Polynomial) {
 
 pub data ExponentTooLarge {}
 
-pub fn Polynomial.constant(take number: Rational) -> Polynomial { Polynomial.single([], number) }
+pub fn Polynomial.constant(take number: Rational) -> Polynomial {
+  claim result.is_just((old number).value(), [])
+
+  Polynomial.single([], number)
+}
 
 // Returns the variable that was declared at this index.
 pub fn Polynomial.variable(index: Size) -> Polynomial {
+  claim result.terms is [term]
+    and term.coefficient.value() == whole(1)
+    and term.monomial.size == index + 1
+    and every at, exponent in term.monomial {
+      exponent == if at == index { 1 } else { 0 }
+    }
+
   var monomial = List<Size>.filled(index, 0)
   monomial.push(1)
   Polynomial.single(monomial, Rational.from_int(1))
 }
 
 fn Polynomial.single(take monomial: Monomial, take coefficient: Rational) -> Polynomial {
+  claim result.is_just((old coefficient).value(), old monomial)
+
+  proof fraction.zero_and_one(coefficient.value())
   if coefficient.is_zero() { return Polynomial { terms: [] } }
   Polynomial { terms: [Term { monomial, coefficient }] }
 }
 
 // Returns none if the polynomial has a variable in it.
 pub fn Polynomial.to_constant(self) -> Rational? {
+  claim (result is none) == any term in @terms { not term.monomial.is_empty() }
+  claim if result is some(number) { @is_just(number.value(), []) }
+
   match @terms {
     [] => Rational.from_int(0)
     [term] if term.monomial.is_empty() => term.coefficient
@@ -49,6 +102,10 @@ pub fn Polynomial.to_constant(self) -> Rational? {
 }
 
 pub fn Polynomial.neg(self) -> Polynomial {
+  claim every monomial: Monomial {
+    result.coefficient(monomial) == @coefficient(monomial).negated()
+  }
+
   Polynomial { terms: @terms.map(term => Term { ..term, coefficient: term.coefficient.neg() }) }
 }
 
@@ -90,13 +147,54 @@ fn checked_exponent(exponent: i128) -> Size { Size.of(exponent) else fail Expone
 // A running total that collects like terms, and only sorts them at the end.
 pub type Sum { coefficients: Map<Monomial, Rational> }
 
-pub fn Sum.new() -> Sum { Sum { coefficients: Map() } }
+pub spec fn Sum.coefficient(self, monomial: Monomial) -> Fraction {
+  claim result.is_reduced()
+
+  if @coefficients.get(monomial) is some(number) { number.value() } else { whole(0) }
+}
+
+pub fn Sum.new() -> Sum {
+  claim every monomial: Monomial { result.coefficient(monomial) == whole(0) }
+
+  Sum { coefficients: Map() }
+}
 
 pub fn Sum.add(edit self, addend: Polynomial) {
-  for term in addend.terms { @add_term(term.monomial, term.coefficient) }
+  claim every monomial: Monomial {
+    @coefficient(monomial) == (old self).coefficient(monomial).plus(addend.coefficient(monomial))
+  }
+
+  for index, term in addend.terms {
+    invariant every monomial: Monomial {
+      @coefficient(monomial)
+        == if any at in 0..index { addend.terms[at].monomial == monomial } {
+          (old self).coefficient(monomial).plus(addend.coefficient(monomial))
+        } else {
+          (old self).coefficient(monomial)
+        }
+    }
+
+    @add_term(term.monomial, term.coefficient)
+  }
+
+  prove every monomial: Monomial {
+    (old self).coefficient(monomial).plus(whole(0)) == (old self).coefficient(monomial)
+  } by {
+    fraction.zero_and_one((old self).coefficient(monomial))
+  }
 }
 
 fn Sum.add_term(edit self, take monomial: Monomial, take coefficient: Rational) {
+  claim every other: Monomial {
+    @coefficient(other)
+      == if other == old monomial {
+        (old self).coefficient(other).plus((old coefficient).value())
+      } else {
+        (old self).coefficient(other)
+      }
+  }
+
+  proof fraction.zero_and_one(coefficient.value())
   if edit @coefficients.get(monomial) is some(so_far) {
     so_far = so_far.add(coefficient)
   } else {
@@ -105,6 +203,26 @@ fn Sum.add_term(edit self, take monomial: Monomial, take coefficient: Rational) 
 }
 
 pub fn Sum.total(self) -> Polynomial {
+  claim every monomial: Monomial { result.coefficient(monomial) == @coefficient(monomial) }
+
+  total = Polynomial { terms: sorted(@nonzero_terms()) }
+  prove every monomial: Monomial { total.coefficient(monomial) == @coefficient(monomial) } by {
+    fraction.zero_and_one(@coefficient(monomial))
+  }
+
+  total
+}
+
+fn Sum.nonzero_terms(self) -> List<Term> {
+  claim has_no_like_terms(result)
+  claim every term in result {
+    term.coefficient.top() != 0 and @coefficients.get(term.monomial) == term.coefficient
+  }
+
+  claim every monomial, coefficient in @coefficients {
+    coefficient.top() == 0 or result.has(Term { monomial, coefficient })
+  }
+
   var terms = List<Term>()
   for monomial, coefficient in @coefficients {
     invariant every term in terms { term.coefficient.top() != 0 and not _rest.has(term.monomial) }
@@ -112,9 +230,19 @@ pub fn Sum.total(self) -> Polynomial {
     if not coefficient.is_zero() { terms.push(Term { monomial, coefficient }) }
   }
 
+  terms
+}
+
+fn sorted(take terms: List<Term>) -> List<Term> {
+  proved require has_no_like_terms(terms)
+  claim is_permutation(result, old terms)
+  claim every i in 0..result.size {
+    every j in 0..i { result[i].monomial < result[j].monomial }
+  }
+
   terms.sort_with((left, right) => right.monomial < left.monomial)
-  prove has_no_like_terms(terms)  // The monomials were keys, so the order is strict.
-  Polynomial { terms }
+  prove has_no_like_terms(terms)  // So the order is strict.
+  terms
 }
 
 spec fn has_no_like_terms(terms: [Term]) -> Bool {

@@ -1,6 +1,7 @@
 // Fractions of any size.
 import big { Integer, Nat }
 import ./divisors { are_coprime }
+import ./fraction { Fraction }
 import ./gcd { gcd }
 
 // A fraction in lowest terms, with its sign in the numerator, so `==` compares values.
@@ -10,6 +11,12 @@ pub type Rational { pub readonly numerator: Integer, pub readonly denominator: N
 
 pub spec fn Rational.top(self) -> Int { @numerator.value() }
 pub spec fn Rational.bottom(self) -> Int { @denominator.value() }
+
+pub spec fn Rational.value(self) -> Fraction {
+  claim result.is_reduced()
+
+  Fraction { top: @top(), bottom: @bottom() }
+}
 
 // Says that this fraction has the value `top / bottom`.
 pub spec fn Rational.equals(self, top: Int, bottom: Int) -> Bool {
@@ -69,6 +76,7 @@ pub fn Rational.is_one(self) -> Bool {
 
 pub fn Rational.neg(self) -> Rational {
   claim result.equals(-@top(), @bottom())
+  claim result.value() == @value().negated()
 
   proof divisors.coprime_in_any_order_or_sign(@top(), @bottom())
   Rational { numerator: @numerator.neg(), denominator: @denominator }
@@ -82,6 +90,9 @@ pub fn Rational.abs(self) -> Rational {
 
 pub fn Rational.add(self, other: Rational) -> Rational {
   claim result.equals(@top() * other.bottom() + other.top() * @bottom(), @bottom() * other.bottom())
+  claim result.value() == @value().plus(other.value()) by {
+    fraction.is_the_sum(result.value(), @value(), other.value())
+  }
 
   if @is_whole() and other.is_whole() { return Rational.whole(@numerator.add(other.numerator)) }
   sum = scaled(@numerator, other.denominator).add(scaled(other.numerator, @denominator))
@@ -90,6 +101,9 @@ pub fn Rational.add(self, other: Rational) -> Rational {
 
 pub fn Rational.mul(self, other: Rational) -> Rational {
   claim result.equals(@top() * other.top(), @bottom() * other.bottom())
+  claim result.value() == @value().times(other.value()) by {
+    fraction.is_the_product(result.value(), @value(), other.value())
+  }
 
   product = @numerator.mul(other.numerator)
   if @is_whole() and other.is_whole() { return Rational.whole(product) }
@@ -112,6 +126,9 @@ pub fn Rational.inverse(self) -> Rational? {
 pub fn Rational.pow(self, exponent: Size) -> Rational {
   claim result.top() == big.power(@top(), exponent)
   claim result.bottom() == big.power(@bottom(), exponent)
+  claim result.value() == @value().power(exponent) by {
+    fraction.power_raises_both_parts(@value(), exponent)
+  }
 
   proof divisors.powers_stay_coprime(@top(), @bottom(), exponent)
   Rational { numerator: @numerator.pow(exponent), denominator: @denominator.pow(exponent) }
