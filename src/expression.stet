@@ -2,8 +2,9 @@
 import big
 import system
 import ./cursor { Cursor, Rejection }
+import ./monomials { ExponentTooLarge }
 import ./names
-import ./polynomial { ExponentTooLarge, Polynomial, Sum }
+import ./polynomial { Polynomial, Sum }
 import ./rational { Rational }
 import ./template { Mark }
 

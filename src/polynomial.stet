@@ -2,11 +2,8 @@
 part proofs/polynomial
 
 import ./fraction { Fraction, whole }
+import ./monomials { Monomial, quotient }
 import ./rational { Rational }
-
-// The exponent of each variable, in the order that the variables were declared. Zeros at the end
-// are left out, so a constant has none and each monomial has only one spelling.
-pub type Monomial = List<Size> where it.is_empty() or it[it.size - 1] > 0
 
 pub data Term { monomial: Monomial, coefficient: Rational }
 
@@ -59,8 +56,6 @@ pub proof fn same_terms_make_the_same_polynomial(a: Polynomial, b: Polynomial) {
   same_members_sorted(a.terms, b.terms, (left, right) => right.monomial < left.monomial)
 }
 
-pub data ExponentTooLarge {}
-
 pub fn Polynomial.constant(take number: Rational) -> Polynomial {
   claim result.is_just((old number).value(), [])
 
@@ -109,40 +104,98 @@ pub fn Polynomial.neg(self) -> Polynomial {
   Polynomial { terms: @terms.map(term => Term { ..term, coefficient: term.coefficient.neg() }) }
 }
 
+// The coefficient of `monomial` when these terms multiply `other`. Each contributes its own
+// coefficient times the one that `other` has for the rest of the monomial.
+pub spec fn product_coefficient(terms: [Term], other: Polynomial, monomial: Monomial) -> Fraction {
+  last = terms.last() else return whole(0)
+  earlier = product_coefficient(terms[..terms.size - 1], other, monomial)
+  rest = quotient(monomial, last.monomial) else return earlier
+  earlier.plus(last.coefficient.value().times(other.coefficient(rest)))
+}
+
 pub fn Polynomial.mul(self, other: Polynomial) -> Polynomial {
-  var product = Sum.new()
-  for left in @terms {
-    for right in other.terms {
-      monomial = multiply_monomials(left.monomial, right.monomial)
-      product.add_term(monomial, left.coefficient.mul(right.coefficient))
+  claim fails == any left in @terms {
+    any right in other.terms {
+      monomials.is_product_too_large(left.monomial, right.monomial)
     }
+  }
+
+  claim if succeeds {
+    every monomial: Monomial {
+      result.coefficient(monomial) == product_coefficient(@terms, other, monomial)
+    }
+  }
+
+  var product = Sum.new()
+  for index, term in @terms {
+    invariant every monomial: Monomial {
+      product.coefficient(monomial) == product_coefficient(@terms[..index], other, monomial)
+    }
+
+    product.add_multiple(term, other)
   }
 
   product.total()
 }
 
+// The zeroth power is 1, and each other one is the base times the one before.
+pub spec fn Polynomial.power_coefficient(self, exponent: Int, monomial: Monomial) -> Fraction {
+  @part_of_power(@terms.size, exponent, monomial)
+}
+
+// What the first `count` terms contribute to that product, as in `product_coefficient`.
+pub spec fn Polynomial.part_of_power(
+  self,
+  count: Int,
+  exponent: Int,
+  monomial: Monomial,
+) -> Fraction {
+  decreases (exponent, count)
+
+  if exponent <= 0 {
+    return whole(if monomial.is_empty() { 1 } else { 0 })
+  }
+
+  last = @terms.get(count - 1) else return whole(0)
+  earlier = @part_of_power(count - 1, exponent, monomial)
+  rest = quotient(monomial, last.monomial) else return earlier
+  earlier.plus(last.coefficient.value().times(@part_of_power(@terms.size, exponent - 1, rest)))
+}
+
+pub spec fn Polynomial.is_power_of(self, base: Polynomial, exponent: Int) -> Bool {
+  every monomial: Monomial {
+    @coefficient(monomial) == base.power_coefficient(exponent, monomial)
+  }
+}
+
 pub fn Polynomial.pow(self, exponent: Size) -> Polynomial {
-  if exponent == 0 { return Polynomial.constant(Rational.from_int(1)) }
-  if @terms.is_empty() { return self }
-  if @terms is [term] {
-    monomial = term.monomial.map(each => checked_exponent(i128(each) * exponent))
-    return Polynomial.single(monomial, term.coefficient.pow(exponent))
+  claim if succeeds { result.is_power_of(self, exponent) }
+
+  if exponent > 0 and @terms.is_empty() { return self }
+  if exponent > 0 and @terms is [term] {
+    monomial = monomials.raise(term.monomial, exponent)
+    spec raised = monomial
+    power = Polynomial.single(monomial, term.coefficient.pow(exponent))
+    proof raising_one_term(self, exponent, raised, power)
+    return power
   }
 
   // With several variables, multiplying by the short base each time is less work than squaring.
-  var power = self
-  for _ in 1..exponent { power = power.mul(self) }
+  var power = Polynomial.constant(Rational.from_int(1))
+  for done in 0..exponent {
+    invariant power.is_power_of(self, done)
+
+    spec before = power
+    power = @mul(power)
+    prove every monomial: Monomial {
+      power.coefficient(monomial) == @power_coefficient(done + 1, monomial)
+    } by {
+      one_more_factor(self, before, @terms.size, done, monomial)
+    }
+  }
+
   power
 }
-
-fn multiply_monomials(left: [Size], right: [Size]) -> Monomial {
-  if left.size < right.size { return multiply_monomials(right, left) }
-  var product = copy left
-  for index, exponent in right { product[index] = checked_exponent(left[index] + exponent) }
-  product
-}
-
-fn checked_exponent(exponent: i128) -> Size { Size.of(exponent) else fail ExponentTooLarge {} }
 
 // A running total that collects like terms, and only sorts them at the end.
 pub type Sum { coefficients: Map<Monomial, Rational> }
@@ -182,6 +235,52 @@ pub fn Sum.add(edit self, addend: Polynomial) {
   } by {
     fraction.zero_and_one((old self).coefficient(monomial))
   }
+}
+
+fn Sum.add_multiple(edit self, factor: Term, polynomial: Polynomial) {
+  claim fails == any term in polynomial.terms {
+    monomials.is_product_too_large(factor.monomial, term.monomial)
+  }
+
+  claim if succeeds {
+    every monomial: Monomial {
+      @coefficient(monomial) == (old self).with_multiple(factor, polynomial, monomial)
+    }
+  }
+
+  for index, term in polynomial.terms {
+    invariant every monomial: Monomial {
+      @coefficient(monomial)
+        == if any at in 0..index {
+          quotient(monomial, factor.monomial) == polynomial.terms[at].monomial
+        } {
+          (old self).with_multiple(factor, polynomial, monomial)
+        } else {
+          (old self).coefficient(monomial)
+        }
+    }
+
+    product = monomials.multiply(factor.monomial, term.monomial)
+    proof monomials.only_the_product_has_this_quotient(product, factor.monomial, term.monomial)
+    @add_term(product, factor.coefficient.mul(term.coefficient))
+  }
+
+  proof fraction.zero_and_one(factor.coefficient.value())
+  prove every monomial: Monomial {
+    (old self).coefficient(monomial).plus(whole(0)) == (old self).coefficient(monomial)
+  } by {
+    fraction.zero_and_one((old self).coefficient(monomial))
+  }
+}
+
+spec fn Sum.with_multiple(
+  self,
+  factor: Term,
+  polynomial: Polynomial,
+  monomial: Monomial,
+) -> Fraction {
+  rest = quotient(monomial, factor.monomial) else return @coefficient(monomial)
+  @coefficient(monomial).plus(factor.coefficient.value().times(polynomial.coefficient(rest)))
 }
 
 fn Sum.add_term(edit self, take monomial: Monomial, take coefficient: Rational) {

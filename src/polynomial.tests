@@ -1,4 +1,5 @@
 import random
+import ./monomials { ExponentTooLarge }
 
 type Degree = Int where 0 <= it <= 3
 type Small = Int where -4 <= it <= 4
