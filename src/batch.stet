@@ -10,7 +10,7 @@ import ./writer
 pub type Batch {
   shape: Shape,
   target: Dialect,
-  catalog: Catalog = Catalog.new(),
+  pub readonly catalog: Catalog = Catalog.new(),
   // A message for each entry that was rejected.
   pub readonly rejections: List<Text> = [],
 }
@@ -50,28 +50,11 @@ fn Batch.add_entry(edit self, edit input: Cursor, place: Place) {
 // Returns the translation, unless an entry was rejected: part of a table could pass for all of it.
 pub fn Batch.output(self, drops_duplicates: Bool) -> Text? {
   claim (result is none) == (@rejections.size > 0)
-
-  if not @rejections.is_empty() { return none }
-  var output = ""
-  for index, entry in @catalog.entries {
-    if entry.first == index or not drops_duplicates { output.add(entry.text) }
+  claim if result is some(text) {
+    text.bytes == @catalog.text_up_to(@catalog.entries.size, drops_duplicates)
   }
 
-  output
-}
-
-// Returns a message for each entry that has the same value as an earlier one.
-pub fn Batch.duplicates(self) -> List<Text> {
-  var messages = List<Text>()
-  for index, entry in @catalog.entries {
-    if entry.first == index { continue }
-    original = @catalog.entries[entry.first].place
-    messages.push(
-      "{entry.place.file}:{entry.place.line}: duplicate of {original.file}:{original.line}"
-    )
-  }
-
-  messages
+  if @rejections.is_empty() { @catalog.text(drops_duplicates) } else { none }
 }
 
 type Source { name: Str, lines: scan.LineIndex }

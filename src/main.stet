@@ -86,18 +86,28 @@ fn report_error(exit_code: u8, message: Str) -> u8 {
   io.report(exit_code, "mathtrans: {system.unquoted_line(message)}")
 }
 
-fn main() -> u8 {
-  options = cli.read<Options>("mathtrans") catch e { return cli.report(e) }
-  batch = translate(options) catch e {
-    return match e {
-      SetupError(mistake) => report_error(2, mistake.message)
-      io.Error(reason) => report_error(2, reason.unquoted())
-    }
+fn log_each(messages: [Text]) {
+  claim Log.line.calls.size == messages.size
+  claim before Log.line(line) { line == system.unquoted_line(messages[Log.line.calls.size]) }
+
+  for message in messages { Log.line(system.unquoted_line(message)) }
+}
+
+// Returns the exit code.
+fn print_results(batch: Batch, drops_duplicates: Bool) -> u8 {
+  claim if result == 0 {
+    io.printed() == batch.catalog.text_up_to(batch.catalog.entries.size, drops_duplicates)
   }
 
-  for message in batch.duplicates() { Log.line(system.unquoted_line(message)) }
-  output = batch.output(drops_duplicates: options.unique) else {
-    for message in batch.rejections { Log.line(system.unquoted_line(message)) }
+  claim any log_each(messages) returned _ { messages == batch.catalog.duplicates() }
+  claim (result == 1) == (batch.rejections.size > 0)
+  claim if batch.rejections.size > 0 {
+    io.printed() == "" and any log_each(messages) returned _ { messages == batch.rejections }
+  }
+
+  log_each(batch.catalog.duplicates())
+  output = batch.output(drops_duplicates) else {
+    log_each(batch.rejections)
     count = batch.rejections.size.with_noun("entry", "entries")
     return report_error(1, "rejected {count}, so nothing was printed")
   }
@@ -107,4 +117,16 @@ fn main() -> u8 {
   }
 
   0
+}
+
+fn main() -> u8 {
+  options = cli.read<Options>("mathtrans") catch e { return cli.report(e) }
+  batch = translate(options) catch e {
+    return match e {
+      SetupError(mistake) => report_error(2, mistake.message)
+      io.Error(reason) => report_error(2, reason.unquoted())
+    }
+  }
+
+  print_results(batch, drops_duplicates: options.unique)
 }
