@@ -116,7 +116,8 @@ test "matches a plain model" (curves: [Curve; 3], submissions: [Submission], tar
   for index, each in submissions {
     curve = curves[each.choice - 1]
     text = submitted(curve, each.system, each.scale)
-    batch.add_table("file{index}", text, helpers.dialect_from(each.system.name))
+    dialect = helpers.dialect_from(each.system.name)
+    batch.add_table(Source { name: "file{index}", text, dialect })
 
     line = normalized(curve, target)
     if lines.find(line) is some(first) {
@@ -146,6 +147,7 @@ test "damaged input is printed or rejected, and never ignored" (
   if new_byte is some(byte) { bytes[index] = byte } else { bytes.truncate(index) }
 
   var batch = Batch(shapes.parse(curve_shape), helpers.dialect_from("sage"))
-  batch.add_table("file", bytes.utf8() else panic("it's ASCII"), helpers.dialect_from(system.name))
+  text = bytes.utf8() else panic("it's ASCII")
+  batch.add_table(Source { name: "file", text, dialect: helpers.dialect_from(system.name) })
   expect batch.output(drops_duplicates: false) != ""
 }

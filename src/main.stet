@@ -2,7 +2,7 @@
 import cli
 import io
 import system
-import ./batch { Batch }
+import ./batch { Batch, Source }
 import ./dialect { Dialect }
 import ./shape { Shape }
 
@@ -76,7 +76,8 @@ fn tables_in(inputs: [Input]) -> List<Table> {
 fn translate(options: Options) -> Batch {
   var batch = Batch(load_shape(options.shape), load_dialect(options.to))
   for each in tables_in(options.inputs) {
-    batch.add_table(each.file?.text() else "stdin", read_text(each.file?.path()), each.dialect)
+    text = read_text(each.file?.path())
+    batch.add_table(Source { name: each.file?.text() else "stdin", text, dialect: each.dialect })
   }
 
   batch

@@ -1,5 +1,6 @@
 // Reads entries. The shape says what comes next, so brackets never have to be guessed at.
 import ./cursor { Cursor, Rejection }
+import ./dialect { Dialect }
 import ./expression
 import ./forms { MatrixForm, PointForm, RecordForm, Series }
 import ./matrix { Matrix }
@@ -14,6 +15,26 @@ import ./value { NamedValue, Value }
 pub fn has_entry(edit input: Cursor) -> Bool {
   input.spans_lines = true
   input.peek() is not none
+}
+
+// Returns where the next entry begins, or none if there's only space and comments after `from`.
+pub fn find_entry(text: Str, dialect: Dialect, from: Size) -> Size? {
+  var input = Cursor { text, dialect, at: from }
+  if has_entry(edit input) { input.at } else { none }
+}
+
+// `end` is where to look for the next entry.
+pub data Found { value: Value, end: Size }
+pub data Skipped { rejection: Rejection, end: Size }
+
+pub fn entry_at(text: Str, dialect: Dialect, start: Size, shape: Shape) -> Found {
+  var input = Cursor { text, dialect, at: start }
+  value = read_entry(edit input, shape) catch rejection {
+    skip_rejected_entry(edit input, start)
+    fail Skipped { rejection, end: input.at }
+  }
+
+  Found { value, end: input.at }
 }
 
 // Reads an entry, along with whatever ends it.
@@ -41,7 +62,7 @@ fn check_not_wrapped(edit input: Cursor) {
 
 // Moves past the rejected entry that began at `start`, to the next line that seems to begin one.
 // A wrong guess only costs a message, since a table with a rejected entry is never printed.
-pub fn skip_rejected_entry(edit input: Cursor, start: Size) {
+fn skip_rejected_entry(edit input: Cursor, start: Size) {
   text = input.text.bytes
   first_line = if text[..start].find_last('\n') is some(newline) { newline + 1 } else { 0 }
   margin = text.skip(first_line, names.indentation) - first_line
