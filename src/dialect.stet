@@ -150,6 +150,9 @@ fn Dialect.operators(self) -> List<Mark> { @times + @divide + @power }
 fn Dialect.check_ends_arithmetic(self, mark: Mark, setting: Setting) {
   for operator in @operators() + [Mark("+"), Mark("-")] {
     rest = mark.text.trim().strip_prefix(operator.text.trim()) else continue
+
+    // A sign never begins a factor that stands beside another, so `->` suits a dialect like that.
+    if operator.is_blank() and rest[0] is '+' | '-' { continue }
     if rest.is_blank() or names.starts_operand(rest.trim()[0]) {
       fail setting.problem("{mark.quoted()} would be read as arithmetic")
     }

@@ -59,4 +59,6 @@ test "a dialect in which data could be misread is refused" {
   expect problem_with("times = _ _\nlist = [_ and _]") == "2: `and` would be read as arithmetic"
   expect problem_with("end = *") == "1: `*` would be read as arithmetic"
   expect problem_with("list = [* _ -> _ *]") == "none"
+  expect problem_with("times = _ _\nlist = [_ -> _]") == "none"
+  expect problem_with("times = _ _\nlist = [_ - _]") == "2: `-` would be read as arithmetic"
 }

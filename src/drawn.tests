@@ -1,0 +1,238 @@
+// Translates drawn data of drawn shapes between drawn notations, and compares with a plain model.
+import random { Rng }
+import ./batch { Batch, Source }
+import ./dialect
+import ./drawing { Brackets, Datum, Kind, Notation, Ratio, Summand, flip, one_of }
+import ./shape
+
+fn printed_ratio(ratio: Ratio, style: Notation) -> Text {
+  if ratio.bottom == 1 { "{ratio.top}" } else { "{ratio.top}{style.divide}{ratio.bottom}" }
+}
+
+fn printed_summand(summand: Summand, style: Notation) -> Text {
+  magnitude = Ratio { ..summand.coefficient, top: summand.coefficient.top.abs() }
+  var factors: List<Text> = summand.powers.map(((name, exponent)) => {
+    if exponent == 1 { name } else { "{name}{style.powers[0]}{exponent}" }
+  })
+
+  if factors.is_empty() or magnitude.top != magnitude.bottom {
+    factors.insert(0, printed_ratio(magnitude, style))
+  }
+
+  (if summand.coefficient.top < 0 { "-" } else { "" }) + factors.join(style.times)
+}
+
+fn printed(datum: Datum, style: Notation) -> Text {
+  match datum {
+    :number(ratio) => printed_ratio(ratio, style)
+    :polynomial([]) => "0"
+    :polynomial(summands) => {
+      summands.map(each => printed_summand(each, style)).join(" + ").replace("+ -", "- ")
+    }
+    :list(items) => style.lists[0].around(items.map(item => printed(item, style)))
+    :record(fields) => style.record.around(fields.map(((name, field)) => {
+      if style.assign is some(assign) {
+        name + assign + printed(field, style)
+      } else {
+        printed(field, style)
+      }
+    }))
+    :matrix([]) => drawing.empty_matrix
+    :matrix(rows) => {
+      lines = rows.map(row => row.map(cell => printed(cell, style)).join(style.matrix.separator))
+      style.matrix.around([lines.join(style.row_separator)])
+    }
+    :point(at) => {
+      coordinates = at.map(each => printed_ratio(each, style))
+      if style.infinity is some(mark) and coordinates == ["0", "1", "0"] { return mark }
+      if style.affine is some(form) and at[2].top == 1 { return form.around(coordinates[..2]) }
+      style.projective.around(coordinates)
+    }
+  }
+}
+
+// Writes data as a careless person might: nothing reduced or sorted, and spaced in any way.
+type Contributor { rng: Rng, style: read Notation, may_break_lines: Bool }
+
+fn Contributor.gap(edit self) -> Text {
+  var gaps: List<Text> = ["", "", "", " \t"]
+  if @may_break_lines { gaps.append(["\n", "\r\n  "]) }
+  if @style.continuation is some(symbol) { gaps.push(" {symbol}\n ") }
+  for (open, close) in @style.comments {
+    if close is some(mark) { gaps.push(" {open} 7, 8 {mark} ") }
+    if close is none and @may_break_lines { gaps.push(" {open} 7, 8\n") }
+  }
+
+  one_of(edit @rng, gaps)
+}
+
+fn Contributor.joined(edit self, items: [Text], separator: Str) -> Text {
+  items.join("{@gap()}{separator}{@gap()}")
+}
+
+fn Contributor.bracketed(edit self, form: Brackets, items: [Text]) -> Text {
+  form.around([@gap() + @joined(items, form.separator) + @gap()])
+}
+
+// Sometimes continues the number on the next line, before its last digit.
+fn Contributor.wrapped(edit self, number: Str) -> Text {
+  last = number.size - 1
+  symbol = @style.continuation else return number
+  if last == 0 or number[last - 1] == '-' or flip(edit @rng) { return number }
+  "{number[..last]}{symbol}\n{number[last..]}"
+}
+
+fn Contributor.ratio(edit self, ratio: Ratio) -> Text {
+  scale = one_of(edit @rng, [1, -1, 6, -35])
+  parts = [ratio.top, ratio.bottom].map(part => @wrapped("{part * scale}"))
+  @joined(parts, @style.divide)
+}
+
+fn Contributor.summand(edit self, summand: Summand) -> Text {
+  var factors: List<Text> = ["({@ratio(summand.coefficient)})"]
+  for (name, exponent) in summand.powers {
+    if flip(edit @rng) {
+      factors.grow_by(exponent, name)
+    } else {
+      factors.push(@joined([name, "{exponent}"], one_of(edit @rng, @style.powers)))
+    }
+  }
+
+  @rng.shuffle(edit factors)
+  @joined(factors, @style.times)
+}
+
+fn Contributor.point(edit self, at: [Ratio; 3]) -> Text {
+  if flip(edit @rng) {
+    if @style.infinity is some(mark) and at.map(each => each.top) == [0, 1, 0] { return mark }
+    if @style.affine is some(form) and at[2].top == 1 {
+      return @bracketed(form, at[..2].map(each => @ratio(each)))
+    }
+  }
+
+  (top, bottom) = one_of(edit @rng, [(1, 1), (-2, 3), (77, 1)])
+  scaled = at.map(each => Ratio { top: each.top * top, bottom: each.bottom * bottom })
+  coordinates = scaled.map(each => @ratio(each))
+  @bracketed(@style.projective, coordinates)
+}
+
+fn Contributor.datum(edit self, datum: Datum) -> Text {
+  match datum {
+    :number(ratio) => @ratio(ratio)
+    :polynomial(summands) => {
+      var terms = summands.map(each => @summand(each))
+      terms.push("3 - 3")
+      @rng.shuffle(edit terms)
+      @joined(terms, " + ")
+    }
+    :list(items) => @bracketed(one_of(edit @rng, @style.lists), items.map(item => @datum(item)))
+    :record(fields) => {
+      var values = fields.map(((name, field)) => {
+        if @style.assign is some(assign) {
+          @joined([name, @datum(field)], assign)
+        } else {
+          @datum(field)
+        }
+      })
+
+      if @style.assign is not none { @rng.shuffle(edit values) }
+      @bracketed(@style.record, values)
+    }
+    :matrix([]) => drawing.empty_matrix
+    :matrix(rows) => {
+      lines = rows.map(row => @joined(row.map(cell => @datum(cell)), @style.matrix.separator))
+      inside = @joined(lines, @style.row_separator)
+      @bracketed(@style.matrix, [inside])
+    }
+    :point(at) => @point(at)
+  }
+}
+
+// A table's text, and the line on which each entry begins.
+data Submission { text: Text, lines: List<Int> }
+
+fn submitted(seed: u64, entries: [Datum], kind: Kind, style: Notation) -> Submission {
+  is_bare = style.end is none and kind is :integer | :rational | :polynomial(_)
+  var author = Contributor { rng: random.new(seed), style, may_break_lines: not is_bare }
+  var text = "", lines = List<Int>()
+  for datum in entries {
+    text.add(author.gap())
+    lines.push(1 + text.count("\n"))
+    text.add(author.datum(datum))
+    text.add(if style.end is some(end) { "{author.gap()}{end} " } else { "\n" })
+  }
+
+  Submission { text, lines }
+}
+
+fn printed_table(entries: [Datum], style: Notation) -> Text {
+  entries.map(datum => "{printed(datum, style)}{style.end else ""}\n").join("")
+}
+
+// If anything's rejected, this shows what it was.
+fn outcome(batch: Batch, drops_duplicates: Bool) -> Text {
+  batch.output(drops_duplicates) else "rejected: {batch.rejections}"
+}
+
+test "drawn shapes and notations match a plain model" (seed: u64) {
+  var rng = random.new(seed)
+  kind = drawing.draw_kind(edit rng, 3)
+  target = drawing.draw_notation(edit rng)
+  var batch = Batch(shape.parse(kind.declaration()), dialect.parse(target.description()))
+
+  // With only three values to choose from, most tables have duplicates.
+  choices = drawing.draw_data(edit rng, kind, 3)
+  var all = List<Datum>(), places = List<Text>()
+  for name in ["a", "b"] {
+    style = drawing.draw_notation(edit rng)
+    entries = List.filled_by(rng.below(4), _ => one_of(edit rng, choices))
+    file = submitted(seed, entries, kind, style)
+    batch.add_table(Source { name, text: file.text, dialect: dialect.parse(style.description()) })
+    all.append(entries)
+    places.append(file.lines.map(line => "{name}:{line}"))
+  }
+
+  var distinct = List<Datum>(), duplicates = List<Text>()
+  for index, datum in all {
+    distinct.push_unique(datum)
+    if all[..index].find(datum) is some(first) {
+      duplicates.push("{places[index]}: duplicate of {places[first]}")
+    }
+  }
+
+  expect outcome(batch, drops_duplicates: false) == printed_table(all, target)
+  expect outcome(batch, drops_duplicates: true) == printed_table(distinct, target)
+  expect batch.catalog.duplicates() == duplicates
+}
+
+// Returns a batch that has read the table, and prints in the same notation.
+fn reprinted(text: Str, kind: Kind, style: Notation) -> Batch {
+  notation = dialect.parse(style.description())
+  var batch = Batch(shape.parse(kind.declaration()), notation)
+  batch.add_table(Source { name: "a", text, dialect: notation })
+  batch
+}
+
+// The program reads each line back alone, so this checks that no line runs into the next.
+test "a printed table reads back as itself" (seed: u64) {
+  var rng = random.new(seed)
+  kind = drawing.draw_kind(edit rng, 2)
+  style = drawing.draw_notation(edit rng)
+  text = printed_table(drawing.draw_data(edit rng, kind, 4), style)
+  expect outcome(reprinted(text, kind, style), drops_duplicates: false) == text
+}
+
+test "uneven rows are rejected in any notation" (seed: u64) {
+  var rng = random.new(seed)
+  cell = drawing.draw_kind(edit rng, 0)
+  lengths = List.filled_by(2 + rng.below(2), _ => 1 + rng.below(2))
+  matrix = Datum.matrix(lengths.map(length => drawing.draw_data(edit rng, cell, length)))
+  kind = Kind.list(:matrix(cell, none), none)
+  style = drawing.draw_notation(edit rng)
+  batch = reprinted(submitted(seed, [:list([matrix])], kind, style).text, kind, style)
+  if lengths.min() == lengths.max() {
+    expect outcome(batch, drops_duplicates: false) == printed_table([:list([matrix])], style)
+  } else {
+    expect batch.rejections.first() is some(message) and message.contains("has uneven rows")
+  }
+}
