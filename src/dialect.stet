@@ -13,6 +13,7 @@ pub type Dialect {
   pub readonly times: List<Mark> = [],
   pub readonly divide: List<Mark> = [],
   pub readonly power: List<Mark> = [],
+  // The longest opening comes first, so that `#=` isn't taken for `#`.
   pub readonly comments: List<Comment> = [],
   // What ends an entry. If it's none, the end of the line does.
   pub readonly end: Mark? = none,
@@ -52,6 +53,7 @@ pub fn parse(description: Str) -> Dialect {
   if dialect.times.is_empty() { dialect.times.push(Mark("*")) }
   if dialect.divide.is_empty() { dialect.divide.push(Mark("/")) }
   if dialect.power.is_empty() { dialect.power.push(Mark("^")) }
+  dialect.comments.sort_by(comment => -comment.open.size)
   for setting in settings { dialect.check_for_clashes(setting) }
   dialect
 }
@@ -124,14 +126,16 @@ fn is_symbol(text: Str) -> Bool {
 // Refuses a setting under which data could be misread without any error, as `1//2` would be if
 // `//` began a comment too.
 fn Dialect.check_for_clashes(self, setting: Setting) {
-  if setting.key is :comment { return }
+  Template { holes, marks } = Template(setting.example)
+  if setting.key is :comment { return @check_comment(marks[0], setting) }
   for comment in @comments {
     if setting.example.contains(comment.open) {
       fail setting.problem("`{comment.open}` would begin a comment")
     }
   }
 
-  Template { holes, marks } = Template(setting.example)
+  // The operators are checked at the continuation's own line, since a default has none.
+  @check_joins_no_lines(if setting.key is :continuation { @operators() } else { marks }, setting)
   match setting.key {
     :times | :divide | :power => if @operators().count(each => each.tokens == marks[1].tokens) > 1 {
       fail setting.problem("{marks[1].quoted()} is already an operator")
@@ -145,6 +149,31 @@ fn Dialect.check_for_clashes(self, setting: Setting) {
 }
 
 fn Dialect.operators(self) -> List<Mark> { @times + @divide + @power }
+
+// A comment's opening can't be a number, a sign, a parenthesis, part of an operator or another's.
+fn Dialect.check_comment(self, open: Mark, setting: Setting) {
+  symbol = open.text.trim()
+  is_arithmetic = symbol[0].is_digit()
+    or symbol is "+" | "-" | "(" | ")"
+    or @operators().any(operator => operator.text.contains(symbol))
+
+  if is_arithmetic {
+    fail setting.problem("{open.quoted()} would begin a comment")
+  }
+
+  alike = @comments.filter(comment => comment.open == symbol)
+  if alike.any(comment => comment != alike[0]) {
+    fail setting.problem("{open.quoted()} begins two kinds of comment")
+  }
+}
+
+// At the end of a line, such a mark would vanish, and the numbers around it would run together.
+fn Dialect.check_joins_no_lines(self, marks: [Mark], setting: Setting) {
+  symbol = @continuation else return
+  if marks.first_where(mark => mark.text.trim().ends_with(symbol)) is some(mark) {
+    fail setting.problem("{mark.quoted()} would continue a line")
+  }
+}
 
 // A mark that follows a value mustn't look like more of that value.
 fn Dialect.check_ends_arithmetic(self, mark: Mark, setting: Setting) {

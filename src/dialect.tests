@@ -62,3 +62,23 @@ test "a dialect in which data could be misread is refused" {
   expect problem_with("times = _ _\nlist = [_ -> _]") == "none"
   expect problem_with("times = _ _\nlist = [_ - _]") == "2: `-` would be read as arithmetic"
 }
+
+test "a comment can't swallow arithmetic, even in the default operators" {
+  open = each("/", "*", "^", "+", "-", "(", ")", "0", "1st")
+  expect problem_with("\ncomment = {open} _") == "2: `{open}` would begin a comment"
+  expect problem_with("comment = -- _\ncomment = -* _ *-\ncomment = // _") == "none"
+  expect problem_with("comment = * _\ntimes = _ _") == "none"
+}
+
+test "the continuation can't be a symbol that might end a line anyway" {
+  expect problem_with("continuation = /") == "1: `/` would continue a line"
+  expect problem_with("continuation = ,\nlist = [_, _]") == "2: `,` would continue a line"
+  expect problem_with("continuation = ;\nend = ;") == "2: `;` would continue a line"
+  expect problem_with("continuation = %\ncomment = % _") == "1: `%` would begin a comment"
+  expect problem_with("continuation = \\\nlist = \\left[_, _\\right]") == "none"
+}
+
+test "two kinds of comment can't begin alike" {
+  expect problem_with("comment = # _\ncomment = # _ !") == "1: `#` begins two kinds of comment"
+  expect problem_with("comment = # _\ncomment = # _") == "none"
+}

@@ -160,7 +160,13 @@ pub fn draw_notation(edit rng: Rng) -> Notation {
   row = draw_brackets(edit rng)
   is_nested = flip(edit rng)
   powers: List<List<Text>> = [["^"], ["**", "^"], [" ^^ "]]
-  comments: List<(Text, Text?)> = [("#", none), ("--", none), ("/*", "*/"), ("(*", "*)")]
+  comments: List<(Text, Text?)> = [
+    ("#", none),
+    ("--", none),
+    ("/*", "*/"),
+    ("(*", "*)"),
+    ("#=", "=#"),
+  ]
   Notation {
     lists: List.filled_by(1 + rng.below(2), _ => draw_brackets(edit rng)),
     record: draw_brackets(edit rng),

@@ -236,3 +236,49 @@ test "uneven rows are rejected in any notation" (seed: u64) {
     expect batch.rejections.first() is some(message) and message.contains("has uneven rows")
   }
 }
+
+// Gives a comment or the continuation a symbol that has another job too.
+fn with_clash(edit rng: Rng, take style: Notation) -> Notation {
+  list = style.lists[0]
+  taken: List<Text> = [
+    "+",
+    "-",
+    "(",
+    ")",
+    "3",
+    "*",
+    "/",
+    "^",
+    style.divide,
+    style.powers[0],
+    list.open,
+    list.separator,
+    list.close,
+    style.row_separator,
+    style.end else "#",
+  ]
+  symbol: Text = one_of(edit rng, taken).trim()
+  match rng.below(3) {
+    0 => style.comments.push((symbol, none))
+    1 => style.comments.push((symbol, "!"))
+    else => style.continuation = symbol
+  }
+
+  style
+}
+
+test "a symbol with two jobs is refused, or else does no harm" (seed: u64) {
+  var rng = random.new(seed)
+  kind = drawing.draw_kind(edit rng, 1)
+  entries = drawing.draw_data(edit rng, kind, 4)
+  target = drawing.draw_notation(edit rng)
+  style = with_clash(edit rng, drawing.draw_notation(edit rng))
+  notation = dialect.parse(style.description()) catch _ { return }
+
+  var batch = Batch(shape.parse(kind.declaration()), dialect.parse(target.description()))
+  text = submitted(seed, entries, kind, style).text
+  batch.add_table(Source { name: "a", text, dialect: notation })
+  if batch.output(drops_duplicates: false) is some(output) {
+    expect output == printed_table(entries, target)
+  }
+}

@@ -23,6 +23,11 @@ test "an entry ends with its line, or with the dialect's symbol" {
   expect in_pari("[1] [2]", "list(integer)") == "4: expected the end of the line, but found `[`"
 }
 
+test "if one comment's opening begins another's, the longer wins" {
+  julia = each("comment = # _\ncomment = #= _ =#", "comment = #= _ =#\ncomment = # _")
+  expect in_pari("1 #= one =# + 2 # + 4", "integer", julia) == "3"
+}
+
 test "a wrapped sum isn't taken for two entries" {
   sum = "x^2\n  {each("+ 1", "+1", "- 1")}"
   expect in_pari(sum, "polynomial(x)").starts_with("6: this sign seems to continue the line before")
