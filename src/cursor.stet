@@ -88,7 +88,7 @@ fn Cursor.eat_while(edit self, set: AsciiSet) -> Text {
 fn Cursor.eat_comment(edit self) -> Bool {
   start = @at
   for comment in @dialect.comments {
-    if not @eat_exactly(comment.open) { continue }
+    if not @eat_opening(comment.open) { continue }
     if comment.close is some(close) {
       length = @rest().find_bytes(close) else {
         @at = @text.size
@@ -104,6 +104,12 @@ fn Cursor.eat_comment(edit self) -> Bool {
   }
 
   false
+}
+
+// A word only opens a comment by itself, so `REM` doesn't hide a variable called `REMAINDER`.
+fn Cursor.eat_opening(edit self, open: Str) -> Bool {
+  is_in_longer_word = open[0].is_letter() and @text.skip(@at, names.word_bytes) > @at + open.size
+  not is_in_longer_word and @eat_exactly(open)
 }
 
 fn Cursor.eat_continuation(edit self) -> Bool {

@@ -73,9 +73,17 @@ fn tables_in(inputs: [Input]) -> List<Table> {
   tables
 }
 
+// Whatever followed such a variable would be skipped without a word.
+fn check_hides_no_variable(notation: Dialect, expected: Shape) {
+  if notation.comments.first_where(each => expected.has_variable(each.open)) is some(comment) {
+    fail SetupError { message: "the variable {comment.open} would begin a comment" }
+  }
+}
+
 fn translate(options: Options) -> Batch {
   var batch = Batch(load_shape(options.shape), load_dialect(options.to))
   for each in tables_in(options.inputs) {
+    check_hides_no_variable(each.dialect, batch.shape)
     text = read_text(each.file?.path())
     batch.add_table(Source { name: each.file?.text() else "stdin", text, dialect: each.dialect })
   }

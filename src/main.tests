@@ -92,6 +92,20 @@ test "a mistake in the setup exits with 2" with scenarios {
   })
 }
 
+test "a comment that begins with a word hides no variable" with scenarios {
+  with_tool(() => {
+    write_file("basic", "comment = REM _")
+    input = "REM two\nREMAINDER\n2 REM+1\n"
+    expect run_command("-s 'polynomial(REMAINDER)' -t pari -f basic", input: input)
+      == CommandResult { stdout: "REMAINDER\n2\n" }
+
+    for declared in ["polynomial(x, REM)", "record(a: point, b: list(matrix(polynomial(REM))))"] {
+      expect run_command("-s '{declared}' -t pari -f basic")
+        == setup_error("the variable REM would begin a comment")
+    }
+  })
+}
+
 test "a reader that goes away ends the tool with 141" with scenarios {
   with_tool(() => {
     process = start_command("-s 'list(rational)' -t gap -f pari a.gp")

@@ -14,6 +14,15 @@ pub data Field { name: Text, shape: Shape }
 // What an arithmetic expression has to come to.
 pub type Scalar = integer | rational | polynomial(variables: List<Text>)
 
+pub fn Shape.has_variable(self, name: Str) -> Bool {
+  match self {
+    :scalar(scalar) | :matrix(scalar, _) => scalar is :polynomial(variables) and variables.has(name)
+    :list(item, _) => item.has_variable(name)
+    :record(fields) => fields.any(field => field.shape.has_variable(name))
+    :point => false
+  }
+}
+
 pub fn parse(text: Str) -> Shape {
   var input = scan.new(text, scan.Comments { line: "#" })
   shape = parse_shape(edit input) catch TooDeep(_) { fail input.error("it's nested too deeply") }
