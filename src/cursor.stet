@@ -59,12 +59,21 @@ pub fn Cursor.expect_mark(edit self, mark: Mark) {
   if not @eat(mark) { fail @expected(mark.quoted()) }
 }
 
-pub fn Cursor.eat_word(edit self) -> Text { @eat_while(names.word_bytes) }
+// A word goes on after a continuation, unless the next line is indented.
+pub fn Cursor.eat_word(edit self) -> Text {
+  var word = @eat_while(names.word_bytes)
+  while @eat_continuation() { word.add(@eat_while(names.word_bytes)) }
+  word
+}
 
 // Consumes a number's digits. Algebra systems break a long one over several lines.
 pub fn Cursor.eat_digits(edit self) -> Text {
   var digits = @eat_while(names.digits)
-  while @eat_continuation() { digits.add(@eat_while(names.digits)) }
+  while @eat_continuation() {
+    @at = @text.skip(@at, names.indentation)
+    digits.add(@eat_while(names.digits))
+  }
+
   digits
 }
 
@@ -115,11 +124,7 @@ fn Cursor.eat_opening(edit self, open: Str) -> Bool {
 fn Cursor.eat_continuation(edit self) -> Bool {
   symbol = @dialect.continuation else return false
   start = @at
-  if @eat_exactly(symbol) and (@eat_exactly("\n") or @eat_exactly("\r\n")) {
-    @at = @text.skip(@at, names.indentation)
-    return true
-  }
-
+  if @eat_exactly(symbol) and (@eat_exactly("\n") or @eat_exactly("\r\n")) { return true }
   @at = start
   false
 }

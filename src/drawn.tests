@@ -74,12 +74,12 @@ fn Contributor.bracketed(edit self, form: Brackets, items: [Text]) -> Text {
   form.around([@gap() + @joined(items, form.separator) + @gap()])
 }
 
-// Sometimes continues the number on the next line, before its last digit.
-fn Contributor.wrapped(edit self, number: Str) -> Text {
-  last = number.size - 1
-  symbol = @style.continuation else return number
-  if last == 0 or number[last - 1] == '-' or flip(edit @rng) { return number }
-  "{number[..last]}{symbol}\n{number[last..]}"
+// Sometimes continues a number or a name on the next line, before its last character.
+fn Contributor.wrapped(edit self, token: Str) -> Text {
+  last = token.size - 1
+  symbol = @style.continuation else return token
+  if last == 0 or token[last - 1] == '-' or flip(edit @rng) { return token }
+  "{token[..last]}{symbol}\n{token[last..]}"
 }
 
 fn Contributor.ratio(edit self, ratio: Ratio) -> Text {
@@ -92,7 +92,7 @@ fn Contributor.summand(edit self, summand: Summand) -> Text {
   var factors: List<Text> = ["({@ratio(summand.coefficient)})"]
   for (name, exponent) in summand.powers {
     if flip(edit @rng) {
-      factors.grow_by(exponent, name)
+      factors.grow_by(exponent, @wrapped(name))
     } else {
       factors.push(@joined([name, "{exponent}"], one_of(edit @rng, @style.powers)))
     }
@@ -129,7 +129,7 @@ fn Contributor.datum(edit self, datum: Datum) -> Text {
     :record(fields) => {
       var values = fields.map(((name, field)) => {
         if @style.assign is some(assign) {
-          @joined([name, @datum(field)], assign)
+          @joined([@wrapped(name), @datum(field)], assign)
         } else {
           @datum(field)
         }

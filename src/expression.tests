@@ -46,6 +46,12 @@ test "a line break ends an expression, unless it's in parentheses or continued" 
   expect outcome("12\\\n  34\\\r\n56 \\\n+ 1") == "123457/1[]"
 }
 
+test "a name can be continued on the next line" {
+  expect outcome("x\\\ny", "mathematica") == "0: expected x or y, but found `xy`"
+  expect outcome("x\\\n y", "mathematica") == "1/1[1, 1]"
+  expect outcome("x\\\n^2") == "1/1[2]"
+}
+
 test "a long number keeps every digit" {
   digits = "9876543210".repeat(each(2, 501, 2000))
   expect outcome("-{digits}") == "-{digits}/1[]"
