@@ -51,6 +51,12 @@ fn read_text(path: Path?) -> Text {
   reader = io.reader_or_stdin(path)
   name = reader.name
   text = reader.read_all().into_text() else fail SetupError { message: "{name} isn't UTF-8" }
+
+  // Its lines would be read as one, so a comment could hide them all.
+  if text.lines().any(line => line.trim().has('\r')) {
+    fail SetupError { message: "{name} has lines that end with CR alone" }
+  }
+
   text.trim_prefix("\u{feff}")
 }
 

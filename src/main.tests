@@ -106,6 +106,17 @@ test "a comment that begins with a word hides no variable" with scenarios {
   })
 }
 
+test "lines that end with CR alone aren't taken for one line" with scenarios {
+  with_tool(() => {
+    write_file("mac", each("# Two entries\r1\r2\r", "1\r-2\r"))
+    expect run_command("-s integer -t pari -f sage mac")
+      == setup_error("mac has lines that end with CR alone")
+
+    expect run_command("-s integer -t pari -f sage", input: "1\r\r\n\r-2\r")
+      == CommandResult { stdout: "1\n-2\n" }
+  })
+}
+
 test "a reader that goes away ends the tool with 141" with scenarios {
   with_tool(() => {
     process = start_command("-s 'list(rational)' -t gap -f pari a.gp")
