@@ -54,7 +54,7 @@ pub fn read_entry(edit input: Cursor, shape: Shape) -> Value {
 
 // A sum that was wrapped before a sign would otherwise pass for two entries.
 fn check_not_wrapped(edit input: Cursor) {
-  if has_entry(edit input) and input.rest() is ['+', ..] | ['-', ' ', ..] {
+  if has_entry(edit input) and input.rest() is ['+', ..] | ['-', ' ' | '\t', ..] {
     message = "this sign seems to continue the line before; if so, put the entry in parentheses"
     fail Rejection { offset: input.at, message }
   }

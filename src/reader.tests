@@ -29,7 +29,7 @@ test "if one comment's opening begins another's, the longer wins" {
 }
 
 test "a wrapped sum isn't taken for two entries" {
-  sum = "x^2\n  {each("+ 1", "+1", "- 1")}"
+  sum = "x^2\n  {each("+ 1", "+1", "- 1", "-\t1")}"
   expect in_pari(sum, "polynomial(x)").starts_with("6: this sign seems to continue the line before")
   expect in_pari("(x^2\n  - 1)", "polynomial(x)") == "x^2 - 1"
 }
