@@ -1,3 +1,4 @@
+import random { Rng }
 import ./dialect
 
 // Lists each term's coefficient and exponents, and then any text that wasn't read.
@@ -78,4 +79,73 @@ test "what isn't arithmetic is rejected" {
   expect outcome("1 /* one") == "2: this comment is never closed"
   expect outcome("(".repeat(749) + "1" + ")".repeat(749)) == "1/1[]"
   expect outcome("(".repeat(100_000)) == "0: the parentheses are nested too deeply"
+}
+
+// The claims on polynomials say how coefficients combine. This checks what that's for, and the
+// parser too: multiplying out doesn't change an expression's value. It works modulo a prime.
+const prime = 1_000_000_007
+
+type Residue = Int where 0 <= it < prime
+
+fn power_of(base: Int, exponent: Int) -> Int {
+  if exponent < 0 { return power_of(power_of(base, prime - 2), -exponent) }
+  if exponent == 0 { return 1 }
+  power_of(base * base % prime, exponent / 2) * (if exponent % 2 == 1 { base } else { 1 }) % prime
+}
+
+// How tightly an expression's outermost operator binds.
+type Binding = sum | product | power | operand
+
+data Drawn { text: Text, binding: Binding, value: Int }
+
+// Adds parentheses only where they're needed.
+fn Drawn.at_least(self, binding: Binding) -> Text {
+  if Int(@binding) < Int(binding) { "({@text})" } else { @text }
+}
+
+const declared: List<Text> = ["x", "y", "z"]
+
+fn drawn(edit rng: Rng, depth: Int, at: [Residue; 3]) -> Drawn {
+  (n, small) = (1 + rng.below(9), rng.below(4))
+  if depth == 0 and small == 3 { return Drawn { text: "{n}", binding: :operand, value: n } }
+  if depth == 0 {
+    return Drawn { text: declared[small], binding: :operand, value: at[small] }
+  }
+
+  a = drawn(edit rng, depth - 1, at)
+  b = drawn(edit rng, rng.below(depth), at)
+  (text, binding, value) = match rng.below(8) {
+    0 | 1 => ("{a.text} + {b.at_least(:product)}", Binding.sum, a.value + b.value)
+    2 => ("{a.text} - {b.at_least(:product)}", Binding.sum, a.value - b.value)
+    3 => ("{a.at_least(:product)}*{b.at_least(:power)}", Binding.product, a.value * b.value)
+    4 => ("{a.at_least(:product)}/{n}", Binding.product, a.value * power_of(n, -1))
+    5 => ("{a.at_least(:product)}*{n}^-{small}", Binding.product, a.value * power_of(n, -small))
+    6 => ("-{a.at_least(:power)}", Binding.product, -a.value)
+    else => ("{a.at_least(:operand)}^{1 + n % 3}", Binding.power, power_of(a.value, 1 + n % 3))
+  }
+
+  Drawn { text, binding, value: value.floor_mod(prime) }
+}
+
+fn residue_of(decimal: Str) -> Int {
+  var value = 0
+  for digit in decimal.trim_prefix("-").bytes { value = (10 * value + Int(digit - '0')) % prime }
+  if decimal.starts_with("-") { prime - value } else { value }
+}
+
+test "multiplying out keeps an expression's value" (seed: u64) {
+  var rng = random.new(seed)
+  at: [Residue; 3] = [rng.below(prime), rng.below(prime), rng.below(prime)]
+  expected = drawn(edit rng, 4, at)
+  notation = dialect.parse("")
+  var input = Cursor { text: expected.text, dialect: notation }
+  var total = 0
+  for term in read_polynomial(edit input, declared).terms {
+    inverse = power_of(residue_of(term.coefficient.denominator.decimal()), -1)
+    var value = residue_of(term.coefficient.numerator.decimal()) * inverse % prime
+    for index, exponent in term.monomial { value = value * power_of(at[index], exponent) % prime }
+    total = (total + value) % prime
+  }
+
+  expect input.rest().is_empty() and total == expected.value
 }
