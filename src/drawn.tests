@@ -282,3 +282,50 @@ test "a symbol with two jobs is refused, or else does no harm" (seed: u64) {
     expect output == printed_table(entries, target)
   }
 }
+
+// Each character is one scrap. Some of them are spaces to one function and not to another.
+const scraps = "[](),;*/-.\\=#x1é_ \t\r\u{b}\u{c}\u{a0}\u{feff}"
+
+// Replaces each `?` with up to two scraps.
+fn scribbled(edit rng: Rng, pattern: Str) -> Text {
+  var text = ""
+  for char in pattern.chars {
+    if char != '?' {
+      text.push_char(char)
+    } else {
+      for _ in 0..rng.below(3) { text.push_char(one_of(edit rng, scraps.char_list())) }
+    }
+  }
+
+  text
+}
+
+test "any description is refused, or can read and print without a panic" (seed: u64) {
+  var rng = random.new(seed)
+  settings = rng.sample(
+    [
+      ("list = ?_?_?", "list(integer)"),
+      ("record = ?NAME:_?NAME:_?", "record(NAME: integer)"),
+      ("matrix = ?_?", "matrix(integer)"),
+      ("matrix = [_,_?_,_]", "matrix(integer)"),
+      ("point = ?", "point"),
+      ("point = ?_?_?", "point"),
+      ("times = _?_", "polynomial(x)"),
+      ("divide = _?_", "rational"),
+      ("comment = ? _ ?", "integer"),
+      ("end = ?", "integer"),
+      ("continuation = ?", "integer"),
+    ],
+    2,
+  )
+  lines = settings.map(setting => scribbled(edit rng, setting.0))
+  notation = dialect.parse(lines.join("\n")) catch _ { return }
+
+  // The first example is the table, too.
+  text = (lines[0].cut('=').1 else panic("it has a key")).replace("_", "2")
+  var batch = Batch(shape.parse(settings[0].1), notation)
+  batch.add_table(Source { name: "a", text, dialect: notation })
+  if batch.output(drops_duplicates: false) is some(output) {
+    expect output.count("\n") == batch.catalog.entries.size
+  }
+}

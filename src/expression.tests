@@ -70,6 +70,9 @@ test "what has no exact value is rejected" {
   expect outcome("2^3^2") == "2: a power of a power needs parentheses"
   expect outcome("1 + 0.5") == "4: a decimal may have been rounded, so write it as a fraction"
   expect outcome("x^99999999999999999999") == "0: an exponent is too large"
+  expect outcome("x^(2^56 + 1)") == "0: an exponent is too large"
+  expect outcome("(x^(2^55) + 1)^3") == "0: an exponent is too large"
+  expect outcome("(x^(2^55) + 1)^2") == "1/1[{1 << 56}] 2/1[{1 << 55}] 1/1[]"
 }
 
 test "what isn't arithmetic is rejected" {

@@ -88,6 +88,7 @@ test "a mistake in the setup exits with 2" with scenarios {
         == setup_error("put --from DIALECT before the files that are written in it")
     }
 
+    expect run_command("-s integer -t gap -f gap --uniq").exit_code == 2
     expect run_command("--help").stdout.contains("usage")
   })
 }

@@ -21,9 +21,21 @@ test "what a dialect can't say isn't printed" {
   expect translated("[1]", "list(integer)", "pari", "")
     == "the output's dialect has no way to write a list"
 
+  expect translated("[1]", "record(a: integer)", "pari", "")
+    == "the output's dialect has no way to write a record"
+
+  expect translated("[1, 2]", "point", "pari", "point = [0]")
+    == "the output's dialect has no way to write a point"
+
   // Here `x*y` would begin a comment.
   expect translated("2*x*y", "polynomial(x, y)", "pari", "comment = *y _")
     == "in the output's dialect, this wouldn't read back as it is"
+}
+
+test "a line isn't printed if it would be rejected, or be read as two entries" {
+  refusal = "in the output's dialect, this wouldn't read back as it is"
+  expect translated("[1, 2]", "list(integer)", "pari", "list = [_._]") == refusal
+  expect translated("[[]]", "list(list(integer))", "pari", "list = |_, _|\nend = |") == refusal
 }
 
 test "the shape says whether brackets are a list or a record" {

@@ -34,5 +34,11 @@ expect_text err 'in:1:8: expected a number'
 expect_exit 2 "$PROGRAM" --shape integer --to gap --from pari missing
 expect_text err 'no such file or folder'
 
+# A table that wasn't all written mustn't pass for a finished one.
+if [ -w /dev/full ]; then
+  expect_exit 3 sh -c '"$0" --shape "list(polynomial(x))" --to gap --from pari in > /dev/full' "$PROGRAM"
+  expect_text err 'the output is incomplete'
+fi
+
 expect_exit 0 "$PROGRAM" --help
 expect_text out usage
