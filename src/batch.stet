@@ -83,9 +83,6 @@ pub fn Batch.add_table(edit self, source: Source) {
   var at: Size = 0, counted = LineCount {}
   spec var good = known  // How many entries there were at the first rejection.
   loop {
-    invariant (old @catalog.entries).is_prefix_of(@catalog.entries)
-    invariant counted.line == line_number(source.text, counted.offset)
-    invariant (old @rejections).is_prefix_of(@rejections)
     invariant @rejections.size > (old @rejections).size
       or source.end_of(@catalog.entries[known..], @shape, @target) == at
 

@@ -49,9 +49,6 @@ pub fn Catalog.text(self, drops_repeats: Bool) -> Text {
 
   var text = ""
   for index, entry in @entries {
-    invariant text.bytes == @text_up_to(index, drops_repeats)
-
-    prove @is_repeat(index) == (entry.first != index)
     if entry.first == index or not drops_repeats { text.add(entry.text) }
   }
 

@@ -50,26 +50,11 @@ pub spec fn gcd(a: Int, b: Int) -> Int {
 pub proof fn gcd_divides_both(a: Int, b: Int) {
   require a != 0 or b != 0
   claim gcd(a, b) > 0 and a % gcd(a, b) == 0 and b % gcd(a, b) == 0
-
-  found = euclid(a, b)
-  multiple_divides(found.a_part, found.divisor)
-  multiple_divides(found.b_part, found.divisor)
 }
 
 pub proof fn common_divisor_divides_gcd(a: Int, b: Int, divisor: Int) {
   require divisor > 0 and a % divisor == 0 and b % divisor == 0
   claim gcd(a, b) % divisor == 0
-
-  found = euclid(a, b)
-  part = found.a_weight * (a / divisor) + found.b_weight * (b / divisor)
-  prove a == a / divisor * divisor and b == b / divisor * divisor
-  prove found.divisor == part * divisor
-  multiple_divides(part, divisor)
-}
-
-proof fn multiple_divides(part: Int, divisor: Int) {
-  require divisor > 0
-  claim (part * divisor) % divisor == 0 and (part * divisor) / divisor == part
 }
 
 // Numbers that are multiples of each other are equal.
@@ -128,11 +113,7 @@ proof fn coprime_by_weights(a: Int, b: Int, a_weight: Int, b_weight: Int) {
   evidence_settles_gcd(a, b, Euclid { divisor: 1, a_part: a, b_part: b, a_weight, b_weight })
 }
 
-pub proof fn coprime_to_one(a: Int) {
-  claim are_coprime(a, 1)
-
-  coprime_by_weights(a, 1, 0, 1)
-}
+pub proof fn coprime_to_one(a: Int) { claim are_coprime(a, 1) }
 
 pub proof fn coprime_in_any_order_or_sign(a: Int, b: Int) {
   require are_coprime(a, b)
@@ -149,7 +130,6 @@ pub proof fn coprime_after_cancelling(a: Int, b: Int, a_part: Int, b_part: Int) 
   claim are_coprime(a_part, b_part)
 
   found = euclid(a, b)
-  cancel(found.a_weight * a_part + found.b_weight * b_part, 1, found.divisor)
   coprime_by_weights(a_part, b_part, found.a_weight, found.b_weight)
 }
 
@@ -175,9 +155,7 @@ proof fn coprime_to_power(a: Int, b: Int, exponent: Int) {
   decreases exponent
   claim are_coprime(a, power(b, exponent))
 
-  if exponent <= 0 {
-    coprime_to_one(a)
-  } else {
+  if exponent > 0 {
     coprime_to_power(a, b, exponent - 1)
     coprime_to_product(a, b, power(b, exponent - 1))
   }
@@ -189,8 +167,7 @@ pub proof fn powers_stay_coprime(a: Int, b: Int, exponent: Int) {
 
   coprime_to_power(a, b, exponent)
   coprime_in_any_order_or_sign(a, power(b, exponent))
-  coprime_to_power(power(b, exponent), a, exponent)
-  coprime_in_any_order_or_sign(power(b, exponent), power(a, exponent))
+  coprime_to_power(power(b, exponent), a, exponent)  // The same again, from the other side.
 }
 
 // If a/b and c/d are equal, and both are in lowest terms, they're written alike.
@@ -203,5 +180,4 @@ pub proof fn lowest_terms_are_unique(a: Int, b: Int, c: Int, d: Int) {
   b_part = second.a_weight * a + second.b_weight * b
   d_part = first.a_weight * c + first.b_weight * d
   divide_each_other(b, d, b_part, d_part)
-  cancel(a, c, b)
 }

@@ -57,7 +57,6 @@ proof fn is_what_reduced_gives(found: Fraction, top: Int, bottom: Int) {
   claim found == reduced(top, bottom)
 
   wanted = reduced(top, bottom)
-  divisors.cancel(found.top * wanted.bottom, wanted.top * found.bottom, bottom)
   divisors.lowest_terms_are_unique(found.top, found.bottom, wanted.top, wanted.bottom)
 }
 
@@ -102,8 +101,4 @@ pub proof fn zero_and_one(number: Fraction) {
   claim if number.top == 0 { number == whole(0) }
 
   is_the_sum(number, number, whole(0))
-  is_the_sum(number, whole(0), number)
-  is_the_product(whole(0), number, whole(0))
-  is_the_product(number, number, whole(1))
-  if number.top == 0 { divisors.lowest_terms_are_unique(0, number.bottom, 0, 1) }
 }

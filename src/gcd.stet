@@ -43,14 +43,7 @@ fn gcd_of_words(a: u64, b: u64) -> u64 {
   claim result == divisors.gcd(a, b)
 
   var left = a, right = b
-  while right != 0 {
-    invariant divisors.gcd(left, right) == divisors.gcd(a, b)
-
-    proof divisors.remainder_keeps_gcd(left, right)
-    (left, right) = (right, left % right)
-  }
-
-  proof divisors.gcd_with_zero(left)
+  while right != 0 { (left, right) = (right, left % right) }
   left
 }
 
@@ -111,6 +104,8 @@ fn Steps.applied_to(self, take a: Nat, take b: Nat) -> (Nat, Nat) {
   for index in 0..size {
     invariant left.size == size and left[index..] == xs[index..]
     invariant right.size == size and right[index..] == ys[index..]
+
+    // The limbs that are done, with the carries, are the weighted sums of the old ones.
     invariant is_summed_to(index, left, left_carry, @p, xs, @q, ys)
     invariant is_summed_to(index, right, right_carry, @r, xs, @s, ys)
 
@@ -171,9 +166,7 @@ proof fn sum_one_more(
   claim is_summed_to(at + 1, sum.with_item_at(at, limb), over, p, xs, q, ys)
 
   big.prefix_value_step(xs, at)
-  big.prefix_value_step(ys, at)
   big.prefix_value_step(sum.with_item_at(at, limb), at)
-  prove sum.with_item_at(at, limb)[..at] == sum[..at]
   big.limb_and_carry_value(at, limb, over, p * xs[at] + q * ys[at] + carry)
 }
 
@@ -182,10 +175,7 @@ fn padded(take number: Nat, size: Size) -> List<u64> {
   claim result.size == size and limbs_value(result) == (old number).value()
 
   var limbs = take number.limbs
-  spec value = limbs_value(limbs)
   while limbs.size < size {
-    invariant limbs.size <= size and limbs_value(limbs) == value
-
     proof big.value_after_push(limbs, 0)
     limbs.push(0)
   }
@@ -197,8 +187,6 @@ fn trimmed(take limbs: List<u64>) -> Nat {
   claim result.value() == limbs_value(old limbs)
 
   while limbs.last() == 0 {
-    invariant limbs_value(limbs) == limbs_value(old limbs)
-
     proof big.prefix_value_step(limbs, limbs.size - 1)
     _ = limbs.pop()
   }

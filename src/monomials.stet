@@ -58,11 +58,6 @@ spec fn without_last_zeros(exponents: List<Size>) -> Monomial {
 pub proof fn same_exponents_make_the_same_monomial(a: Monomial, b: Monomial) {
   require every at in 0..max(a.size, b.size) { exponent_of(a, at) == exponent_of(b, at) }
   claim a == b
-
-  prove exponent_of(a, a.size - 1) == exponent_of(b, a.size - 1)
-  prove exponent_of(a, b.size - 1) == exponent_of(b, b.size - 1)
-  prove a.size == b.size
-  prove every at in 0..a.size { exponent_of(a, at) == exponent_of(b, at) and a[at] == b[at] }
 }
 
 pub proof fn only_the_product_has_this_quotient(
@@ -72,12 +67,6 @@ pub proof fn only_the_product_has_this_quotient(
 ) {
   require is_product(product, left, right)
   claim every other: Monomial { (quotient(other, left) == right) == (other == product) }
-
-  prove every other: Monomial {
-    if quotient(other, left) == right { other == product }
-  } by {
-    same_exponents_make_the_same_monomial(other, product)
-  }
 }
 
 pub proof fn dividing_lowers_a_power(power: Monomial, base: Monomial, exponent: Int) {

@@ -47,6 +47,8 @@ pub proof fn same_ratios_make_the_same_point(a: Point, b: Point) {
 
   if a.ratios().are_the_same_as(b.ratios()) {
     same_ratios_have_the_same_coordinates(a, b)
+
+    // Each coordinate has only one spelling.
     rational.same_value_makes_the_same_fraction(a.x, b.x)
     rational.same_value_makes_the_same_fraction(a.y, b.y)
     rational.same_value_makes_the_same_fraction(a.z, b.z)

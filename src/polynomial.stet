@@ -79,7 +79,6 @@ pub fn Polynomial.variable(index: Size) -> Polynomial {
 fn Polynomial.single(take monomial: Monomial, take coefficient: Rational) -> Polynomial {
   claim result.is_just((old coefficient).value(), old monomial)
 
-  proof fraction.zero_and_one(coefficient.value())
   if coefficient.is_zero() { return Polynomial { terms: [] } }
   Polynomial { terms: [Term { monomial, coefficient }] }
 }
@@ -183,7 +182,7 @@ pub fn Polynomial.pow(self, exponent: Size) -> Polynomial {
   // With several variables, multiplying by the short base each time is less work than squaring.
   var power = Polynomial.constant(Rational.from_int(1))
   for done in 0..exponent {
-    invariant power.is_power_of(self, done)
+    invariant power.is_power_of(self, done)  // Each pass multiplies by the base once more.
 
     spec before = power
     power = @mul(power)

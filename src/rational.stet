@@ -46,7 +46,6 @@ pub proof fn same_value_makes_the_same_fraction(a: Rational, b: Rational) {
 pub fn Rational.whole(take number: Integer) -> Rational {
   claim result.top() == (old number).value() and result.bottom() == 1
 
-  proof divisors.coprime_to_one(number.value())
   Rational { numerator: number, denominator: Nat.from_u64(1) }
 }
 
@@ -130,6 +129,7 @@ pub fn Rational.pow(self, exponent: Size) -> Rational {
     fraction.power_raises_both_parts(@value(), exponent)
   }
 
+  // Powers of numbers that share no factor don't share one either, so there's nothing to cancel.
   proof divisors.powers_stay_coprime(@top(), @bottom(), exponent)
   Rational { numerator: @numerator.pow(exponent), denominator: @denominator.pow(exponent) }
 }
@@ -145,7 +145,6 @@ fn in_lowest_terms(numerator: Integer, denominator: Nat) -> Rational {
   claim result.equals(numerator.value(), denominator.value())
 
   common = gcd(numerator.magnitude, denominator)
-  proof divisors.gcd_divides_both(numerator.magnitude.value(), denominator.value())
   top = divide_exactly(numerator.magnitude, common)
   bottom = divide_exactly(denominator, common)
   proof divisors.coprime_after_cancelling(

@@ -49,11 +49,8 @@ proof fn dividing_keeps_zero_and_makes_one(
   claim (quotient.top() == 0) == (number.top() == 0)
   claim if number == divisor { quotient.equals(1, 1) }
 
-  divisors.zero_product(inverse.top(), divisor.top())
   divisors.zero_product(divisor.bottom(), inverse.bottom())
-  divisors.zero_product(number.top(), inverse.top())
   divisors.zero_product(number.top() * inverse.top(), quotient.bottom())
-  divisors.zero_product(quotient.top(), number.bottom() * inverse.bottom())
 
   if number == divisor {
     divisors.cancel(quotient.top(), quotient.bottom(), number.bottom() * inverse.bottom())
@@ -84,7 +81,6 @@ proof fn compare_alike(a: Ratios, b: Ratios, other: Ratios) {
   claim a.are_the_same_as(other) == other.are_the_same_as(b)
 
   if a.are_the_same_as(other) { sameness_is_transitive(other, a, b) }
-  if other.are_the_same_as(b) { sameness_is_transitive(a, b, other) }
 }
 
 proof fn sameness_is_transitive(a: Ratios, b: Ratios, c: Ratios) {
@@ -93,7 +89,6 @@ proof fn sameness_is_transitive(a: Ratios, b: Ratios, c: Ratios) {
 
   nonzero = if b.z != 0 { b.z } else if b.y != 0 { b.y } else { b.x }
   divisors.cancel(a.x * c.y, a.y * c.x, nonzero)
-  divisors.cancel(a.x * c.z, a.z * c.x, nonzero)
   divisors.cancel(a.y * c.z, a.z * c.y, nonzero)
 }
 

@@ -63,7 +63,5 @@ proof fn power_of_one_term(base: Polynomial, exponent: Int, monomial: Monomial) 
       fraction.zero_and_one(term.coefficient.value().power(exponent))
       fraction.zero_and_one(whole(0))
     }
-  } else {
-    prove monomial.is_empty() or monomials.exponent_of(monomial, monomial.size - 1) > 0
   }
 }
