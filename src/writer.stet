@@ -128,6 +128,15 @@ fn write_point(edit out: Text, point: Point, dialect: Dialect) {
 }
 
 fn write_rational(edit out: Text, number: Rational, dialect: Dialect) {
+  // Reading a line back can't show that it's in lowest terms, since 2/4 would read back as 1/2.
+  spec top = (old out).bytes + signed_decimal(number.top())
+  claim if number.bottom() == 1 {
+    out.bytes == top
+  } else {
+    dialect.divide is [divide, ..]
+      and out.bytes == top + divide.text.bytes + signed_decimal(number.bottom())
+  }
+
   out.add(number.numerator.decimal())
   if not number.is_whole() {
     out.add("{dialect.divide[0].text}{number.denominator.decimal()}")
