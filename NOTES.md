@@ -11,6 +11,9 @@
 - The spec lists no strings, so an entry can't hold a label such as "11a1".
 - The spec sets no limit on size, so `9^(9^9)` is worked out, however long that takes. Should a
   contributor's entry have a budget of time or memory?
+- A description can give one text two readings, as `list = |_, _|` does for a list of lists. Here
+  the first form that fits wins, a comment wins over data, and a closing mark over an opening one.
+  Only the clashes that are listed below are refused. Should every ambiguous dialect be?
 
 ## Rules that must always hold
 1. No digit of my numbers is ever lost or changed, however long they are.
@@ -30,7 +33,7 @@
 - An exponent can be at most 2^56. Parentheses nest up to 749 deep, and shapes up to 100.
 - A name is ASCII letters, digits and underscores, and begins with a letter. Variables aren't renamed.
 - Where entries are bare expressions that end with their line, a line after the first can't begin
-  with `+`, or with `-` and a space, since it may be the rest of a wrapped sum.
+  with `+`, or with `-` and a space or a tab, since it may be the rest of a wrapped sum.
 - A list can't end with a separator. A matrix's rows can't be empty, though it may have no rows.
 - The order of a list matters, so the same points in another order aren't a duplicate. Entries that
   were written identically are duplicates too.
@@ -40,5 +43,12 @@
   reported twice.
 - A dialect is refused if a separator would be read as arithmetic, a form contains the start of a
   comment, or two operators share a symbol. Spaces alone can't separate items. Comments don't nest.
+- A dialect is also refused if a comment begins with a digit, if its opening is a sign, a parenthesis
+  or part of an operator (even a default one), or if two kinds of comment have the same opening. So
+  is one in which a mark or an operator ends with the continuation's symbol.
+- If one comment's opening begins another's, the longer wins. An opening such as `REM` has to be a
+  whole word, and a shape with a variable of that name is refused for tables in that dialect.
+- A continued number goes on after the next line's indentation, but a continued name ends there.
 - A built-in dialect's name wins over a file's, so write `./sage` for the file.
-- Files are UTF-8, and may have a byte-order mark or CR LF line ends. An empty table is valid.
+- Files are UTF-8, and may have a byte-order mark or CR LF line ends. One whose lines end with CR
+  alone is refused, with exit code 2. An empty table is valid.
