@@ -31,6 +31,13 @@ test "standard input is read if there's no file, or for a dash" with scenarios {
   })
 }
 
+test "a table that's piped in isn't ignored when another --from follows" with scenarios {
+  with_tool(() => {
+    expect run_command("-s 'list(rational)' -t gap -f sage -f pari a.gp", input: "[5]")
+      == setup_error("put --from DIALECT before the files that are written in it")
+  })
+}
+
 test "duplicates are found across dialects, and --unique drops them" with scenarios {
   with_tool(() => {
     write_file("p", "[(x + 1)^2, [1/2, 3]]\n[x^2 + 2*x + 1, [3, 1/2]]\n[1 + x*(2 + x), [2/4, 3]]")
