@@ -10,6 +10,8 @@ fn with_tool(scene: fn()) {
   scenarios.run(main, autostart: false, files: files.map(x => (x.0, x.1.bytes)), scene)
 }
 
+const misplaced = "put --from DIALECT before the files that are written in it"
+
 fn setup_error(message: Str) -> CommandResult {
   CommandResult { exit_code: 2, stderr: "mathtrans: {message}\n" }
 }
@@ -34,7 +36,39 @@ test "standard input is read if there's no file, or for a dash" with scenarios {
 test "a table that's piped in isn't ignored when another --from follows" with scenarios {
   with_tool(() => {
     expect run_command("-s 'list(rational)' -t gap -f sage -f pari a.gp", input: "[5]")
-      == setup_error("put --from DIALECT before the files that are written in it")
+      == setup_error(misplaced)
+  })
+}
+
+test "in any order of options and files, each --from reads a table" with scenarios {
+  words = List.filled_by(each(0..=4), _ => each("-f pari", "-f swapped", "file"))
+
+  // What each --from should print for its files, which hold 8/2.
+  var dialects = List<Str>(), outputs = List<Text>()
+  for word in words {
+    if word != "file" {
+      dialects.push(word)
+      outputs.push("")
+    } else if dialects.last() is some(latest) {
+      outputs[outputs.size - 1].add(if latest == "-f pari" { "4\n" } else { "16\n" })
+    }
+  }
+
+  expected = if words.is_empty() or words[0] == "file" {
+    setup_error(misplaced)
+  } else if words.size == 1 {
+    CommandResult { stdout: "5\n" }
+  } else if outputs.has("") {
+    setup_error(misplaced)
+  } else {
+    CommandResult { stdout: outputs.join("") }
+  }
+
+  with_tool(() => {
+    write_file("swapped", "times = _/_\ndivide = _*_")
+    write_file("file", "8/2")
+    result = run_command("-s integer -t pari {words.join(" ")}", input: "5")
+    expect result.exit_code == expected.exit_code and result.stdout == expected.stdout
   })
 }
 
@@ -91,8 +125,7 @@ test "a mistake in the setup exits with 2" with scenarios {
     expect run_command("-s integer -t gap -f gap x") == setup_error("x: no such file or folder")
     expect run_command("-s integer -t gap -f gap latin") == setup_error("latin isn't UTF-8")
     for inputs in ["", "a.gp", "a.gp -f pari", "-f pari a.gp -f magma"] {
-      expect run_command("-s integer -t gap {inputs}")
-        == setup_error("put --from DIALECT before the files that are written in it")
+      expect run_command("-s integer -t gap {inputs}") == setup_error(misplaced)
     }
 
     expect run_command("-s integer -t gap -f gap --uniq").exit_code == 2
