@@ -67,11 +67,14 @@ fn tables_in(inputs: [Input]) -> List<Table> {
   if inputs is [:dialect(name)] { return [Table { dialect: load_dialect(name), file: none }] }
 
   misplaced = SetupError { message: "put --from DIALECT before the files that are written in it" }
-  if inputs.last() is not some(:file(_)) { fail misplaced }
+  if inputs.is_empty() { fail misplaced }
   var tables = List<Table>(), current: Dialect? = none
-  for input in inputs {
+  for index, input in inputs {
     match input {
-      :dialect(name) => current = load_dialect(name)
+      :dialect(name) => {
+        if inputs.get(index + 1) is not some(:file(_)) { fail misplaced }
+        current = load_dialect(name)
+      }
       :file(file) => tables.push(Table { dialect: current else fail misplaced, file: file.file() })
     }
   }
