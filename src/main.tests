@@ -158,6 +158,15 @@ test "lines that end with CR alone aren't taken for one line" with scenarios {
   })
 }
 
+test "a number that's cut off where it's continued isn't taken for a shorter one" with scenarios {
+  with_tool(() => {
+    input = "7\n123\\{each("\n", "\r\n", "\n \n")}"
+    result = run_command("-s integer -t gap -f pari", input: input)
+    expect result.exit_code == 1 and result.stdout == ""
+    expect result.stderr.starts_with("stdin:2:4: this line is continued, but nothing follows it\n")
+  })
+}
+
 test "a reader that goes away ends the tool with 141" with scenarios {
   with_tool(() => {
     process = start_command("-s 'list(rational)' -t gap -f pari a.gp")
