@@ -222,6 +222,20 @@ test "a printed table reads back as itself" (seed: u64) {
   expect outcome(reprinted(text, kind, style), drops_duplicates: false) == text
 }
 
+test "a table that's cut off after any line is rejected, or loses only whole entries" (seed: u64) {
+  var rng = random.new(seed)
+  kind = drawing.draw_kind(edit rng, rng.below(2))
+  style = drawing.draw_notation(edit rng)
+  entries = drawing.draw_data(edit rng, kind, 2)
+  text = submitted(seed, entries, kind, style).text
+  for at, byte in text.bytes {
+    if byte != '\n' { continue }
+    if reprinted(text[..at + 1], kind, style).output(drops_duplicates: false) is some(output) {
+      expect output == printed_table(entries[..output.count("\n")], style)
+    }
+  }
+}
+
 test "uneven rows are rejected in any notation" (seed: u64) {
   var rng = random.new(seed)
   cell = drawing.draw_kind(edit rng, 0)
