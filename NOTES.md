@@ -48,7 +48,8 @@
   is one in which a mark or an operator ends with the continuation's symbol.
 - If one comment's opening begins another's, the longer wins. An opening such as `REM` has to be a
   whole word, and a shape with a variable of that name is refused for tables in that dialect.
-- A continued number goes on after the next line's indentation, but a continued name ends there.
+- A continued number goes on after the next line's indentation, but a continued name ends there. A
+  table that ends with a continuation is rejected, since it seems to have been cut short.
 - A built-in dialect's name wins over a file's, so write `./sage` for the file.
 - Files are UTF-8, and may have a byte-order mark or CR LF line ends. One whose lines end with CR
   alone is refused, with exit code 2. An empty table is valid.

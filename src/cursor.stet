@@ -124,7 +124,15 @@ fn Cursor.eat_opening(edit self, open: Str) -> Bool {
 fn Cursor.eat_continuation(edit self) -> Bool {
   symbol = @dialect.continuation else return false
   start = @at
-  if @eat_exactly(symbol) and (@eat_exactly("\n") or @eat_exactly("\r\n")) { return true }
-  @at = start
-  false
+  if not (@eat_exactly(symbol) and (@eat_exactly("\n") or @eat_exactly("\r\n"))) {
+    @at = start
+    return false
+  }
+
+  // The table was cut short here, and the start of a number could pass for all of it.
+  if @rest().trim_start().is_empty() {
+    fail Rejection { offset: start, message: "this line is continued, but nothing follows it" }
+  }
+
+  true
 }
