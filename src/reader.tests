@@ -28,6 +28,12 @@ test "if one comment's opening begins another's, the longer wins" {
   expect in_pari("1 #= one =# + 2 # + 4", "integer", julia) == "3"
 }
 
+test "the start of a continued name doesn't open a comment" {
+  fortran = "comment = c _\ncontinuation = &"
+  expect in_pari("c&\n4", "polynomial(c4)", fortran) == "c4"
+  expect in_pari("1 c&\n + 2;", "integer", "{fortran}\nend = ;") == "3"
+}
+
 test "a wrapped sum isn't taken for two entries" {
   sum = "x^2\n  {each("+ 1", "+1", "- 1", "-\t1")}"
   expect in_pari(sum, "polynomial(x)").starts_with("6: this sign seems to continue the line before")
