@@ -166,6 +166,7 @@ pub fn draw_notation(edit rng: Rng) -> Notation {
     ("/*", "*/"),
     ("(*", "*)"),
     ("#=", "=#"),
+    ("T", none),  // The name T_0 begins with this word.
   ]
   Notation {
     lists: List.filled_by(1 + rng.below(2), _ => draw_brackets(edit rng)),

@@ -74,12 +74,12 @@ fn Contributor.bracketed(edit self, form: Brackets, items: [Text]) -> Text {
   form.around([@gap() + @joined(items, form.separator) + @gap()])
 }
 
-// Sometimes continues a number or a name on the next line, before its last character.
+// Sometimes continues a number or a name on the next line, between any two of its characters.
 fn Contributor.wrapped(edit self, token: Str) -> Text {
-  last = token.size - 1
   symbol = @style.continuation else return token
-  if last == 0 or token[last - 1] == '-' or flip(edit @rng) { return token }
-  "{token[..last]}{symbol}\n{token[last..]}"
+  if token.size == 1 or flip(edit @rng) { return token }
+  at = 1 + @rng.below(token.size - 1)
+  "{token[..at]}{symbol}\n{token[at..]}"
 }
 
 fn Contributor.ratio(edit self, ratio: Ratio) -> Text {
