@@ -50,6 +50,7 @@
   whole word, and a shape with a variable of that name is refused for tables in that dialect.
 - A continued number goes on after the next line's indentation, but a continued name ends there. A
   table that ends with a continuation is rejected, since it seems to have been cut short.
+- A continuation doesn't join the halves of a symbol such as `**` or `*/`, or extend a comment.
 - A built-in dialect's name wins over a file's, so write `./sage` for the file.
 - Files are UTF-8, and may have a byte-order mark or CR LF line ends. One whose lines end with CR
   alone is refused, with exit code 2. An empty table is valid.

@@ -117,7 +117,10 @@ fn Cursor.eat_comment(edit self) -> Bool {
 
 // A word only opens a comment by itself, so `REM` doesn't hide a variable called `REMAINDER`.
 fn Cursor.eat_opening(edit self, open: Str) -> Bool {
-  is_in_longer_word = open[0].is_letter() and @text.skip(@at, names.word_bytes) > @at + open.size
+  if not @rest().starts_with(open) { return false }
+  start = @at
+  is_in_longer_word = open[0].is_letter() and @eat_word().size > open.size
+  @at = start
   not is_in_longer_word and @eat_exactly(open)
 }
 
