@@ -10,6 +10,14 @@ test "lists nest, span lines and come in any of the dialect's forms" {
   expect in_pari("<1, 2,>", "list(integer)", "list = <_, _,>") == "[1, 2]"
 }
 
+test "a form is read even if it begins with all of an earlier one" {
+  columns = "list = [_, _]\nlist = [_, _]~"
+  expect in_pari("[[1, 2]~, [3], []~]~", "list(list(integer))", columns) == "[[1, 2], [3], []]"
+  expect in_pari("[1]~~", "list(integer)", columns)
+    == "3: expected the end of the line, but found `~`"
+  expect in_pari("P(1, 2);", "point", "point = P\npoint = P(_, _)\nend = ;") == "[1, 2]"
+}
+
 test "the shape says whether parentheses are a list or arithmetic" {
   expect in_pari("((7))", "integer", "sage") == "7"
   expect in_pari("((7))", "list(integer)", "sage") == "[7]"
