@@ -151,6 +151,16 @@ fn draw_brackets(edit rng: Rng) -> Brackets {
   Brackets { open, separator: one_of(edit rng, [", ", ",", "; ", " : ", " | ", " -> "]), close }
 }
 
+// The second form, if there is one, may be the first with something more at its end.
+fn draw_lists(edit rng: Rng) -> List<Brackets> {
+  first = draw_brackets(edit rng)
+  match rng.below(3) {
+    0 => [first]
+    1 => [first, draw_brackets(edit rng)]
+    else => [first, Brackets { ..first, close: first.close + one_of(edit rng, ["'", " @column"]) }]
+  }
+}
+
 fn maybe(edit rng: Rng, choices: [Str]) -> Text? {
   if flip(edit rng) { one_of(edit rng, choices) } else { none }
 }
@@ -169,7 +179,7 @@ pub fn draw_notation(edit rng: Rng) -> Notation {
     ("T", none),  // The name T_0 begins with this word.
   ]
   Notation {
-    lists: List.filled_by(1 + rng.below(2), _ => draw_brackets(edit rng)),
+    lists: draw_lists(edit rng),
     record: draw_brackets(edit rng),
     assign: maybe(edit rng, [" := ", "=", ": ", " -> "]),
     matrix: if is_nested {
