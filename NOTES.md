@@ -34,6 +34,8 @@
 - A name is ASCII letters, digits and underscores, and begins with a letter. Variables aren't renamed.
 - Where entries are bare expressions that end with their line, a line after the first can't begin
   with `+`, or with `-` and a space or a tab, since it may be the rest of a wrapped sum.
+- If one form extends an earlier one, as `[_, _]~` does `[_, _]`, the extra part has to begin on the
+  same line, and can't be a mark that might follow the value anyway.
 - A list can't end with a separator. A matrix's rows can't be empty, though it may have no rows.
 - The order of a list matters, so the same points in another order aren't a duplicate. Entries that
   were written identically are duplicates too.

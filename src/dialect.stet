@@ -19,6 +19,8 @@ pub type Dialect {
   pub readonly end: Mark? = none,
   // What joins a line to the next one, even in the middle of a number.
   pub readonly continuation: Text? = none,
+  // Each mark that can come after a list, a record, a matrix or a point.
+  pub readonly followers: List<Mark> = [],
 }
 
 // With no `close`, it runs to the end of the line.
@@ -54,8 +56,16 @@ pub fn parse(description: Str) -> Dialect {
   if dialect.divide.is_empty() { dialect.divide.push(Mark("/")) }
   if dialect.power.is_empty() { dialect.power.push(Mark("^")) }
   dialect.comments.sort_by(comment => -comment.open.size)
+  dialect.followers = dialect.find_followers()
   for setting in settings { dialect.check_for_clashes(setting) }
   dialect
+}
+
+fn Dialect.find_followers(self) -> List<Mark> {
+  containers = @lists + @records.map(form => form.series)
+  var marks = containers.flat_map(series => [series.separator, series.close])
+  if @end is some(end) { marks.push(end) }
+  marks
 }
 
 fn parse_settings(description: Str) -> List<Setting> {

@@ -127,21 +127,43 @@ fn read_any<Form>(
     fail Rejection { offset: start, message: "the input's dialect has no way to write {kind}" }
   }
 
-  var farthest = start, reason: Rejection? = none
+  var farthest = start, reason: Rejection? = none, first_fit: Found? = none
   for form in forms {
-    return read_form(edit input, form) catch rejection {
+    input.at = start
+    value = read_form(edit input, form) catch rejection {
       if input.at > farthest {
         farthest = input.at
         reason = rejection
       }
 
-      input.at = start
       continue
     }
+
+    // If something is left over, as `[_, _]` leaves of `[1, 2]~`, a later form may take it all.
+    if can_end_value(edit input) { return value }
+    if first_fit is none { first_fit = Found { value, end: input.at } }
+  }
+
+  // The caller will reject what's left over, and can say what it expected there.
+  if take first_fit is some(found) {
+    input.at = found.end
+    return found.value
   }
 
   input.at = farthest
   fail reason else input.expected(kind)
+}
+
+// Returns true if the line ends here, or a mark that can follow a value is next. Consumes nothing.
+fn can_end_value(edit input: Cursor) -> Bool {
+  start = input.at
+  spanned_lines = replace(edit input.spans_lines, false)
+  ends_line = input.peek() is none | some('\n')
+  input.spans_lines = spanned_lines
+  followers = input.dialect.followers
+  can_end = ends_line or followers.any(mark => input.eat(mark))
+  input.at = start
+  can_end
 }
 
 fn read_list(edit input: Cursor, form: Series, item: Shape, size: Size?) -> Value {
