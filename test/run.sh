@@ -38,6 +38,10 @@ expect_text err 'no such file or folder'
 if [ -w /dev/full ]; then
   expect_exit 3 sh -c '"$0" --shape "list(polynomial(x))" --to gap --from pari in > /dev/full' "$PROGRAM"
   expect_text err 'the output is incomplete'
+
+  # Nor must a report that was lost pass for one that found no duplicates.
+  expect_exit 3 sh -c '"$0" --shape "list(polynomial(x))" --to mine --unique --from pari in in 2> /dev/full' "$PROGRAM"
+  diff expected out
 fi
 
 expect_exit 0 "$PROGRAM" --help
