@@ -117,6 +117,12 @@ fn print_results(batch: Batch, drops_duplicates: Bool) -> u8 {
     io.printed() == batch.catalog.text_up_to(batch.catalog.entries.size, drops_duplicates)
   }
 
+  // A report that was lost can't pass for one that found no duplicates.
+  claim if result == 0 {
+    Stderr.write.calls.size == batch.catalog.duplicates().size
+      and every call in Stderr.write.calls { call.result is :done }
+  }
+
   claim any log_each(messages) returned _ { messages == batch.catalog.duplicates() }
   claim (result == 1) == (batch.rejections.size > 0)
   claim if batch.rejections.size > 0 {
