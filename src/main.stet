@@ -104,11 +104,22 @@ fn report_error(exit_code: u8, message: Str) -> u8 {
   io.report(exit_code, "mathtrans: {system.unquoted_line(message)}")
 }
 
-fn log_each(messages: [Text]) {
-  claim Log.line.calls.size == messages.size
-  claim before Log.line(line) { line == system.unquoted_line(messages[Log.line.calls.size]) }
+// Returns false if any were lost, which `Log.line` wouldn't tell.
+fn log_each(messages: [Text]) -> Bool {
+  claim Stderr.write.calls.size == messages.size
+  claim before Stderr.write(line) {
+    line == system.unquoted_line(messages[Stderr.write.calls.size]).unquoted().bytes + ['\n']
+  }
 
-  for message in messages { Log.line(system.unquoted_line(message)) }
+  claim result == every call in Stderr.write.calls { call.result is :done }
+
+  var is_whole = true
+  for message in messages {
+    line = system.unquoted_line(message).unquoted() + "\n"
+    if Stderr.write(line) is not :done { is_whole = false }
+  }
+
+  is_whole
 }
 
 // Returns the exit code.
@@ -129,9 +140,9 @@ fn print_results(batch: Batch, drops_duplicates: Bool) -> u8 {
     io.printed() == "" and any log_each(messages) returned _ { messages == batch.rejections }
   }
 
-  log_each(batch.catalog.duplicates())
+  is_report_whole = log_each(batch.catalog.duplicates())
   output = batch.output(drops_duplicates) else {
-    log_each(batch.rejections)
+    _ = log_each(batch.rejections)  // The exit code tells of them in any case.
     count = batch.rejections.size.with_noun("entry", "entries")
     return report_error(1, "rejected {count}, so nothing was printed")
   }
@@ -140,7 +151,7 @@ fn print_results(batch: Batch, drops_duplicates: Bool) -> u8 {
     return report_error(3, "the output is incomplete: {e.text()}")
   }
 
-  0
+  if is_report_whole { 0 } else { report_error(3, "the report of duplicates is incomplete") }
 }
 
 fn main() -> u8 {
