@@ -74,3 +74,14 @@ check("a large matrix", "matrix(integer, 500, 500)", [matrix], [matrix])
 curves = [f"[{n}, [1, -1, 0, -{digits(9)}, {digits(15)}], [[0]]]" for n in range(50_000)] * 2
 check("a long table", "record(N: integer, a: list(integer, 5), torsion: list(point))",
       curves, curves, duplicates=50_000)
+
+
+# Returns the messages. This takes a second or so, unless the work grows faster than the table.
+def messages_for(points):
+    command = [os.environ["PROGRAM"], "--shape", "point", "--from", "gap", "--to", "pari"]
+    result = subprocess.run(command, input=points, capture_output=True, text=True, timeout=60)
+    return result.stderr.splitlines()
+
+
+messages = messages_for("[1, 0, 0];".ljust(200) * 50_000)
+assert messages[-2].startswith(f"stdin:1:{200 * 49_999 + 1}: the output's dialect"), messages[-2]
