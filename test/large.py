@@ -83,5 +83,14 @@ def messages_for(points):
     return result.stderr.splitlines()
 
 
-messages = messages_for("[1, 0, 0];".ljust(200) * 50_000)
-assert messages[-2].startswith(f"stdin:1:{200 * 49_999 + 1}: the output's dialect"), messages[-2]
+# Whatever becomes of the entries, and however they're laid out, the last one's place is right.
+count, width = 50_000, 200
+for per_line in [1, 1000, count]:
+    line, column = count // per_line, (per_line - 1) * width + 1
+    for entry, wanted in [
+        ("[1, 0];", f"stdin:{line}: duplicate of stdin:1"),
+        ("[1, 0, 0];", f"stdin:{line}:{column}: the output's dialect has no way"),
+        ("[1, 1/0];", f"stdin:{line}:7: division by zero"),  # The rest of its line is skipped.
+    ]:
+        messages = messages_for((entry.ljust(width) * per_line + "\n") * line)
+        assert any(each.startswith(wanted) for each in messages[-2:]), f"{wanted}: {messages[-2:]}"
