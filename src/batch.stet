@@ -1,5 +1,4 @@
 // Translates whole tables, and collects what there is to print.
-import scan
 import ./catalog { Catalog, Entry, Place }
 import ./cursor { Rejection }
 import ./dialect { Dialect }
@@ -79,8 +78,7 @@ pub fn Batch.add_table(edit self, source: Source) {
     source.goes_wrong_after(@catalog.entries[known..count], @shape, @target)
   }
 
-  lines = scan.LineIndex.new(source.text)
-  var at: Size = 0, counted = LineCount {}
+  var at: Size = 0, position = Position {}
   spec var good = known  // How many entries there were at the first rejection.
   loop {
     invariant @rejections.size > (old @rejections).size
@@ -93,12 +91,14 @@ pub fn Batch.add_table(edit self, source: Source) {
     spec is_clean = @rejections.size == (old @rejections).size
     spec good = if is_clean { @catalog.entries.size } else { good }
     next = reader.find_entry(source.text, source.dialect, at) catch rejection {
-      return @rejections.push(source.describe(lines, rejection, rejection.offset))
+      position = position.moved_to(source.text, rejection.offset)
+      return @rejections.push(source.describe(rejection, position))
     }
 
     start = next else return
+    position = position.moved_to(source.text, start)
     found = reader.entry_at(source.text, source.dialect, start, @shape) catch skipped {
-      @rejections.push(source.describe(lines, skipped.rejection, start))
+      @rejections.push(source.describe(skipped.rejection, position))
       at = skipped.end
       continue
     }
@@ -106,12 +106,11 @@ pub fn Batch.add_table(edit self, source: Source) {
     at = found.end
     line = writer.entry_line(found.value, @shape, @target) catch reason {
       rejection = Rejection { offset: start, message: reason.message }
-      @rejections.push(source.describe(lines, rejection, start))
+      @rejections.push(source.describe(rejection, position))
       continue
     }
 
-    counted = counted.moved_to(source.text, start)
-    @catalog.add(line, Place { file: source.name, line: counted.line })
+    @catalog.add(line, Place { file: source.name, line: position.line })
   }
 }
 
@@ -125,19 +124,27 @@ pub fn Batch.output(self, drops_duplicates: Bool) -> Text? {
   if @rejections.is_empty() { @catalog.text(drops_duplicates) } else { none }
 }
 
-fn Source.describe(self, lines: scan.LineIndex, rejection: Rejection, entry_start: Size) -> Text {
-  position = lines.position(rejection.offset)
-  first_line = lines.line_at(entry_start)
-  note = if first_line == position.line { "" } else { " (the entry begins on line {first_line})" }
-  "{@name}:{position.line}:{position.column}: {rejection.message}{note}"
+fn Source.describe(self, rejection: Rejection, entry: Position) -> Text {
+  proved require entry.line == line_number(@text, entry.offset)
+
+  trouble = entry.moved_to(@text, rejection.offset)
+  note = if entry.line == trouble.line { "" } else { " (the entry begins on line {entry.line})" }
+  "{@name}:{trouble.line}:{trouble.column}: {rejection.message}{note}"
 }
 
-// The line that an offset is on. The library's LineIndex has no claims, so places come from this.
-type LineCount { offset: Size = 0, line: Int = 1 }
+// An offset's line and column. Each is counted on from the one before, since a whole table may be
+// on one line.
+type Position { offset: Size = 0, line: Int = 1, column: Int = 1 }
 
-fn LineCount.moved_to(self, text: Str, offset: Size) -> LineCount {
+fn Position.moved_to(self, text: Str, offset: Size) -> Position {
   proved require @line == line_number(text, @offset)
   claim result.offset == offset and result.line == line_number(text, offset)
 
-  LineCount { offset, line: @line + text.bytes[@offset..offset].count(byte => byte == '\n') }
+  line = @line + text.bytes[@offset..offset].count(byte => byte == '\n')
+  column = match text[@offset..offset].cut_last('\n') {
+    (_, some(last_line)) => 1 + last_line.char_count()
+    (passed, none) => @column + passed.char_count()
+  }
+
+  Position { offset, line, column }
 }
