@@ -37,3 +37,8 @@ test "matrices" {
   expect problem_with("matrix(list(integer))") == "8: expected integer, rational or polynomial"
   expect problem_with("matrix(integer, 2)").starts_with("18: expected")
 }
+
+test "a matrix size that no entry could have is refused" {
+  expect problem_with("matrix(integer, {each("0, 3", "3, 0")})")
+    == "17: a matrix has both rows and columns, or neither"
+}
