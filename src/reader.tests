@@ -102,6 +102,18 @@ test "a matrix has the declared size" {
     == "0: expected a 1 by 2 matrix, but found a 2 by 1 one"
 }
 
+test "any matrix size that can be declared is one that an entry can have" {
+  (rows, columns) = (each(0..=2), each(0..=2))
+  row = "[{List<Text>.filled(columns, "0").join(", ")}]"
+  entry = "matrix([{List.filled(rows, row).join(", ")}])"
+  result = translated(entry, "matrix(integer, {rows}, {columns})", "sage", "sage") catch _ {
+    expect (rows == 0) != (columns == 0)
+    return
+  }
+
+  expect result == entry
+}
+
 test "a point is the same however it's scaled" {
   expect in_pari(each("(2 : -5 : 8)", "(-1/2, 5/4, -2)", "((1/4), -5/8)"), "point", "sage")
     == "[1/4, -5/8]"
