@@ -37,6 +37,7 @@
 - If one form extends an earlier one, as `[_, _]~` does `[_, _]`, the extra part has to begin on the
   same line, and can't be a mark that might follow the value anyway.
 - A list can't end with a separator. A matrix's rows can't be empty, though it may have no rows.
+  Then it's 0 by 0, and a shape with any other size that has a 0 in it is refused.
 - The order of a list matters, so the same points in another order aren't a duplicate. Entries that
   were written identically are duplicates too.
 - An entry is rejected if the output's dialect has no form for it, as pari has none for `(1 : 0 : 0)`.

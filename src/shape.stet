@@ -66,14 +66,22 @@ fn parse_matrix(edit input: Scanner) -> Shape {
   input.expect_token("(")
   cell = parse_scalar(edit input) else fail input.error("expected integer, rational or polynomial")
   var size: (Size, Size)? = none
-  if input.eat_token(",") {
-    rows = parse_size(edit input)
-    input.expect_token(",")
-    size = (rows, parse_size(edit input))
-  }
-
+  if input.eat_token(",") { size = parse_matrix_size(edit input) }
   input.expect_token(")")
   :matrix(cell, size)
+}
+
+fn parse_matrix_size(edit input: Scanner) -> (Size, Size) {
+  _ = input.skip_to_token()
+  start = input.offset()
+  rows = parse_size(edit input)
+  input.expect_token(",")
+  columns = parse_size(edit input)
+  if (rows == 0) != (columns == 0) {
+    fail input.error_at(start, "a matrix has both rows and columns, or neither")
+  }
+
+  (rows, columns)
 }
 
 fn parse_scalar(edit input: Scanner) -> Scalar? {
