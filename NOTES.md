@@ -9,11 +9,21 @@
 - The spec doesn't say what becomes of the good entries in a table that has a bad one. Here none is
   printed, so that part of a table can't be taken for all of it.
 - The spec lists no strings, so an entry can't hold a label such as "11a1".
-- The spec sets no limit on size, so `9^(9^9)` is worked out, however long that takes. Should a
-  contributor's entry have a budget of time or memory?
+- The spec sets no limit on size, so `9^(9^9)` is worked out, however long that takes, and nothing
+  says which line is holding up the table. A sum of 30,000 unlike fractions takes some 20 s. Should
+  a contributor's entry have a budget of time or memory?
 - A description can give one text two readings, as `list = |_, _|` does for a list of lists. Here
   the first form that fits wins, a comment wins over data, and a closing mark over an opening one.
-  Only the clashes that are listed below are refused. Should every ambiguous dialect be?
+  That can hide entries without a word: with `list = {_, _}` and `comment = {- _ -}`, the entry
+  `{-1, 2}` begins a comment. Only the clashes that are listed below are refused. Should every
+  ambiguous dialect be? That would also rule out `--` comments, because of `1--2`.
+- Where entries end with their line, `x^2` and then an indented `-3*x` are two entries, though they
+  may be one sum that was wrapped. Rejecting that would also reject a right-aligned column of
+  numbers. Which matters more?
+- A variable is printed under its declared name, even where the other system would read that
+  differently, as Mathematica would `a_1` or `I`. Should a dialect be able to refuse or rename one?
+- Sage prints a tuple of one item as `(5,)`, which is rejected here. Should it be read? The line
+  `list = (_, _,)` in its description would do that.
 
 ## Rules that must always hold
 1. No digit of my numbers is ever lost or changed, however long they are.
