@@ -174,3 +174,32 @@ test "a reader that goes away ends the tool with 141" with scenarios {
     expect process.wait_for_exit(1m) == 141
   })
 }
+
+fn barred(role: Str, name: Str) -> CommandResult {
+  setup_error("the output's dialect doesn't allow a {role} called {name}")
+}
+
+test "a name that means something else in the output's dialect is refused" with scenarios {
+  with_tool(() => {
+    expect run_command("-s 'polynomial(x_1)' -f gap -t mathematica", input: "x_1^2;\n")
+      == barred("variable", "x_1")
+
+    spans = "list(record(start: integer, until: integer))"
+    expect run_command("-s '{spans}' -f pari -t gap", input: "[[1, 2]]\n")
+      == barred("field", "until")
+
+    lists = "reserved = Ext Hom\nreserved = Spec Tor\nkeywords = size\n"
+    write_file("mine", "list = <_, _>\nmatrix = M[_, _ | _, _]\n{lists}")
+    expect run_command("-s 'list(matrix(polynomial(x, Tor)))' -f pari -t mine", input: "")
+      == barred("variable", "Tor")
+  })
+}
+
+test "a name is allowed if it's only barred in the input, or for a variable" with scenarios {
+  with_tool(() => {
+    declared = "record(end: integer, lambda: polynomial(I, x_1, Lambda, lambda2))"
+    input = "[3, lambda2 + x_1*I + Lambda + I*x_1]\n"
+    expect run_command("-s '{declared}' -f pari -t sage", input: input)
+      == CommandResult { stdout: "\{'end': 3, 'lambda': 2*I*x_1 + Lambda + lambda2}\n" }
+  })
+}
