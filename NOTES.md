@@ -20,8 +20,6 @@
 - Where entries end with their line, `x^2` and then an indented `-3*x` are two entries, though they
   may be one sum that was wrapped. Rejecting that would also reject a right-aligned column of
   numbers. Which matters more?
-- A variable is printed under its declared name, even where the other system would read that
-  differently, as Mathematica would `a_1` or `I`. Should a dialect be able to refuse or rename one?
 - Sage prints a tuple of one item as `(5,)`, which is rejected here. Should it be read? The line
   `list = (_, _,)` in its description would do that.
 
@@ -33,6 +31,7 @@
 5. What's printed means, in the new dialect, just what I wrote in the old one.
 6. Two entries are called duplicates exactly when they have the same value.
 7. No entry goes missing without my being told.
+8. No variable or field is ever printed under a name that the output's dialect bars for it.
 
 ## Other rules that a user would notice
 - An expression counts by its value, so `6/3` is an integer, and `x - x + 1` is the polynomial 1.
@@ -42,6 +41,8 @@
   second one can't be a number, so `{1 2}` is rejected.
 - An exponent can be at most 2^56. Parentheses nest up to 749 deep, and shapes up to 100.
 - A name is ASCII letters, digits and underscores, and begins with a letter. Variables aren't renamed.
+- A keyword is barred for a field even if the dialect's records go by position. If a shape has several
+  barred names, just one is reported.
 - Where entries are bare expressions that end with their line, a line after the first can't begin
   with `+`, or with `-` and a space or a tab, since it may be the rest of a wrapped sum.
 - If one form extends an earlier one, as `[_, _]~` does `[_, _]`, the extra part has to begin on the

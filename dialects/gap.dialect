@@ -8,3 +8,6 @@ point = [ _, _ ]
 end = ;
 comment = # _
 continuation = \
+reserved = E X Z
+keywords = and break continue do elif else end false fi for function if in local mod not od or
+keywords = quit rec repeat return then true until while

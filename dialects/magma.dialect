@@ -12,3 +12,4 @@ end = ;
 comment = // _
 comment = /* _ */
 continuation = \
+reserved = and div eq ge gt in le lt mod ne not or

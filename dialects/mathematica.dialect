@@ -9,3 +9,4 @@ times = _*_
 times = _ _
 comment = (* _ *)
 continuation = \
+reserved = _ E I Pi

@@ -12,3 +12,4 @@ point = [_, _]
 comment = \\ _
 comment = /* _ */
 continuation = \
+reserved = I O Pi eta gamma omega psi sigma theta zeta

@@ -16,3 +16,4 @@ power = _^_
 power = _**_
 comment = # _
 continuation = \
+reserved = and in is lambda not or

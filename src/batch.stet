@@ -13,10 +13,31 @@ pub type Batch {
   // A message for each entry that was rejected.
   pub readonly rejections: List<Text> = [],
 }
+  // No barred name is printed, since every name in an entry comes from the shape.
+  claim not @shape.variables().any(name => @target.bars_variable(name))
+  claim not @shape.field_names().any(name => @target.bars_field(name))
+
+pub type Role = variable | field
+pub data BarredName { role: Role, name: Text }
 
 pub fn Batch.new(take shape: Shape, take target: Dialect) -> Batch {
-  claim result.shape == old shape and result.target == old target
-  claim result.catalog.entries.is_empty() and result.rejections.is_empty()
+  claim if succeeds { result.shape == old shape and result.target == old target }
+  claim if succeeds {
+    result.catalog.entries.is_empty() and result.rejections.is_empty()
+  }
+
+  claim if fails {
+    (old shape).variables().any(name => (old target).bars_variable(name))
+      or (old shape).field_names().any(name => (old target).bars_field(name))
+  }
+
+  if shape.variables().first_where(each => target.bars_variable(each)) is some(name) {
+    fail BarredName { role: :variable, name }
+  }
+
+  if shape.field_names().first_where(each => target.bars_field(each)) is some(name) {
+    fail BarredName { role: :field, name }
+  }
 
   Batch { shape, target }
 }

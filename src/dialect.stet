@@ -21,6 +21,27 @@ pub type Dialect {
   pub readonly continuation: Text? = none,
   // Each mark that can come after a list, a record, a matrix or a point.
   pub readonly followers: List<Mark> = [],
+  // No variable is printed under a name in either list, and no field under a keyword.
+  pub readonly reserved: List<Text> = [],
+  pub readonly keywords: List<Text> = [],
+}
+
+pub fn Dialect.bars_field(self, name: Str) -> Bool {
+  claim result == any word in @keywords { word == name or (word == "_" and name.has('_')) }
+
+  is_listed(name, @keywords)
+}
+
+pub fn Dialect.bars_variable(self, name: Str) -> Bool {
+  claim result
+    == any word in @reserved + @keywords { word == name or (word == "_" and name.has('_')) }
+
+  is_listed(name, @reserved) or @bars_field(name)
+}
+
+// A lone `_` stands for every name with an underscore.
+fn is_listed(name: Str, words: [Text]) -> Bool {
+  words.has(name) or (name.has('_') and words.has("_"))
 }
 
 // With no `close`, it runs to the end of the line.
@@ -39,6 +60,8 @@ table Key      | hint: Str {
   comment      | "an example such as # _ or /* _ */"
   end          | "one symbol, such as ;, and only one line"
   continuation | "one symbol, such as \\, and only one line"
+  reserved     | "one or more names, such as E I Pi, or _ for all that have an underscore"
+  keywords     | "one or more names, such as if end, or _ for all that have an underscore"
 }
 
 data Setting { line: Int, key: Key, example: Text }
@@ -101,6 +124,8 @@ fn Dialect.apply(edit self, setting: Setting) -> ()? {
     :divide => @divide.push(try operator_in(example))
     :power => @power.push(try operator_in(example))
     :comment => @comments.push(try comment_in(example))
+    :reserved => @reserved.append(try names_in(setting.example))
+    :keywords => @keywords.append(try names_in(setting.example))
     :end if @end is none => @end = try symbol_in(example)
     :continuation if @continuation is none => @continuation = (try symbol_in(example)).text
     :end | :continuation => return none
@@ -127,6 +152,12 @@ fn symbol_in(example: Template) -> Mark? {
   if is_symbol(mark.text) { mark } else { none }
 }
 
+fn names_in(example: Str) -> List<Text>? {
+  words: List<Text> = example.words().map(word => copy word)
+  if words.is_empty() or words.any(word => word != "_" and not names.is_name(word)) { return none }
+  words
+}
+
 // Signs and parentheses mean the same in every dialect's arithmetic, so no symbol can have them.
 fn is_symbol(text: Str) -> Bool {
   not text.is_empty()
@@ -136,6 +167,7 @@ fn is_symbol(text: Str) -> Bool {
 // Refuses a setting under which data could be misread without any error, as `1//2` would be if
 // `//` began a comment too.
 fn Dialect.check_for_clashes(self, setting: Setting) {
+  if setting.key is :reserved | :keywords { return }
   Template { holes, marks } = Template(setting.example)
   if setting.key is :comment { return @check_comment(marks[0], setting) }
   for comment in @comments {
@@ -154,7 +186,7 @@ fn Dialect.check_for_clashes(self, setting: Setting) {
       if hole is :value { @check_ends_arithmetic(marks[index + 1], setting) }
     }
     :end => @check_ends_arithmetic(marks[0], setting)
-    :comment | :continuation => {}
+    :comment | :continuation | :reserved | :keywords => {}
   }
 }
 

@@ -47,6 +47,14 @@ test "an example has to suit its key" {
     ("comment", "_ #"),
     ("end", ""),
     ("continuation", "_"),
+    ("reserved", ""),
+    ("reserved", "E, I"),
+    ("reserved", "x 1x"),
+    ("reserved", "_x"),
+    ("keywords", ""),
+    ("keywords", "if __"),
+    ("keywords", "é"),
+    ("keywords", "if # a comment"),
   )
   expect problem_with("{key} = {example}").starts_with("1: {key} needs ")
 }
@@ -76,6 +84,10 @@ test "the continuation can't be a symbol that might end a line anyway" {
   expect problem_with("continuation = ;\nend = ;") == "2: `;` would continue a line"
   expect problem_with("continuation = %\ncomment = % _") == "1: `%` would begin a comment"
   expect problem_with("continuation = \\\nlist = \\left[_, _\\right]") == "none"
+}
+
+test "a barred name isn't a mark, so it clashes with nothing" {
+  expect problem_with("comment = REM _\nreserved = REM REMAINDER\nkeywords = _ NAME REM") == "none"
 }
 
 test "two kinds of comment can't begin alike" {

@@ -2,7 +2,7 @@
 import cli
 import io
 import system
-import ./batch { Batch, Source }
+import ./batch { BarredName, Batch, Source }
 import ./dialect { Dialect }
 import ./shape { Shape }
 
@@ -84,13 +84,18 @@ fn tables_in(inputs: [Input]) -> List<Table> {
 
 // Whatever followed such a variable would be skipped without a word.
 fn check_hides_no_variable(notation: Dialect, expected: Shape) {
-  if notation.comments.first_where(each => expected.has_variable(each.open)) is some(comment) {
+  if notation.comments.first_where(each => expected.variables().has(each.open)) is some(comment) {
     fail SetupError { message: "the variable {comment.open} would begin a comment" }
   }
 }
 
 fn translate(options: Options) -> Batch {
-  var batch = Batch(load_shape(options.shape), load_dialect(options.to))
+  var batch = Batch(load_shape(options.shape), load_dialect(options.to)) catch BarredName(e) {
+    fail SetupError {
+      message: "the output's dialect doesn't allow a {e.role.name} called {e.name}",
+    }
+  }
+
   for each in tables_in(options.inputs) {
     check_hides_no_variable(each.dialect, batch.shape)
     text = read_text(each.file?.path())

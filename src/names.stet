@@ -4,5 +4,9 @@ pub const indentation = ascii_set(" \t\r")
 pub const digits = ascii_set("0123456789")
 pub const word_bytes = ascii_set_where(c => c is 'a'..='z' | 'A'..='Z' | '0'..='9' | '_')
 
+pub fn is_name(word: Str) -> Bool {
+  word.get(0) is some(first) and first.is_letter() and word.skip(0, word_bytes) == word.size
+}
+
 // Returns true if a number, a variable, a sign or a parenthesized expression can begin this way.
 pub fn starts_operand(byte: u8) -> Bool { word_bytes.has(byte) or byte is '(' | '+' | '-' }

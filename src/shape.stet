@@ -14,12 +14,22 @@ pub data Field { name: Text, shape: Shape }
 // What an arithmetic expression has to come to.
 pub type Scalar = integer | rational | polynomial(variables: List<Text>)
 
-pub fn Shape.has_variable(self, name: Str) -> Bool {
+// Returns the names of its variables, at any depth.
+pub fn Shape.variables(self) -> List<Text> {
   match self {
-    :scalar(scalar) | :matrix(scalar, _) => scalar is :polynomial(variables) and variables.has(name)
-    :list(item, _) => item.has_variable(name)
-    :record(fields) => fields.any(field => field.shape.has_variable(name))
-    :point => false
+    :scalar(:polynomial(variables)) | :matrix(:polynomial(variables), _) => variables
+    :list(item, _) => item.variables()
+    :record(fields) => fields.flat_map(field => field.shape.variables())
+    :scalar(_) | :matrix(_, _) | :point => []
+  }
+}
+
+// Returns the names of its fields, at any depth.
+pub fn Shape.field_names(self) -> List<Text> {
+  match self {
+    :list(item, _) => item.field_names()
+    :record(fields) => fields.flat_map(field => [field.name] + field.shape.field_names())
+    :scalar(_) | :matrix(_, _) | :point => []
   }
 }
 
