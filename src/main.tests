@@ -269,3 +269,14 @@ test "a drawn shape is refused exactly if it has a barred name" (seed: u64) with
     expect run_command("-s '{declared}' -f strict -t bare") == CommandResult {}
   })
 }
+
+test "a polynomial that's wrapped before a minus sign isn't taken for two" with scenarios {
+  with_tool(() => {
+    arguments = "-s 'polynomial(x)' -f pari -t gap"
+    result = run_command(arguments, input: "x^2\n  -3*x\n")
+    expect result.exit_code == 1 and result.stdout == ""
+    expect result.stderr.starts_with("stdin:2:3: this sign seems to continue the line before")
+    expect run_command(arguments, input: "  x^2\n  -3*x\n-x\n   x + 1\n")
+      == CommandResult { stdout: "x^2;\n-3*x;\n-x;\nx + 1;\n" }
+  })
+}
