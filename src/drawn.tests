@@ -3,6 +3,7 @@ import random { Rng }
 import ./batch { Batch, Source }
 import ./dialect
 import ./drawing { Brackets, Datum, Kind, Notation, Ratio, Summand, flip, one_of }
+import ./helpers
 import ./shape
 
 fn printed_ratio(ratio: Ratio, style: Notation) -> Text {
@@ -232,6 +233,62 @@ test "a table that's cut off after any line is rejected, or loses only whole ent
     if byte != '\n' { continue }
     if reprinted(text[..at + 1], kind, style).output(drops_duplicates: false) is some(output) {
       expect output == printed_table(entries[..output.count("\n")], style)
+    }
+  }
+}
+
+// Returns some spaces and tabs, and how many. The carriage return takes up no room.
+fn draw_margin(edit rng: Rng) -> (Text, Int) {
+  blanks = List.filled_by(rng.below(3), _ => one_of(edit rng, [" ", "\t"]))
+  (one_of(edit rng, ["", "", "\r"]) + blanks.join(""), blanks.size)
+}
+
+test "a bare line is rejected exactly if it looks like the rest of a sum" (seed: u64) {
+  var rng = random.new(seed)
+  kind = one_of(edit rng, [Kind.integer, :rational, :polynomial(["x"]), :polynomial(["x"])])
+  var text = "", values = "", margin_before: Int? = none, wrapped_line: Int? = none
+  for _ in 0..4 {
+    text.add(one_of(edit rng, ["", "", "\n", "   \r\n", "      \\\\ -1\n", "/* a\n     */\n"]))
+    (blanks, margin) = draw_margin(edit rng)
+    sign = one_of(edit rng, ["", "", "", "-", "-", "-", "-", "-", "- ", "+"])
+    if margin_before is some(before) and wrapped_line is none {
+      is_indented = kind is :polynomial(_) and margin > before
+      if sign is "+" | "- " or (sign == "-" and is_indented) { wrapped_line = 1 + text.count("\n") }
+    }
+
+    // An entry may follow a comment, and may end on a line with another margin.
+    comment = one_of(edit rng, ["", "", "/* a */ "])
+    six = one_of(edit rng, ["6", "2*3", "(7\n-1)", "(7\n     -1)", "2*\\\n     3"])
+    text.add("{blanks}{comment}{sign}{six}{one_of(edit rng, ["\n", "\r\n", " \\\\ b\n"])}")
+    values.add(if sign.starts_with("-") { "-6\n" } else { "6\n" })
+    margin_before = margin
+  }
+
+  pari = helpers.dialect_from("pari")
+  var batch = Batch(shape.parse(kind.declaration()), pari)
+  batch.add_table(Source { name: "a", text, dialect: pari })
+  if wrapped_line is some(line) {
+    expect batch.rejections.first() is some(message)
+      and message.starts_with("a:{line}:")
+      and message.contains("seems to continue the line before")
+  } else {
+    expect outcome(batch, drops_duplicates: false) == values
+  }
+}
+
+test "a polynomial that's wrapped at any sign, and indented, is never split" (seed: u64) {
+  var rng = random.new(seed)
+  kind = Kind.polynomial(["x", "y"])
+  style = drawing.draw_notation(edit rng)
+  whole = printed_table(drawing.draw_data(edit rng, kind, 1), style)
+  (margin, _) = draw_margin(edit rng)
+  text = if flip(edit rng) { whole } else { whole.replace("- ", "-") }
+  for at, byte in text.bytes {
+    if byte is not '+' | '-' { continue }
+    cut = at + rng.below(2)
+    wrapped = "{margin}{text[..cut]}\n{margin}{one_of(edit rng, [" ", "\t", "    "])}{text[cut..]}"
+    if reprinted(wrapped, kind, style).output(drops_duplicates: false) is some(output) {
+      expect output == whole
     }
   }
 }
