@@ -17,9 +17,6 @@
   That can hide entries without a word: with `list = {_, _}` and `comment = {- _ -}`, the entry
   `{-1, 2}` begins a comment. Only the clashes that are listed below are refused. Should every
   ambiguous dialect be? That would also rule out `--` comments, because of `1--2`.
-- Where entries end with their line, `x^2` and then an indented `-3*x` are two entries, though they
-  may be one sum that was wrapped. Rejecting that would also reject a right-aligned column of
-  numbers. Which matters more?
 - Sage prints a tuple of one item as `(5,)`, which is rejected here. Should it be read? The line
   `list = (_, _,)` in its description would do that.
 
@@ -44,7 +41,10 @@
 - A keyword is barred for a field even if the dialect's records go by position. If a shape has several
   barred names, just one is reported.
 - Where entries are bare expressions that end with their line, a line after the first can't begin
-  with `+`, or with `-` and a space or a tab, since it may be the rest of a wrapped sum.
+  with `+`, or with `-` and a space or a tab, since it may be the rest of a wrapped sum. If they're
+  polynomials, nor can it begin with `-` and be indented further than the line on which the entry
+  before it began. Each space or tab counts as one. A comment before the sign doesn't excuse the line,
+  and isn't part of its indentation.
 - If one form extends an earlier one, as `[_, _]~` does `[_, _]`, the extra part has to begin on the
   same line, and can't be a mark that might follow the value anyway.
 - A list can't end with a separator. A matrix's rows can't be empty, though it may have no rows.

@@ -39,6 +39,7 @@ pub fn entry_at(text: Str, dialect: Dialect, start: Size, shape: Shape) -> Found
 
 // Reads an entry, along with whatever ends it.
 pub fn read_entry(edit input: Cursor, shape: Shape) -> Value {
+  start = input.at
   input.spans_lines = shape is not :scalar(_) or input.dialect.end is not none
   value = read_value(edit input, shape)
   if input.dialect.end is some(end) {
@@ -46,25 +47,44 @@ pub fn read_entry(edit input: Cursor, shape: Shape) -> Value {
   } else {
     input.spans_lines = false
     if input.peek() is some(next) and next != '\n' { fail input.expected("the end of the line") }
-    if shape is :scalar(_) { check_not_wrapped(edit input) }
+    if shape is :scalar(scalar) { check_not_wrapped(edit input, scalar, start) }
   }
 
   value
 }
 
 // A sum that was wrapped before a sign would otherwise pass for two entries.
-fn check_not_wrapped(edit input: Cursor) {
-  if has_entry(edit input) and input.rest() is ['+', ..] | ['-', ' ' | '\t', ..] {
+fn check_not_wrapped(edit input: Cursor, scalar: Scalar, start: Size) {
+  if not has_entry(edit input) { return }
+  is_wrapped = match input.rest() {
+    ['+', ..] | ['-', ' ' | '\t', ..] => true
+    // A number may be indented because its column is aligned on the right.
+    ['-', ..] if scalar is :polynomial(_) =>
+      indent_at(input.text, input.at) > indent_at(input.text, start)
+    else => false
+  }
+
+  if is_wrapped {
     message = "this sign seems to continue the line before; if so, put the entry in parentheses"
     fail Rejection { offset: input.at, message }
   }
+}
+
+// Counts the spaces and tabs that begin the line that `offset` is on.
+fn indent_at(text: [u8], offset: Size) -> Size {
+  line = line_start(text, offset)
+  text[line..text.skip(line, names.indentation)].count(byte => byte != '\r')
+}
+
+fn line_start(text: [u8], offset: Size) -> Size {
+  if text[..offset].find_last('\n') is some(newline) { newline + 1 } else { 0 }
 }
 
 // Moves past the rejected entry that began at `start`, to the next line that seems to begin one.
 // A wrong guess only costs a message, since a table with a rejected entry is never printed.
 fn skip_rejected_entry(edit input: Cursor, start: Size) {
   text = input.text.bytes
-  first_line = if text[..start].find_last('\n') is some(newline) { newline + 1 } else { 0 }
+  first_line = line_start(text, start)
   margin = text.skip(first_line, names.indentation) - first_line
   var at = start
   while text[at..].find('\n') is some(length) {
