@@ -280,3 +280,21 @@ test "a polynomial that's wrapped before a minus sign isn't taken for two" with 
       == CommandResult { stdout: "x^2;\n-3*x;\n-x;\nx + 1;\n" }
   })
 }
+
+test "Sage's last comma is read, and isn't printed" with scenarios {
+  with_tool(() => {
+    torsion = "-s 'list(integer)' -f sage -t sage"
+    expect run_command(torsion, input: "(5,)\n") == CommandResult { stdout: "[5]\n" }
+    result = run_command("-s 'list(integer)' -f sage -t pari", input: "(5,)\n(,)\n")
+    expect result.exit_code == 1 and result.stdout == "" and result.stderr.starts_with("stdin:2:")
+
+    declared = "record(t: list(integer, 1), m: matrix(integer), P: point)"
+    input = `{'t': (5,), 'm': matrix([[1, 2,], [3, 4],]), 'P': (2, 4, 2,),}`
+      + "\n\{'t': [5, # order\n ], 'm': [[1, 2], [3, 4,],], 'P': [1, 2,]}\n"
+
+    expect run_command("-s '{declared}' -f sage -t pari", input: input) == CommandResult {
+      stdout: "[[5], [1, 2; 3, 4], [1, 2]]\n".repeat(2),
+      stderr: "stdin:2: duplicate of stdin:1\n",
+    }
+  })
+}
