@@ -1,0 +1,88 @@
+// Puts commas into drawn entries, to check that a last one changes nothing and no other gets by.
+import random { Rng }
+import ./drawing { Datum, Kind, flip, one_of }
+import ./helpers { translated }
+
+// Stands wherever a last comma may.
+const slot = "@"
+
+fn bracketed(pair: (Str, Str), items: [Text]) -> Text {
+  "{pair.0}{items.join(", ")}{if items.is_empty() { "" } else { slot }}{pair.1}"
+}
+
+// Spells a datum in any of Sage's ways.
+fn in_sage(edit rng: Rng, datum: Datum) -> Text {
+  square = ("[", "]")
+  either = one_of(edit rng, [square, ("(", ")")])
+  match datum {
+    :number(ratio) => "({ratio.top}/{ratio.bottom})"
+    :polynomial(summands) => {
+      terms = summands.flat_map(each => each.powers.map(((name, power)) => "{name}^{power} + "))
+      "{terms.join("")}1"
+    }
+    :list(items) => bracketed(either, items.map(item => in_sage(edit rng, item)))
+    :record(fields) => {
+      quote = one_of(edit rng, ["'", "\""])
+      values = fields.map(((name, field)) => "{quote}{name}{quote}: {in_sage(edit rng, field)}")
+      bracketed(("\{", "}"), values)
+    }
+    :matrix([]) => "matrix([])"
+    :matrix(rows) => {
+      lines = rows.map(row => bracketed(square, row.map(cell => in_sage(edit rng, cell))))
+      bracketed(one_of(edit rng, [square, ("matrix([", "])"), ("Matrix([", "])")]), lines)
+    }
+    :point(at) => {
+      coordinates: List<Text> = at.map(each => in_sage(edit rng, :number(each)))
+      if flip(edit rng) { return "({coordinates.join(" : ")})" }
+      bracketed(either, coordinates[..if at[2].top == 1 and flip(edit rng) { 2 } else { 3 }])
+    }
+  }
+}
+
+fn with_last_commas(edit rng: Rng, entry: Str) -> Text {
+  parts = entry.split_text(slot).list()
+  var text: Text = parts[0]
+  for part in parts[1..] {
+    text.add(one_of(edit rng, ["", ",", ", ", "\n,\n", ", # 7, 8\n", " \\\n,"]) + part)
+  }
+
+  text
+}
+
+// Returns none if it's rejected, since a rejection begins with its offset.
+fn reading(entry: Str, kind: Kind) -> Text? {
+  line = translated(entry, kind.declaration(), "sage", "gap")
+  if line.contains(": ") { none } else { line }
+}
+
+test "last commas never change a value" (seed: u64) {
+  var rng = random.new(seed)
+  kind = drawing.draw_kind(edit rng, 3)
+  entry = in_sage(edit rng, drawing.draw_datum(edit rng, kind))
+  plain = reading(entry.replace(slot, ""), kind)
+  expect plain is not none
+  expect reading(with_last_commas(edit rng, entry), kind) == plain
+}
+
+test "a comma next to any other bracket or comma is rejected" (seed: u64) {
+  var rng = random.new(seed)
+  kind = drawing.draw_kind(edit rng, 2)
+  entry = in_sage(edit rng, drawing.draw_datum(edit rng, kind))
+  for at, byte in entry.bytes {
+    is_closing = byte is ')' | ']' | '}'
+    if byte is '(' | '[' | '{' | ',' or is_closing {
+      cut = if is_closing { at } else { at + 1 }
+      stray = "{entry[..cut].replace(slot, ",")},{entry[cut..].replace(slot, "")}"
+      expect reading(stray, kind) is none
+    }
+  }
+}
+
+test "last commas never let an uneven matrix through" (seed: u64) {
+  var rng = random.new(seed)
+  lengths = List.filled_by(2 + rng.below(2), _ => 1 + rng.below(2))
+  matrix = Datum.matrix(lengths.map(length => drawing.draw_data(edit rng, :integer, length)))
+  plain = in_sage(edit rng, matrix)
+  result = translated(with_last_commas(edit rng, plain), "matrix(integer)", "sage", "sage")
+  expect result.contains("has uneven rows") == (lengths.min() != lengths.max())
+}
