@@ -17,8 +17,6 @@
   That can hide entries without a word: with `list = {_, _}` and `comment = {- _ -}`, the entry
   `{-1, 2}` begins a comment. Only the clashes that are listed below are refused. Should every
   ambiguous dialect be? That would also rule out `--` comments, because of `1--2`.
-- Sage prints a tuple of one item as `(5,)`, which is rejected here. Should it be read? The line
-  `list = (_, _,)` in its description would do that.
 
 ## Rules that must always hold
 1. No digit of my numbers is ever lost or changed, however long they are.
@@ -29,6 +27,7 @@
 6. Two entries are called duplicates exactly when they have the same value.
 7. No entry goes missing without my being told.
 8. No variable or field is ever printed under a name that the output's dialect bars for it.
+9. A last comma never changes a value, or lets an uneven matrix through.
 
 ## Other rules that a user would notice
 - An expression counts by its value, so `6/3` is an integer, and `x - x + 1` is the polynomial 1.
@@ -47,8 +46,10 @@
   and isn't part of its indentation.
 - If one form extends an earlier one, as `[_, _]~` does `[_, _]`, the extra part has to begin on the
   same line, and can't be a mark that might follow the value anyway.
-- A list can't end with a separator. A matrix's rows can't be empty, though it may have no rows.
-  Then it's 0 by 0, and a shape with any other size that has a 0 in it is refused.
+- Only a dialect's `trailing` symbol can follow the last item. It can't follow a function's argument,
+  as in `matrix([[1]],)`, and a form that already ends with it, as `(_, _,)` does, gets no second one.
+- A matrix's rows can't be empty, though it may have no rows. Then it's 0 by 0, and a shape with any
+  other size that has a 0 in it is refused.
 - The order of a list matters, so the same points in another order aren't a duplicate. Entries that
   were written identically are duplicates too.
 - An entry is rejected if the output's dialect has no form for it, as pari has none for `(1 : 0 : 0)`.

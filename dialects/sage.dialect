@@ -16,4 +16,5 @@ power = _^_
 power = _**_
 comment = # _
 continuation = \
+trailing = ,
 reserved = and in is lambda not or

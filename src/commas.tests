@@ -86,3 +86,48 @@ test "last commas never let an uneven matrix through" (seed: u64) {
   result = translated(with_last_commas(edit rng, plain), "matrix(integer)", "sage", "sage")
   expect result.contains("has uneven rows") == (lengths.min() != lengths.max())
 }
+
+test "a last comma needs an item before it, and doesn't make a number" {
+  expect translated("(,)", "list(integer)", "sage", "sage") == "1: expected a number, but found `,`"
+  expect translated("[1,,]", "list(integer)", "sage", "sage")
+    == "3: expected a number, but found `,`"
+  expect translated("(5,)", "integer", "sage", "sage") == "2: expected `)`, but found `,`"
+  expect translated("[(5,)]", "list(integer)", "sage", "sage") == "3: expected `)`, but found `,`"
+  expect translated("(1 : 2 : 3 :)", "point", "sage", "sage") == "11: expected `)`, but found `:`"
+}
+
+test "the other built-in dialects reject a last comma" {
+  (system, declared, entry) = each(
+    ("gap", "list(integer)", "[1@];"),
+    ("gap", "record(a: integer)", "rec(a := 1@);"),
+    ("magma", "point", "[1, 2@];"),
+    ("magma", "matrix(integer)", "Matrix([[1]@]);"),
+    ("mathematica", "matrix(integer)", `{{1@}, {2}}`),
+    ("pari", "list(integer)", "[1@]"),
+  )
+  expect not translated(entry.replace(slot, ""), declared, system, "gap").contains("expected")
+  expect translated(entry.replace(slot, ","), declared, system, "gap").contains("expected")
+}
+
+test "a description can ask for a last comma, or another separator" {
+  mine = "trailing = ,\nlist = <_, _>\nlist = (_, _,)\nmatrix = [_, _; _, _]\nmatrix = M(_, _)"
+  expect translated("<[1, 2,; 3, 4,], M(5,),>", "list(matrix(integer))", mine, mine)
+    == "<[1, 2; 3, 4], [5]>"
+  expect translated("[1;]", "matrix(integer)", mine, mine) == "3: expected a number, but found `]`"
+  expect translated("(1,)", "list(integer)", mine, mine) == "<1>"
+  expect translated("(1,,)", "list(integer)", mine, mine) == "3: expected a number, but found `,`"
+
+  rows = "matrix = [_, _; _, _]\ntrailing = ;"
+  expect translated("[1, 2; 3, 4;]", "matrix(integer)", rows, rows) == "[1, 2; 3, 4]"
+}
+
+// Reading an item again for each way that it might end would take 2^98 steps.
+test "last commas don't slow down the deepest nesting" {
+  (kind, open, close) =
+    each(("list(", "(", ",)"), ("list(", "[", ",]"), ("record(a: ", `{"a": `, ",}"))
+  declared = "{kind.repeat(98)}integer{")".repeat(98)}"
+  good = translated("{open.repeat(98)}5{close.repeat(98)}", declared, "sage", "pari")
+  expect good == "{"[".repeat(98)}5{"]".repeat(98)}"
+  bad = translated("{open.repeat(98)}5,{close.repeat(98)}", declared, "sage", "pari")
+  expect bad.contains("expected")
+}

@@ -35,11 +35,12 @@ pub fn Cursor.eat_exactly(edit self, symbol: Str) -> Bool {
   true
 }
 
-// Consumes the whole mark, or else nothing.
-pub fn Cursor.eat(edit self, mark: Mark) -> Bool {
+// Consumes the whole mark, or else nothing. A last comma is only taken with it after an item.
+pub fn Cursor.eat(edit self, mark: Mark, follows_item: Bool = true) -> Bool {
   start = @at
-  for token in mark.tokens {
+  for index, token in mark.tokens {
     _ = @peek()
+    if follows_item and mark.comma_slots.has(index) { @skip_last_comma() }
     is_found = if names.word_bytes.has(token[0]) {
       @eat_word() == token
     } else {
@@ -86,6 +87,10 @@ pub fn Cursor.expected(edit self, what: Str) -> Rejection {
   }
 
   Rejection { offset: @at, message: "expected {what}, but found {found}" }
+}
+
+fn Cursor.skip_last_comma(edit self) {
+  if @dialect.trailing is some(symbol) and @eat_exactly(symbol) { _ = @peek() }
 }
 
 fn Cursor.eat_while(edit self, set: AsciiSet) -> Text {

@@ -19,6 +19,8 @@ pub type Dialect {
   pub readonly end: Mark? = none,
   // What joins a line to the next one, even in the middle of a number.
   pub readonly continuation: Text? = none,
+  // The last comma: a symbol that may follow the last item too, wherever it separates items.
+  pub readonly trailing: Text? = none,
   // Each mark that can come after a list, a record, a matrix or a point.
   pub readonly followers: List<Mark> = [],
   // No variable is printed under a name in either list, and no field under a keyword.
@@ -60,6 +62,7 @@ table Key      | hint: Str {
   comment      | "an example such as # _ or /* _ */"
   end          | "one symbol, such as ;, and only one line"
   continuation | "one symbol, such as \\, and only one line"
+  trailing     | "one symbol, such as a comma, and only one line"
   reserved     | "one or more names, such as E I Pi, or _ for all that have an underscore"
   keywords     | "one or more names, such as if end, or _ for all that have an underscore"
 }
@@ -79,9 +82,17 @@ pub fn parse(description: Str) -> Dialect {
   if dialect.divide.is_empty() { dialect.divide.push(Mark("/")) }
   if dialect.power.is_empty() { dialect.power.push(Mark("^")) }
   dialect.comments.sort_by(comment => -comment.open.size)
+  if dialect.trailing is some(symbol) { dialect.allow_last(Mark(symbol)) }
   dialect.followers = dialect.find_followers()
   for setting in settings { dialect.check_for_clashes(setting) }
   dialect
+}
+
+fn Dialect.allow_last(edit self, comma: Mark) {
+  for edit form in @lists { form.allow_last(comma) }
+  for edit form in @records { form.series.allow_last(comma) }
+  for edit form in @matrices { form.allow_last(comma) }
+  for edit form in @points { form.allow_last(comma) }
 }
 
 fn Dialect.find_followers(self) -> List<Mark> {
@@ -128,7 +139,8 @@ fn Dialect.apply(edit self, setting: Setting) -> ()? {
     :keywords => @keywords.append(try names_in(setting.example))
     :end if @end is none => @end = try symbol_in(example)
     :continuation if @continuation is none => @continuation = (try symbol_in(example)).text
-    :end | :continuation => return none
+    :trailing if @trailing is none => @trailing = (try symbol_in(example)).text
+    :end | :continuation | :trailing => return none
   }
 
   some(())
@@ -185,7 +197,7 @@ fn Dialect.check_for_clashes(self, setting: Setting) {
     :list | :record | :matrix | :point => for index, hole in holes {
       if hole is :value { @check_ends_arithmetic(marks[index + 1], setting) }
     }
-    :end => @check_ends_arithmetic(marks[0], setting)
+    :end | :trailing => @check_ends_arithmetic(marks[0], setting)
     :comment | :continuation | :reserved | :keywords => {}
   }
 }

@@ -21,6 +21,7 @@ test "a line that makes no sense is pointed out" {
   expect problem_with("\nlist [_, _]") == "2: expected KEY = EXAMPLE"
   expect problem_with("lists = [_, _]").starts_with("1: the key has to be one of list, ")
   expect problem_with("end = ;\nend = .").starts_with("2: end needs one symbol")
+  expect problem_with("trailing = ,\ntrailing = ;").starts_with("2: trailing needs one symbol")
 }
 
 test "an example has to suit its key" {
@@ -47,6 +48,8 @@ test "an example has to suit its key" {
     ("comment", "_ #"),
     ("end", ""),
     ("continuation", "_"),
+    ("trailing", ""),
+    ("trailing", "yes"),
     ("reserved", ""),
     ("reserved", "E, I"),
     ("reserved", "x 1x"),
@@ -66,6 +69,7 @@ test "a dialect in which data could be misread is refused" {
   expect problem_with("list = [_ - _]") == "1: `-` would be read as arithmetic"
   expect problem_with("times = _ _\nlist = [_ and _]") == "2: `and` would be read as arithmetic"
   expect problem_with("end = *") == "1: `*` would be read as arithmetic"
+  expect problem_with("trailing = *") == "1: `*` would be read as arithmetic"
   expect problem_with("list = [* _ -> _ *]") == "none"
   expect problem_with("times = _ _\nlist = [_ -> _]") == "none"
   expect problem_with("times = _ _\nlist = [_ - _]") == "2: `-` would be read as arithmetic"

@@ -131,6 +131,7 @@ pub data Notation {
   comments: List<(Text, Text?)>,
   end: Text?,
   continuation: Text?,
+  trailing: Text?,
 }
 
 pub const empty_matrix = "nothing()"
@@ -197,6 +198,7 @@ pub fn draw_notation(edit rng: Rng) -> Notation {
     comments: comments.filter(_ => flip(edit rng)),
     end: maybe(edit rng, [";", ".", "$$"]),
     continuation: maybe(edit rng, ["\\", "~"]),
+    trailing: maybe(edit rng, [",", ",", ";", ":"]),
   }
 }
 
@@ -217,5 +219,6 @@ pub fn Notation.description(self) -> Text {
   for (open, close) in @comments { lines.push("comment = {open} _ {close else ""}") }
   if @end is some(end) { lines.push("end = {end}") }
   if @continuation is some(symbol) { lines.push("continuation = {symbol}") }
+  if @trailing is some(symbol) { lines.push("trailing = {symbol}") }
   lines.join("\n")
 }

@@ -71,8 +71,14 @@ fn Contributor.joined(edit self, items: [Text], separator: Str) -> Text {
   items.join("{@gap()}{separator}{@gap()}")
 }
 
+fn Contributor.last_comma(edit self, form: Brackets) -> Text {
+  is_allowed = @style.trailing is some(symbol) and form.separator.trim() == symbol
+  if is_allowed and flip(edit @rng) { @gap() + form.separator } else { "" }
+}
+
 fn Contributor.bracketed(edit self, form: Brackets, items: [Text]) -> Text {
-  form.around([@gap() + @joined(items, form.separator) + @gap()])
+  last = if items.is_empty() { "" } else { @last_comma(form) }
+  form.around([@gap() + @joined(items, form.separator) + last + @gap()])
 }
 
 // Sometimes continues a number or a name on the next line, between any two of its characters.
@@ -141,9 +147,10 @@ fn Contributor.datum(edit self, datum: Datum) -> Text {
     }
     :matrix([]) => drawing.empty_matrix
     :matrix(rows) => {
-      lines = rows.map(row => @joined(row.map(cell => @datum(cell)), @style.matrix.separator))
-      inside = @joined(lines, @style.row_separator)
-      @bracketed(@style.matrix, [inside])
+      form = @style.matrix
+      lines =
+        rows.map(row => @joined(row.map(cell => @datum(cell)), form.separator) + @last_comma(form))
+      form.around([@gap() + @joined(lines, @style.row_separator) + @gap()])
     }
     :point(at) => @point(at)
   }
@@ -386,6 +393,8 @@ test "any description is refused, or can read and print without a panic" (seed: 
       ("comment = ? _ ?", "integer"),
       ("end = ?", "integer"),
       ("continuation = ?", "integer"),
+      ("trailing = ?", "integer"),
+      ("reserved = ?", "integer"),
     ],
     2,
   )

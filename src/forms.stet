@@ -12,6 +12,8 @@ fn Series.of(open: Mark, separator: Mark, close: Mark) -> Series? {
   Series { open, separator, close }
 }
 
+pub fn Series.allow_last(edit self, comma: Mark) { @close.allow_comma(comma, @separator) }
+
 pub fn list_form(example: Template) -> Series? {
   if example.has_names() { return none }
   [open, separator, close] = example.marks else return none
@@ -51,6 +53,19 @@ pub fn matrix_form(example: Template) -> MatrixForm? {
   }
 }
 
+// It may follow a row's last cell, and the last row.
+pub fn MatrixForm.allow_last(edit self, comma: Mark) {
+  match edit self {
+    :empty(_) | :one_cell(_, _) => {}
+    :one_row(series) => series.allow_last(comma)
+    :rows(series, row_separator) => {
+      series.allow_last(comma)
+      row_separator.allow_comma(comma, series.separator)
+      series.close.allow_comma(comma, row_separator)
+    }
+  }
+}
+
 pub table can_hold_matrix(form: MatrixForm, rows: Size, columns: Size) -> Bool {
   :empty(_)       | 0 | _ => true
   _               | 0 | _ => false
@@ -75,6 +90,10 @@ pub fn point_form(example: Template) -> PointForm? {
     }
     else => none
   }
+}
+
+pub fn PointForm.allow_last(edit self, comma: Mark) {
+  if edit self is :affine(series) | :projective(series) { series.allow_last(comma) }
 }
 
 pub fn can_hold_point(form: PointForm, point: Point) -> Bool {

@@ -190,7 +190,7 @@ fn read_list(edit input: Cursor, form: Series, item: Shape, size: Size?) -> Valu
   offset = input.at
   input.expect_mark(form.open)
   var items = List<Value>()
-  if not input.eat(form.close) {
+  if not input.eat(form.close, follows_item: false) {
     loop {
       items.push(read_value(edit input, item))
       if not continues(edit input, form) { break }

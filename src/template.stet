@@ -4,7 +4,12 @@ import ./names
 
 // The fixed text around a value. It's printed as it was written, and read token by token, with any
 // spacing. A token is a word, or any other single character.
-pub data Mark { text: Text, tokens: List<Text> }
+pub data Mark {
+  text: Text,
+  tokens: List<Text>,
+  // The indexes of the tokens that the dialect's last comma may come before.
+  comma_slots: List<Size> = [],
+}
 
 pub fn Mark.new(text: Str) -> Mark {
   var input = scan.new(text), tokens = List<Text>()
@@ -13,6 +18,16 @@ pub fn Mark.new(text: Str) -> Mark {
 }
 
 pub fn Mark.is_blank(self) -> Bool { @tokens.is_empty() }
+
+// Lets `comma` come where `separator` would have had it, if another item had followed. So with the
+// separator `], [`, the closing mark `]])` is also read as `],])`.
+pub fn Mark.allow_comma(edit self, comma: Mark, separator: Mark) {
+  for index in 0..@tokens.size {
+    rest = separator.tokens.strip_prefix(@tokens[..index]) else return
+    has_one = @tokens[index..].starts_with(comma.tokens)
+    if rest.starts_with(comma.tokens) and not has_one { @comma_slots.push(index) }
+  }
+}
 
 // Returns the mark as a message shows it.
 pub fn Mark.quoted(self) -> Text { "`{@text.trim()}`" }

@@ -15,8 +15,8 @@ if hasattr(sys, "set_int_max_str_digits"):
 rng = random.Random(11)
 
 
-def check(what, shape, entries, expected, duplicates=0):
-    command = [os.environ["PROGRAM"], "--shape", shape, "--from", "pari", "--to", "pari"]
+def check(what, shape, entries, expected, duplicates=0, source="pari"):
+    command = [os.environ["PROGRAM"], "--shape", shape, "--from", source, "--to", "pari"]
     result = subprocess.run(command, input="\n".join(entries), capture_output=True, text=True)
     assert result.returncode == 0, f"{what}: {result.stderr[:300]}"
     for entry, found, wanted in zip(entries, result.stdout.splitlines(), expected):
@@ -70,6 +70,11 @@ check("many terms", "polynomial(x, y)", ["+".join(rng.sample(terms, len(terms)))
 
 matrix = "[" + "; ".join(", ".join(digits(4) for _ in range(500)) for _ in range(500)) + "]"
 check("a large matrix", "matrix(integer, 500, 500)", [matrix], [matrix])
+with_commas = "[" + matrix.replace("; ", ",], [")[:-1] + ",],]"
+check("last commas", "matrix(integer, 500, 500)", [with_commas], [matrix], source="sage")
+
+lines = [f"-{n}*x" for n in range(2, 100_000)]
+check("evenly indented polynomials", "polynomial(x)", ["  " + line for line in lines], lines)
 
 curves = [f"[{n}, [1, -1, 0, -{digits(9)}, {digits(15)}], [[0]]]" for n in range(50_000)] * 2
 check("a long table", "record(N: integer, a: list(integer, 5), torsion: list(point))",
