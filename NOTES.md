@@ -1,22 +1,7 @@
 # Notes
 
 ## Open questions about the spec
-- "A matrix with uneven rows is rejected even where a plain list would be allowed" is taken to mean
-  that `[[1, 2], [3]]` is rejected if the shape says matrix, though the same text is a good list of
-  lists. A shape never offers a choice between the two.
-- The spec doesn't say what a point is. Here it's a rational point of the projective plane, so
-  `(2 : 4 : 2)` and `[1, 2]` are duplicates. Nothing checks that it lies on a curve.
-- The spec doesn't say what becomes of the good entries in a table that has a bad one. Here none is
-  printed, so that part of a table can't be taken for all of it.
-- The spec lists no strings, so an entry can't hold a label such as "11a1".
-- The spec sets no limit on size, so `9^(9^9)` is worked out, however long that takes, and nothing
-  says which line is holding up the table. A sum of 30,000 unlike fractions takes some 20 s. Should
-  a contributor's entry have a budget of time or memory?
-- A description can give one text two readings, as `list = |_, _|` does for a list of lists. Here
-  the first form that fits wins, a comment wins over data, and a closing mark over an opening one.
-  That can hide entries without a word: with `list = {_, _}` and `comment = {- _ -}`, the entry
-  `{-1, 2}` begins a comment. Only the clashes that are listed below are refused. Should every
-  ambiguous dialect be? That would also rule out `--` comments, because of `1--2`.
+None.
 
 ## Rules that must always hold
 1. No digit of my numbers is ever lost or changed, however long they are.
@@ -25,11 +10,17 @@
 4. A matrix with uneven rows never gets through.
 5. What's printed means, in the new dialect, just what I wrote in the old one.
 6. Two entries are called duplicates exactly when they have the same value.
-7. No entry goes missing without my being told.
+7. No entry goes missing without my being told. What reads as a comment isn't an entry.
 8. No variable or field is ever printed under a name that the output's dialect bars for it.
 9. A last comma never changes a value, or lets an uneven matrix through.
 
 ## Other rules that a user would notice
+- `[[1, 2], [3]]` is rejected if the shape says matrix, though the same text is a good list of lists.
+  A shape never offers a choice between the two.
+- Nothing checks that a point lies on a curve. There are no strings, so an entry can't hold a label.
+- A record keeps to one form, so in Sage it keeps to one kind of quote.
+- If a description gives one text two readings, as `list = |_, _|` does for a list of lists, the first
+  form that fits wins, and a closing mark wins over an opening one.
 - An expression counts by its value, so `6/3` is an integer, and `x - x + 1` is the polynomial 1.
 - Decimals such as `0.5` are rejected, and so are `0^0`, `a^b^c` without parentheses, and division
   by anything but a number, even if it would come out exactly.
