@@ -1,6 +1,6 @@
 // Translates drawn data of drawn shapes between drawn notations, and compares with a plain model.
 import random { Rng }
-import ./batch { Batch, Source }
+import ./batch { BarredName, Batch, Source }
 import ./dialect
 import ./drawing { Brackets, Datum, Kind, Notation, Ratio, Summand, flip, one_of }
 import ./helpers
@@ -403,7 +403,11 @@ test "any description is refused, or can read and print without a panic" (seed: 
 
   // The first example is the table, too.
   text = (lines[0].cut('=').1 else panic("it has a key")).replace("_", "2")
-  var batch = Batch(shape.parse(settings[0].1), notation)
+  var batch = Batch(shape.parse(settings[0].1), notation) catch BarredName(barred) {
+    expect barred.name == "x" and notation.reserved.has("x")
+    return
+  }
+
   batch.add_table(Source { name: "a", text, dialect: notation })
   if batch.output(drops_duplicates: false) is some(output) {
     expect output.count("\n") == batch.catalog.entries.size
