@@ -13,12 +13,15 @@ None.
 7. No entry goes missing without my being told. What reads as a comment isn't an entry.
 8. No variable or field is ever printed under a name that the output's dialect bars for it.
 9. A last comma never changes a value, or lets an uneven matrix through.
+10. Exit code 0 means that no two different entries share a key, and every conflict reported is real.
+11. Every character of a string arrives unchanged.
+12. Reordering an unordered list never changes what's printed, and none of its items is lost.
 
 ## Other rules that a user would notice
 - `[[1, 2], [3]]` is rejected if the shape says matrix, though the same text is a good list of lists.
   A shape never offers a choice between the two.
-- Nothing checks that a point lies on a curve. There are no strings, so an entry can't hold a label.
-- A record keeps to one form, so in Sage it keeps to one kind of quote.
+- Nothing checks that a point lies on a curve.
+- A record keeps to one form, so in Sage its names keep to one kind of quote. Its strings needn't.
 - If a description gives one text two readings, as `list = |_, _|` does for a list of lists, the first
   form that fits wins, and a closing mark wins over an opening one.
 - An expression counts by its value, so `6/3` is an integer, and `x - x + 1` is the polynomial 1.
@@ -41,8 +44,17 @@ None.
   as in `matrix([[1]],)`, and a form that already ends with it, as `(_, _,)` does, gets no second one.
 - A matrix's rows can't be empty, though it may have no rows. Then it's 0 by 0, and a shape with any
   other size that has a 0 in it is refused.
-- The order of a list matters, so the same points in another order aren't a duplicate. Entries that
-  were written identically are duplicates too.
+- The order of a `list` matters, so the same points in another order are only a duplicate if the shape
+  says `unordered`. Entries that were written identically are duplicates too.
+- Strings aren't normalized, so `é` isn't `e` with a combining accent. DEL is a control character.
+- A string's form may have any character on each side, but can't close with a backslash or a control
+  character. Only the form that a string is written in counts, so `"it\'s"` is rejected in Sage.
+- A continuation can't come between a backslash and the character that it escapes.
+- Where a string's opening and its first characters spell a comment's opening, as `(*` does with
+  `string = (_)`, the comment wins. Such a string is rejected if it would be printed that way.
+- A key may have spaces around its names. One that's given twice is reported twice.
+- Duplicates and conflicts among the good entries are reported even if others are rejected, and come
+  before the rejections.
 - An entry is rejected if the output's dialect has no form for it, as pari has none for `(1 : 0 : 0)`.
 - After a rejected entry, checking resumes at the next line that's indented no further than that
   entry was, and doesn't begin with a closing bracket. So one mistake can hide another, or be
@@ -59,4 +71,4 @@ None.
 - A continuation doesn't join the halves of a symbol such as `**` or `*/`, or extend a comment.
 - A built-in dialect's name wins over a file's, so write `./sage` for the file.
 - Files are UTF-8, and may have a byte-order mark or CR LF line ends. One whose lines end with CR
-  alone is refused, with exit code 2. An empty table is valid.
+  alone is refused, with exit code 2, even if the CR is inside a string. An empty table is valid.
