@@ -5,6 +5,7 @@ matrix = [ ]
 matrix = [ [ _, _ ], [ _, _ ] ]
 point = [ _, _, _ ]
 point = [ _, _ ]
+string = "_"
 end = ;
 comment = # _
 continuation = \

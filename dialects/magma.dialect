@@ -8,6 +8,7 @@ matrix = [[_, _], [_, _]]
 point = [_, _, _]
 point = (_ : _ : _)
 point = [_, _]
+string = "_"
 end = ;
 comment = // _
 comment = /* _ */

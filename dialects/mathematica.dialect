@@ -5,6 +5,7 @@ matrix = {}
 matrix = {{_, _}, {_, _}}
 point = {_, _}
 point = {_, _, _}
+string = "_"
 times = _*_
 times = _ _
 comment = (* _ *)

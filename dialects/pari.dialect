@@ -9,6 +9,7 @@ matrix = Mat([_, _; _, _])
 matrix = [[_, _], [_, _]]
 point = [0]
 point = [_, _]
+string = "_"
 comment = \\ _
 comment = /* _ */
 continuation = \

@@ -12,6 +12,8 @@ point = (_ : _ : _)
 point = (_, _)
 point = [_, _, _]
 point = [_, _]
+string = '_'
+string = "_"
 power = _^_
 power = _**_
 comment = # _

@@ -1,5 +1,6 @@
 // A position in a table's text, which knows the dialect's spacing and comments.
 import ./dialect { Dialect }
+import ./forms { Quotes }
 import ./names
 import ./template { Mark }
 
@@ -76,6 +77,34 @@ pub fn Cursor.eat_digits(edit self) -> Text {
   }
 
   digits
+}
+
+// Consumes a string, and returns the characters that it stands for.
+pub fn Cursor.expect_string(edit self, quotes: Quotes) -> Text {
+  start = @at
+  if not @eat_exactly(quotes.open) { fail @expected("a string") }
+  var string = ""
+  loop {
+    if @eat_continuation() { continue }
+    if @eat_exactly(quotes.close) { return string }
+    if @rest() is [] | ['\n', ..] | ['\r', '\n', ..] {
+      fail Rejection { offset: start, message: "this string isn't closed on its line" }
+    }
+
+    offset = @at
+    if names.controls.has(@text[offset]) {
+      fail Rejection { offset, message: "a string can't hold a control character" }
+    }
+
+    if @eat_exactly("\\") and not (@rest() is ['\\', ..] or @rest().starts_with(quotes.close)) {
+      message = "in a string, a backslash can only come before `\\` or `{quotes.close}`"
+      fail Rejection { offset, message }
+    }
+
+    (char, size) = @rest().decode_char(0) else panic("there's a next character")
+    string.push_char(char)
+    @at += size
+  }
 }
 
 // Returns a rejection that points at the next token.

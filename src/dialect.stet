@@ -1,10 +1,11 @@
 // A notation, and the description that it's read from. README.md gives that format.
-import ./forms { MatrixForm, PointForm, RecordForm, Series }
+import ./forms { MatrixForm, PointForm, Quotes, RecordForm, Series }
 import ./names
 import ./template { Mark, Template }
 
 // Any of a kind's forms is read, and the first one that fits a value is printed.
 pub type Dialect {
+  pub readonly strings: List<Quotes> = [],
   pub readonly lists: List<Series> = [],
   pub readonly records: List<RecordForm> = [],
   pub readonly matrices: List<MatrixForm> = [],
@@ -21,7 +22,7 @@ pub type Dialect {
   pub readonly continuation: Text? = none,
   // The last comma: a symbol that may follow the last item too, wherever it separates items.
   pub readonly trailing: Text? = none,
-  // Each mark that can come after a list, a record, a matrix or a point.
+  // Each mark that can come after a string, a list, a record, a matrix or a point.
   pub readonly followers: List<Mark> = [],
   // No variable is printed under a name in either list, and no field under a keyword.
   pub readonly reserved: List<Text> = [],
@@ -56,6 +57,7 @@ table Key      | hint: Str {
   record       | "an example with two fields, such as rec(NAME := _, NAME := _) or [_, _]"
   matrix       | "an example such as [_, _; _, _], or of one row, one cell or none"
   point        | "an example such as (_ : _ : _) or [_, _], or the point at infinity"
+  string       | "one character on each side of _, such as '_', and no backslash or control to close it"
   times        | "a symbol between two operands, such as _*_, or else _ _"
   divide       | "a symbol between two operands, such as _/_"
   power        | "a symbol between two operands, such as _^_"
@@ -131,6 +133,7 @@ fn Dialect.apply(edit self, setting: Setting) -> ()? {
     :record => @records.push(try forms.record_form(example))
     :matrix => @matrices.push(try forms.matrix_form(example))
     :point => @points.push(try forms.point_form(example))
+    :string => @strings.push(try forms.string_form(setting.example))
     :times => @times.push(try operator_in(example, may_be_blank: true))
     :divide => @divide.push(try operator_in(example))
     :power => @power.push(try operator_in(example))
@@ -198,7 +201,7 @@ fn Dialect.check_for_clashes(self, setting: Setting) {
       if hole is :value { @check_ends_arithmetic(marks[index + 1], setting) }
     }
     :end | :trailing => @check_ends_arithmetic(marks[0], setting)
-    :comment | :continuation | :reserved | :keywords => {}
+    :string | :comment | :continuation | :reserved | :keywords => {}
   }
 }
 

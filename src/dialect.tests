@@ -41,6 +41,13 @@ test "an example has to suit its key" {
     ("matrix", "_"),
     ("point", "[_]"),
     ("point", "(_ : _, _)"),
+    ("string", "_"),
+    ("string", "'_"),
+    ("string", "' _ '"),
+    ("string", "<<_>>"),
+    ("string", "'x'"),
+    ("string", "'_\\"),
+    ("string", "'_\u{7f}"),
     ("times", "*"),
     ("times", "_ times _"),
     ("power", "_ _"),
@@ -64,6 +71,7 @@ test "an example has to suit its key" {
 
 test "a dialect in which data could be misread is refused" {
   expect problem_with("divide = _//_\ncomment = // _") == "1: `//` would begin a comment"
+  expect problem_with("string = %_%\ncomment = % _") == "1: `%` would begin a comment"
   expect problem_with("power = _*_") == "1: `*` is already an operator"
   expect problem_with("list = [_ / _]") == "1: `/` would be read as arithmetic"
   expect problem_with("list = [_ - _]") == "1: `-` would be read as arithmetic"
@@ -86,6 +94,7 @@ test "the continuation can't be a symbol that might end a line anyway" {
   expect problem_with("continuation = /") == "1: `/` would continue a line"
   expect problem_with("continuation = ,\nlist = [_, _]") == "2: `,` would continue a line"
   expect problem_with("continuation = ;\nend = ;") == "2: `;` would continue a line"
+  expect problem_with("continuation = ~\nstring = <_~") == "2: `~` would continue a line"
   expect problem_with("continuation = %\ncomment = % _") == "1: `%` would begin a comment"
   expect problem_with("continuation = \\\nlist = \\left[_, _\\right]") == "none"
 }

@@ -1,7 +1,20 @@
 // The ways that a dialect can bracket each kind of value. Each is made from an example, and is none
 // if the example doesn't show that kind.
+import ./names
 import ./point { Point }
 import ./template { Mark, Template }
+
+// The one character on each side of a string, as in `"_"`.
+pub data Quotes { open: Text, close: Text }
+
+// It's cut by characters, since a template would take a letter and `_` for one word.
+pub fn string_form(example: Str) -> Quotes? {
+  [open, '_', close] = example.char_list() else return none
+  quotes = Quotes { open: "{open}", close: "{close}" }
+
+  // These mean something else inside a string, so they couldn't close one.
+  if close == '\\' or names.controls.has(quotes.close[0]) { none } else { quotes }
+}
 
 // Items in a row, as in `[_, _]`.
 pub data Series { open: Mark, separator: Mark, close: Mark }

@@ -298,3 +298,27 @@ test "Sage's last comma is read, and isn't printed" with scenarios {
     }
   })
 }
+
+test "strings are translated, and a bad one is rejected" with scenarios {
+  with_tool(() => {
+    input = `['it\'s', "a \"b\"", '# [1, 2]; /*', 'a\\', '', ' Néron ', '007', '37\`
+      + "\n a1',]  # 'a comment\n"
+
+    expect run_command("-s 'list(string)' -f sage -t pari", input: input) == CommandResult {
+      stdout: `["it's", "a \"b\"", "# [1, 2]; /*", "a\\", "", " Néron ", "007", "37 a1"]` + "\n",
+    }
+
+    result = run_command("-s string -f gap -t sage", input: "\"11a1\";\n\"11\\na2\";\n")
+    expect result.exit_code == 1 and result.stdout == "" and result.stderr.starts_with("stdin:2:4:")
+  })
+}
+
+test "strings are duplicates only if their characters are equal" with scenarios {
+  with_tool(() => {
+    input = "'11a1'\n'11A1'\n'11a1 '\n\"11a1\"\n"
+    expect run_command("-s string -u -f sage -t sage", input: input) == CommandResult {
+      stdout: "'11a1'\n'11A1'\n'11a1 '\n",
+      stderr: "stdin:4: duplicate of stdin:1\n",
+    }
+  })
+}

@@ -2,6 +2,7 @@
 
 pub const indentation = ascii_set(" \t\r")
 pub const digits = ascii_set("0123456789")
+pub const controls = ascii_set_where(c => c < ' ' or c == 0x7f)
 pub const word_bytes = ascii_set_where(c => c is 'a'..='z' | 'A'..='Z' | '0'..='9' | '_')
 
 pub fn is_name(word: Str) -> Bool {

@@ -104,6 +104,9 @@ fn read_value(edit input: Cursor, shape: Shape) -> Value {
   dialect = input.dialect
   match shape {
     :scalar(scalar) => read_scalar(edit input, scalar)
+    :string => read_any(edit input, dialect.strings, "a string", (edit from, quotes) => {
+      :string(from.expect_string(quotes))
+    })
     :list(item, size) => read_any(edit input, dialect.lists, "a list", (edit from, form) => {
       read_list(edit from, form, item, size)
     })

@@ -4,6 +4,7 @@ import ./names
 
 pub type Shape =
   | scalar(Scalar)
+  | string
   | list(item: Shape, size: Size?)
   | record(List<Field>)
   | matrix(cell: Scalar, size: (Size, Size)?)  // The size is its rows, and then its columns.
@@ -20,7 +21,7 @@ pub fn Shape.variables(self) -> List<Text> {
     :scalar(:polynomial(variables)) | :matrix(:polynomial(variables), _) => variables
     :list(item, _) => item.variables()
     :record(fields) => fields.flat_map(field => field.shape.variables())
-    :scalar(_) | :matrix(_, _) | :point => []
+    :scalar(_) | :string | :matrix(_, _) | :point => []
   }
 }
 
@@ -29,7 +30,7 @@ pub fn Shape.field_names(self) -> List<Text> {
   match self {
     :list(item, _) => item.field_names()
     :record(fields) => fields.flat_map(field => [field.name] + field.shape.field_names())
-    :scalar(_) | :matrix(_, _) | :point => []
+    :scalar(_) | :string | :matrix(_, _) | :point => []
   }
 }
 
@@ -54,8 +55,9 @@ fn parse_shape(edit input: Scanner) -> Shape {
   if eat_kind(edit input, "record") { return :record(parse_fields(edit input)) }
   if eat_kind(edit input, "matrix") { return parse_matrix(edit input) }
   if eat_kind(edit input, "point") { return :point }
+  if eat_kind(edit input, "string") { return :string }
   if parse_scalar(edit input) is some(scalar) { return :scalar(scalar) }
-  fail input.error("expected integer, rational, polynomial, list, record, matrix or point")
+  fail input.error("expected integer, rational, polynomial, string, list, record, matrix or point")
 }
 
 fn parse_fields(edit input: Scanner) -> List<Field> {

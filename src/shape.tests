@@ -42,3 +42,9 @@ test "a matrix size that no entry could have is refused" {
   expect problem_with("matrix(integer, {each("0, 3", "3, 0")})")
     == "17: a matrix has both rows and columns, or neither"
 }
+
+test "a string can go anywhere but in a matrix" {
+  expect parse("list(string, 2)") == :list(:string, 2)
+  expect parse("record(string: string)") == :record([Field { name: "string", shape: :string }])
+  expect problem_with("matrix(string)") == "8: expected integer, rational or polynomial"
+}

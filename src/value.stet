@@ -7,6 +7,7 @@ import ./rational { Rational }
 pub type Value =
   | number(Rational)
   | polynomial(Polynomial, variables: List<Text>)
+  | string(Text)
   | list(List<Value>)
   | record(List<NamedValue>)  // The fields are in the shape's order.
   | matrix(Matrix<Value>)

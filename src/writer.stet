@@ -51,6 +51,7 @@ fn write_value(edit out: Text, value: Value, dialect: Dialect) {
   match value {
     :number(number) => write_rational(edit out, number, dialect)
     :polynomial(polynomial, variables) => write_polynomial(edit out, polynomial, variables, dialect)
+    :string(string) => write_string(edit out, string, dialect)
     :list(items) => {
       form = dialect.lists.first() else fail no_form_for("a list")
       write_series(edit out, items, form, dialect)
@@ -63,6 +64,13 @@ fn write_value(edit out: Text, value: Value, dialect: Dialect) {
 
 fn no_form_for(kind: Str) -> Unwritable {
   Unwritable { message: "the output's dialect has no way to write {kind}" }
+}
+
+fn write_string(edit out: Text, string: Str, dialect: Dialect) {
+  quotes = dialect.strings.first() else fail no_form_for("a string")
+  out.add(quotes.open)
+  out.add(string.replace("\\", "\\\\").replace(quotes.close, "\\{quotes.close}"))
+  out.add(quotes.close)
 }
 
 fn write_series(edit out: Text, items: [Value], form: Series, dialect: Dialect) {
