@@ -20,6 +20,7 @@ fn in_sage(edit rng: Rng, datum: Datum) -> Text {
       terms = summands.flat_map(each => each.powers.map(((name, power)) => "{name}^{power} + "))
       "{terms.join("")}1"
     }
+    :string(string) => "'{string.size}'"  // A comma or a bracket in it would just be data.
     :list(items) => bracketed(either, items.map(item => in_sage(edit rng, item)))
     :record(fields) => {
       quote = one_of(edit rng, ["'", "\""])

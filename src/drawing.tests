@@ -9,6 +9,7 @@ pub type Kind =
   | integer
   | rational
   | polynomial(variables: List<Text>)
+  | string
   | list(item: Kind, size: Int?)
   | record(List<(Text, Kind)>)
   | matrix(cell: Kind, size: (Int, Int)?)
@@ -22,18 +23,24 @@ fn some_names(edit rng: Rng) -> List<Text> {
 }
 
 pub fn draw_kind(edit rng: Rng, depth: Int) -> Kind {
-  match rng.below(if depth == 0 { 3 } else { 9 }) {
+  match rng.below(if depth == 0 { 3 } else { 10 }) {
     0 => :integer
     1 => :rational
     2 => :polynomial(some_names(edit rng))
-    3 | 4 => :list(draw_kind(edit rng, depth - 1), if flip(edit rng) { rng.below(4) } else { none })
-    5 | 6 => :record(some_names(edit rng).map(name => (name, draw_kind(edit rng, depth - 1))))
+    3 | 4 => :list(draw_part(edit rng, depth - 1), if flip(edit rng) { rng.below(4) } else { none })
+    5 | 6 => :record(some_names(edit rng).map(name => (name, draw_part(edit rng, depth - 1))))
     7 => {
       size: (Int, Int)? = if flip(edit rng) { (1 + rng.below(3), 1 + rng.below(3)) } else { none }
       :matrix(draw_kind(edit rng, 0), size)
     }
+    8 => :string
     else => :point
   }
+}
+
+// At depth 0, `draw_kind` only gives what can be a matrix's cell.
+fn draw_part(edit rng: Rng, depth: Int) -> Kind {
+  if depth == 0 and rng.below(4) == 0 { :string } else { draw_kind(edit rng, depth) }
 }
 
 pub fn Kind.declaration(self) -> Text {
@@ -41,6 +48,7 @@ pub fn Kind.declaration(self) -> Text {
     :integer => "integer"
     :rational => "rational"
     :polynomial(variables) => "polynomial({variables.join(", ")})"
+    :string => "string"
     :list(item, none) => "list({item.declaration()})"
     :list(item, some(size)) => "list({item.declaration()}, {size})"
     :record(fields) => {
@@ -59,6 +67,7 @@ pub data Summand { coefficient: Ratio, powers: List<(Text, Int)> }
 pub type Datum =
   | number(Ratio)
   | polynomial(List<Summand>)
+  | string(Text)
   | list(List<Datum>)
   | record(List<(Text, Datum)>)
   | matrix(List<List<Datum>>)
@@ -87,11 +96,18 @@ fn draw_summands(edit rng: Rng, variables: [Text]) -> List<Summand> {
   summands
 }
 
+// Most of the pieces mean something outside a string, in some notation.
+fn draw_string(edit rng: Rng) -> Text {
+  pieces = `a A 7 \ \ " ' ! « » ] ) , ; # -- /* */ (* ~ T é ｡ 𝔽`.words().list() + [" "]
+  List.filled_by(rng.below(5), _ => one_of(edit rng, pieces)).join("")
+}
+
 pub fn draw_datum(edit rng: Rng, kind: Kind) -> Datum {
   match kind {
     :integer => :number(whole(draw_ratio(edit rng).top))
     :rational => :number(draw_ratio(edit rng))
     :polynomial(variables) => :polynomial(draw_summands(edit rng, variables))
+    :string => :string(draw_string(edit rng))
     :list(item, size) => :list(draw_data(edit rng, item, size else rng.below(4)))
     :record(fields) => :record(fields.map(((name, field)) => (name, draw_datum(edit rng, field))))
     :matrix(cell, size) => {
@@ -117,6 +133,7 @@ pub fn Brackets.around(self, items: [Text]) -> Text { "{@open}{items.join(@separ
 
 // Where there are several spellings, the first is the one that's printed.
 pub data Notation {
+  quotes: List<(Char, Char)>,
   lists: List<Brackets>,
   record: Brackets,
   assign: Text?,
@@ -180,6 +197,7 @@ pub fn draw_notation(edit rng: Rng) -> Notation {
     ("T", none),  // The name T_0 begins with this word.
   ]
   Notation {
+    quotes: rng.sample([('"', '"'), ('`', '`'), ('!', '!'), ('«', '»')], 1 + rng.below(2)),
     lists: draw_lists(edit rng),
     record: draw_brackets(edit rng),
     assign: maybe(edit rng, [" := ", "=", ": ", " -> "]),
@@ -204,6 +222,7 @@ pub fn draw_notation(edit rng: Rng) -> Notation {
 
 pub fn Notation.description(self) -> Text {
   var lines = @lists.map(form => "list = {form.around(["_", "_"])}")
+  for (open, close) in @quotes { lines.push("string = {open}_{close}") }
   field: Text = if @assign is some(assign) { "NAME{assign}_" } else { "_" }
   lines.push("record = {@record.around([field, field])}")
   lines.push("matrix = {empty_matrix}")

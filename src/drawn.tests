@@ -23,12 +23,21 @@ fn printed_summand(summand: Summand, style: Notation) -> Text {
   (if summand.coefficient.top < 0 { "-" } else { "" }) + factors.join(style.times)
 }
 
+// Returns each character as it's written between quotes.
+fn escaped(string: Str, close: Char) -> List<Text> {
+  string.chars.map(char => if char == '\\' or char == close { "\\{char}" } else { "{char}" })
+}
+
 fn printed(datum: Datum, style: Notation) -> Text {
   match datum {
     :number(ratio) => printed_ratio(ratio, style)
     :polynomial([]) => "0"
     :polynomial(summands) => {
       summands.map(each => printed_summand(each, style)).join(" + ").replace("+ -", "- ")
+    }
+    :string(string) => {
+      (open, close) = style.quotes[0]
+      "{open}{escaped(string, close).join("")}{close}"
     }
     :list(items) => style.lists[0].around(items.map(item => printed(item, style)))
     :record(fields) => style.record.around(fields.map(((name, field)) => {
@@ -109,6 +118,20 @@ fn Contributor.summand(edit self, summand: Summand) -> Text {
   @joined(factors, @style.times)
 }
 
+fn Contributor.string(edit self, string: Str) -> Text {
+  (open, close) = one_of(edit @rng, @style.quotes)
+  var text = "{open}"
+  for piece in escaped(string, close) + ["{close}"] {
+    if @style.continuation is some(symbol) and @rng.below(4) == 0 {
+      text.add(symbol + one_of(edit @rng, ["\n", "\r\n"]))
+    }
+
+    text.add(piece)
+  }
+
+  text
+}
+
 fn Contributor.point(edit self, at: [Ratio; 3]) -> Text {
   if flip(edit @rng) {
     if @style.infinity is some(mark) and at.map(each => each.top) == [0, 1, 0] { return mark }
@@ -132,6 +155,7 @@ fn Contributor.datum(edit self, datum: Datum) -> Text {
       @rng.shuffle(edit terms)
       @joined(terms, " + ")
     }
+    :string(string) => @string(string)
     :list(items) => @bracketed(one_of(edit @rng, @style.lists), items.map(item => @datum(item)))
     :record(fields) => {
       var values = fields.map(((name, field)) => {
@@ -334,6 +358,8 @@ fn with_clash(edit rng: Rng, take style: Notation) -> Notation {
     list.close,
     style.row_separator,
     style.end else "#",
+    "{style.quotes[0].0}",
+    "{style.quotes[0].1}",
   ]
   symbol: Text = one_of(edit rng, taken).trim()
   match rng.below(3) {
@@ -388,6 +414,7 @@ test "any description is refused, or can read and print without a panic" (seed: 
       ("matrix = [_,_?_,_]", "matrix(integer)"),
       ("point = ?", "point"),
       ("point = ?_?_?", "point"),
+      ("string = ?_?", "string"),
       ("times = _?_", "polynomial(x)"),
       ("divide = _?_", "rational"),
       ("comment = ? _ ?", "integer"),
