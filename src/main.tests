@@ -322,3 +322,27 @@ test "strings are duplicates only if their characters are equal" with scenarios 
     }
   })
 }
+
+test "an unordered list's order doesn't count, but its repeats do" with scenarios {
+  with_tool(() => {
+    input = """
+      [ [ 2, 2 ], [ 10, 2, 1/2, -3 ], [ ], [ 2 ] ];
+      [ [ 4/2 ], [ ], [ 2/4, -3, 10, 2 ], [ 2, 2 ] ];
+      [ [ 2 ], [ 10, 2, 1/2, -3 ], [ ], [ 2 ] ];
+      """
+
+    expect run_command("-s 'unordered(unordered(rational))' -u -f gap -t mathematica", input: input)
+      == CommandResult {
+        stdout: `{{}, {-3, 1/2, 2, 10}, {2}, {2, 2}}`
+          + "\n"
+          + `{{}, {-3, 1/2, 2, 10}, {2}, {2}}`
+          + "\n",
+        stderr: "stdin:2: duplicate of stdin:1\n",
+      }
+
+    write_file("bars", "list = <_, _>\nstring = |_|\n")
+    labels = `{"9a1", "a|\"b", "11a1", (* "none" *) "11a", "11A1"}`
+    expect run_command("-s 'unordered(string, 5)' -f mathematica -t bars", input: labels)
+      == CommandResult { stdout: `<|11A1|, |11a|, |11a1|, |9a1|, |a\|"b|>` + "\n" }
+  })
+}

@@ -73,6 +73,12 @@ pub fn Rational.is_one(self) -> Bool {
   @is_whole() and @numerator.to_int() == 1
 }
 
+// Returns -1, 0 or 1, as this fraction is less than, equal to or greater than the other.
+pub fn Rational.compare(self, other: Rational) -> Int {
+  if @is_whole() and other.is_whole() { return @numerator.compare(other.numerator) }
+  scaled(@numerator, other.denominator).compare(scaled(other.numerator, @denominator))
+}
+
 pub fn Rational.neg(self) -> Rational {
   claim result.equals(-@top(), @bottom())
   claim result.value() == @value().negated()

@@ -5,6 +5,7 @@ import ./expression
 import ./forms { MatrixForm, PointForm, RecordForm, Series }
 import ./matrix { Matrix }
 import ./names
+import ./order
 import ./point { Point }
 import ./rational { Rational }
 import ./shape { Field, Scalar, Shape }
@@ -108,7 +109,10 @@ fn read_value(edit input: Cursor, shape: Shape) -> Value {
       :string(from.expect_string(quotes))
     })
     :list(item, size) => read_any(edit input, dialect.lists, "a list", (edit from, form) => {
-      read_list(edit from, form, item, size)
+      :list(read_items(edit from, form, item, size))
+    })
+    :unordered(item, size) => read_any(edit input, dialect.lists, "a list", (edit from, form) => {
+      :list(order.ascending(read_items(edit from, form, item, size)))
     })
     :record(fields) => read_any(edit input, dialect.records, "a record", (edit from, form) => {
       read_record(edit from, form, fields)
@@ -189,7 +193,7 @@ fn can_end_value(edit input: Cursor) -> Bool {
   can_end
 }
 
-fn read_list(edit input: Cursor, form: Series, item: Shape, size: Size?) -> Value {
+fn read_items(edit input: Cursor, form: Series, item: Shape, size: Size?) -> List<Value> {
   offset = input.at
   input.expect_mark(form.open)
   var items = List<Value>()
@@ -205,7 +209,7 @@ fn read_list(edit input: Cursor, form: Series, item: Shape, size: Size?) -> Valu
     fail Rejection { offset, message }
   }
 
-  :list(items)
+  items
 }
 
 fn read_record(edit input: Cursor, form: RecordForm, fields: [Field]) -> Value {

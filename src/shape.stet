@@ -6,6 +6,7 @@ pub type Shape =
   | scalar(Scalar)
   | string
   | list(item: Shape, size: Size?)
+  | unordered(item: Shape, size: Size?)
   | record(List<Field>)
   | matrix(cell: Scalar, size: (Size, Size)?)  // The size is its rows, and then its columns.
   | point
@@ -19,7 +20,7 @@ pub type Scalar = integer | rational | polynomial(variables: List<Text>)
 pub fn Shape.variables(self) -> List<Text> {
   match self {
     :scalar(:polynomial(variables)) | :matrix(:polynomial(variables), _) => variables
-    :list(item, _) => item.variables()
+    :list(item, _) | :unordered(item, _) => item.variables()
     :record(fields) => fields.flat_map(field => field.shape.variables())
     :scalar(_) | :string | :matrix(_, _) | :point => []
   }
@@ -28,7 +29,7 @@ pub fn Shape.variables(self) -> List<Text> {
 // Returns the names of its fields, at any depth.
 pub fn Shape.field_names(self) -> List<Text> {
   match self {
-    :list(item, _) => item.field_names()
+    :list(item, _) | :unordered(item, _) => item.field_names()
     :record(fields) => fields.flat_map(field => [field.name] + field.shape.field_names())
     :scalar(_) | :string | :matrix(_, _) | :point => []
   }
@@ -44,12 +45,13 @@ pub fn parse(text: Str) -> Shape {
 fn parse_shape(edit input: Scanner) -> Shape {
   max_depth 100
 
-  if eat_kind(edit input, "list") {
+  is_ordered = eat_kind(edit input, "list")
+  if is_ordered or eat_kind(edit input, "unordered") {
     input.expect_token("(")
     item = parse_shape(edit input)
     size: Size? = if input.eat_token(",") { parse_size(edit input) } else { none }
     input.expect_token(")")
-    return :list(item, size)
+    return if is_ordered { :list(item, size) } else { :unordered(item, size) }
   }
 
   if eat_kind(edit input, "record") { return :record(parse_fields(edit input)) }
@@ -57,7 +59,9 @@ fn parse_shape(edit input: Scanner) -> Shape {
   if eat_kind(edit input, "point") { return :point }
   if eat_kind(edit input, "string") { return :string }
   if parse_scalar(edit input) is some(scalar) { return :scalar(scalar) }
-  fail input.error("expected integer, rational, polynomial, string, list, record, matrix or point")
+  fail input.error(
+    "expected integer, rational, polynomial, string, list, unordered, record, matrix or point"
+  )
 }
 
 fn parse_fields(edit input: Scanner) -> List<Field> {

@@ -48,3 +48,10 @@ test "a string can go anywhere but in a matrix" {
   expect parse("record(string: string)") == :record([Field { name: "string", shape: :string }])
   expect problem_with("matrix(string)") == "8: expected integer, rational or polynomial"
 }
+
+test "an unordered list is declared as a list is, and its names are found" {
+  expect parse("unordered(unordered(point), 3)") == :unordered(:unordered(:point, none), 3)
+  expect problem_with("unordered(".repeat(200)) == "1001: it's nested too deeply"
+  nested = parse("unordered(record(f: unordered(polynomial(x))))")
+  expect nested.variables() == ["x"] and nested.field_names() == ["f"]
+}

@@ -8,7 +8,7 @@ pub type Value =
   | number(Rational)
   | polynomial(Polynomial, variables: List<Text>)
   | string(Text)
-  | list(List<Value>)
+  | list(List<Value>)         // An unordered list's items are in ascending order.
   | record(List<NamedValue>)  // The fields are in the shape's order.
   | matrix(Matrix<Value>)
   | point(Point)
