@@ -21,7 +21,8 @@ fn in_sage(edit rng: Rng, datum: Datum) -> Text {
       "{terms.join("")}1"
     }
     :string(string) => "'{string.size}'"  // A comma or a bracket in it would just be data.
-    :list(items) => bracketed(either, items.map(item => in_sage(edit rng, item)))
+    :list(items) | :unordered(items) =>
+      bracketed(either, items.map(item => in_sage(edit rng, item)))
     :record(fields) => {
       quote = one_of(edit rng, ["'", "\""])
       values = fields.map(((name, field)) => "{quote}{name}{quote}: {in_sage(edit rng, field)}")

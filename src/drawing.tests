@@ -11,6 +11,7 @@ pub type Kind =
   | polynomial(variables: List<Text>)
   | string
   | list(item: Kind, size: Int?)
+  | unordered(item: Kind, size: Int?)
   | record(List<(Text, Kind)>)
   | matrix(cell: Kind, size: (Int, Int)?)
   | point
@@ -23,7 +24,7 @@ fn some_names(edit rng: Rng) -> List<Text> {
 }
 
 pub fn draw_kind(edit rng: Rng, depth: Int) -> Kind {
-  match rng.below(if depth == 0 { 3 } else { 10 }) {
+  match rng.below(if depth == 0 { 3 } else { 12 }) {
     0 => :integer
     1 => :rational
     2 => :polynomial(some_names(edit rng))
@@ -34,6 +35,8 @@ pub fn draw_kind(edit rng: Rng, depth: Int) -> Kind {
       :matrix(draw_kind(edit rng, 0), size)
     }
     8 => :string
+    9 | 10 =>
+      :unordered(draw_part(edit rng, depth - 1), if flip(edit rng) { rng.below(4) } else { none })
     else => :point
   }
 }
@@ -51,6 +54,8 @@ pub fn Kind.declaration(self) -> Text {
     :string => "string"
     :list(item, none) => "list({item.declaration()})"
     :list(item, some(size)) => "list({item.declaration()}, {size})"
+    :unordered(item, none) => "unordered({item.declaration()})"
+    :unordered(item, some(size)) => "unordered({item.declaration()}, {size})"
     :record(fields) => {
       "record({fields.map(((name, kind)) => "{name}: {kind.declaration()}").join(", ")})"
     }
@@ -69,6 +74,7 @@ pub type Datum =
   | polynomial(List<Summand>)
   | string(Text)
   | list(List<Datum>)
+  | unordered(List<Datum>)
   | record(List<(Text, Datum)>)
   | matrix(List<List<Datum>>)
   | point([Ratio; 3])
@@ -109,6 +115,10 @@ pub fn draw_datum(edit rng: Rng, kind: Kind) -> Datum {
     :polynomial(variables) => :polynomial(draw_summands(edit rng, variables))
     :string => :string(draw_string(edit rng))
     :list(item, size) => :list(draw_data(edit rng, item, size else rng.below(4)))
+    :unordered(item, size) => {
+      items = draw_data(edit rng, item, size else rng.below(4))
+      :unordered(items.sorted_by(each => sort_key(each, item)))
+    }
     :record(fields) => :record(fields.map(((name, field)) => (name, draw_datum(edit rng, field))))
     :matrix(cell, size) => {
       (rows, columns) = (size else (rng.below(3), 1 + rng.below(3)))
@@ -125,6 +135,35 @@ pub fn draw_datum(edit rng: Rng, kind: Kind) -> Datum {
 
 pub fn draw_data(edit rng: Rng, kind: Kind, count: Int) -> List<Datum> {
   List.filled_by(count, _ => draw_datum(edit rng, kind))
+}
+
+// Every bottom that's drawn divides 1386.
+fn Ratio.scaled(self) -> Int { @top * 1386 / @bottom }
+
+// Has a 1 before each part and a 0 at the end, so that a prefix comes first.
+fn in_turn(parts: [List<Int>]) -> List<Int> { parts.flat_map(part => [1] + part) + [0] }
+
+// Spells a datum in numbers, which sort as an unordered list's items should.
+fn sort_key(datum: Datum, kind: Kind) -> List<Int> {
+  match (datum, kind) {
+    (:number(ratio), _) => [ratio.scaled()]
+    (:string(string), _) => string.chars.map(char => Int(char)) + [-1]
+    (:point(at), _) => at.map(each => each.scaled())
+    (:polynomial(summands), :polynomial(variables)) => in_turn(summands.map(each => {
+      exponents = variables.map(name => Map.of_pairs(each.powers).get(name) else 0)
+      exponents + [each.coefficient.scaled()]
+    }))
+    (:list(items) | :unordered(items), :list(item, _) | :unordered(item, _)) => {
+      in_turn(items.map(each => sort_key(each, item)))
+    }
+    (:record(fields), :record(kinds)) => {
+      in_turn(List.filled_by(fields.size, at => sort_key(fields[at].1, kinds[at].1)))
+    }
+    (:matrix(rows), :matrix(cell, _)) => {
+      in_turn(rows.map(row => in_turn(row.map(each => sort_key(each, cell)))))
+    }
+    else => panic("the datum was drawn for this kind")
+  }
 }
 
 pub data Brackets { open: Text, separator: Text, close: Text }

@@ -39,7 +39,8 @@ fn printed(datum: Datum, style: Notation) -> Text {
       (open, close) = style.quotes[0]
       "{open}{escaped(string, close).join("")}{close}"
     }
-    :list(items) => style.lists[0].around(items.map(item => printed(item, style)))
+    :list(items) | :unordered(items) =>
+      style.lists[0].around(items.map(item => printed(item, style)))
     :record(fields) => style.record.around(fields.map(((name, field)) => {
       if style.assign is some(assign) {
         name + assign + printed(field, style)
@@ -157,6 +158,11 @@ fn Contributor.datum(edit self, datum: Datum) -> Text {
     }
     :string(string) => @string(string)
     :list(items) => @bracketed(one_of(edit @rng, @style.lists), items.map(item => @datum(item)))
+    :unordered(items) => {
+      var shuffled = copy items
+      @rng.shuffle(edit shuffled)
+      @datum(:list(shuffled))
+    }
     :record(fields) => {
       var values = fields.map(((name, field)) => {
         if @style.assign is some(assign) {
@@ -243,6 +249,15 @@ fn reprinted(text: Str, kind: Kind, style: Notation) -> Batch {
   var batch = Batch(shape.parse(kind.declaration()), notation)
   batch.add_table(Source { name: "a", text, dialect: notation })
   batch
+}
+
+test "a long unordered list is printed in one order, however it's shuffled" (seed: u64) {
+  var rng = random.new(seed)
+  kind = Kind.unordered(drawing.draw_kind(edit rng, 1), 25)
+  entry = drawing.draw_datum(edit rng, kind)
+  style = drawing.draw_notation(edit rng)
+  batch = reprinted(submitted(seed, [entry, entry], kind, style).text, kind, style)
+  expect outcome(batch, drops_duplicates: true) == printed_table([entry], style)
 }
 
 // The program reads each line back alone, so this checks that no line runs into the next.
