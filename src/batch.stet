@@ -2,6 +2,7 @@
 import ./catalog { Catalog, Entry, Place }
 import ./cursor { Rejection }
 import ./dialect { Dialect }
+import ./keys { Keys }
 import ./reader
 import ./shape { Shape }
 import ./writer
@@ -9,7 +10,7 @@ import ./writer
 pub type Batch {
   pub readonly shape: Shape,
   pub readonly target: Dialect,
-  pub readonly catalog: Catalog = Catalog.new(),
+  pub readonly catalog: Catalog,
   // A message for each entry that was rejected.
   pub readonly rejections: List<Text> = [],
 }
@@ -20,13 +21,13 @@ pub type Batch {
 pub type Role = variable | field
 pub data BarredName { role: Role, name: Text }
 
-pub fn Batch.new(take shape: Shape, take target: Dialect) -> Batch {
+pub fn Batch.new(take shape: Shape, take target: Dialect, keys: [Text] = []) -> Batch {
   claim if succeeds { result.shape == old shape and result.target == old target }
   claim if succeeds {
     result.catalog.entries.is_empty() and result.rejections.is_empty()
   }
 
-  claim if fails {
+  claim if fails BarredName {
     (old shape).variables().any(name => (old target).bars_variable(name))
       or (old shape).field_names().any(name => (old target).bars_field(name))
   }
@@ -39,7 +40,8 @@ pub fn Batch.new(take shape: Shape, take target: Dialect) -> Batch {
     fail BarredName { role: :field, name }
   }
 
-  Batch { shape, target }
+  catalog = Catalog(Keys(keys, shape))
+  Batch { shape, target, catalog }
 }
 
 // A table's text, and what messages call it.
@@ -131,7 +133,8 @@ pub fn Batch.add_table(edit self, source: Source) {
       continue
     }
 
-    @catalog.add(line, Place { file: source.name, line: position.line })
+    fields = @catalog.keys.spell_fields(found.value)
+    @catalog.add(line, fields, Place { file: source.name, line: position.line })
   }
 }
 

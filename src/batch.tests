@@ -132,7 +132,7 @@ test "matches a plain model" (curves: [Curve; 3], submissions: [Submission], tar
   expect batch.rejections == []
   expect batch.output(drops_duplicates: false) == lines.join("")
   expect batch.output(drops_duplicates: true) == distinct.join("")
-  expect batch.catalog.duplicates() == duplicates
+  expect batch.catalog.report().messages == duplicates
 }
 
 // Changes one byte of an entry, or cuts it off there.

@@ -1,12 +1,18 @@
-// The translated entries, in order, and which of them repeat an earlier one. Two entries have the
-// same text exactly when they have the same value, as `writer.same_line_means_same_value` says.
+// The translated entries, in order, and which of them repeat an earlier one or share a key with it.
+// Two entries, or two fields, have the same text exactly when they have the same value, as
+// `writer.same_line_means_same_value` says.
+import ./keys { Key, Keys }
 
 pub data Place { file: Text, line: Int }
 
 // `first` is the index of the earliest entry with this text, which may be this one.
-pub data Entry { text: Text, place: Place, first: Size }
+pub data Entry { text: Text, fields: List<Text>, place: Place, first: Size }
 
-pub type Catalog { pub readonly entries: List<Entry> = [], first_with: Map<Text, Size> = Map() }
+pub type Catalog {
+  pub readonly keys: Keys,
+  pub readonly entries: List<Entry> = [],
+  first_with: Map<Text, Size> = Map(),
+}
   // Nothing is called a duplicate of a different entry, and no duplicate is missed.
   claim every i, entry in @entries {
     entry.first <= i and @entries[entry.first].text == entry.text
@@ -21,14 +27,14 @@ pub type Catalog { pub readonly entries: List<Entry> = [], first_with: Map<Text,
   claim every entry in @entries { @first_with.get(entry.text) == entry.first }
   claim every text, first in @first_with { first < @entries.size and @entries[first].text == text }
 
-pub fn Catalog.new() -> Catalog { Catalog {} }
+pub fn Catalog.new(take keys: Keys) -> Catalog { Catalog { keys } }
 
-pub fn Catalog.add(edit self, text: Str, place: Place) {
+pub fn Catalog.add(edit self, text: Str, take fields: List<Text>, place: Place) {
   claim @entries.size == (old @entries).size + 1 and (old @entries).is_prefix_of(@entries)
   claim @entries[@entries.size - 1].text == text and @entries[@entries.size - 1].place == place
 
   first: Size = @first_with.get_or_insert(text, @entries.size)
-  @entries.push(Entry { text, place, first })
+  @entries.push(Entry { text, fields, place, first })
 }
 
 // Says that an earlier entry has the same text as this one.
@@ -76,36 +82,69 @@ proof fn text_only_grows(catalog: Catalog, low: Int, high: Int, drops_repeats: B
   if low < high { text_only_grows(catalog, low, high - 1, drops_repeats) }
 }
 
-pub spec fn Catalog.repeats_up_to(self, count: Int) -> [Int] {
-  range_list(0, count).filter(index => @is_repeat(index))
+// Says that two entries have equal values in all of the key's fields.
+pub spec fn Entry.shares(self, key: Key, other: Entry) -> Bool {
+  every field in key { @fields.get(field) == other.fields.get(field) }
 }
 
-// Says that the message names this entry's place, and then that of the earliest one like it.
-pub spec fn Catalog.is_report_on(self, message: Str, index: Int) -> Bool {
-  @entries.get(index) is some(entry)
-    and @entries.first_where(each => each.text == entry.text) is some(original)
-    and message
-      == "{entry.place.file}:{entry.place.line}: duplicate of {original.place.file}:{original.place.line}"
-}
+// An entry that has the same key as an earlier one. With no `key`, it's a duplicate of that one.
+pub data Finding { entry: Size, earlier: Size, key: Size? }
 
-// Returns a message for each entry that has the same value as an earlier one, in order.
-pub fn Catalog.duplicates(self) -> List<Text> {
-  claim result.size == @repeats_up_to(@entries.size).size
-  claim every at, index in @repeats_up_to(@entries.size) { @is_report_on(result[at], index) }
-
-  var messages = List<Text>()
+// Returns the duplicates and the conflicts, in the order of the entries and then of the keys.
+pub fn Catalog.findings(self) -> List<Finding> {
+  firsts_by_key = @keys.all.map(key => @firsts_sharing(key))
+  var findings = List<Finding>()
   for index, entry in @entries {
-    invariant messages.size == @repeats_up_to(index).size
-    invariant every at, earlier in @repeats_up_to(index) { @is_report_on(messages[at], earlier) }
+    if entry.first != index {
+      findings.push(Finding { entry: index, earlier: entry.first, key: none })
+      continue
+    }
 
-    prove @is_repeat(index) == (entry.first != index)
-    if entry.first == index { continue }
-    prove @entries.find_where(each => each.text == entry.text) == entry.first
-    original = @entries[entry.first].place
-    messages.push(
-      "{entry.place.file}:{entry.place.line}: duplicate of {original.file}:{original.line}"
-    )
+    for key, firsts in firsts_by_key {
+      earlier = firsts[index]
+      if earlier != index { findings.push(Finding { entry: index, earlier, key }) }
+    }
   }
 
-  messages
+  findings
+}
+
+// Returns, for each entry, the index of the earliest one with that key, which may be itself.
+fn Catalog.firsts_sharing(self, key: Key) -> List<Size> {
+  var first_with = Map<List<Text>, Size>(), firsts = List<Size>()
+  for index, entry in @entries {
+    firsts.push(first_with.get_or_insert(key.map(field => entry.fields[field]), index))
+  }
+
+  firsts
+}
+
+pub fn Catalog.describe(self, finding: Finding) -> Text {
+  entry = @entries[finding.entry]
+  earlier = @entries[finding.earlier]
+  here = "{entry.place.file}:{entry.place.line}"
+  there = "{earlier.place.file}:{earlier.place.line}"
+  key = finding.key else return "{here}: duplicate of {there}"
+  same = @keys.names_of(@keys.all[key])
+  different = @keys.names_of(entry.fields_unlike(earlier))
+  "{here}: conflict with {there}: same {same}; different {different}"
+}
+
+fn Entry.fields_unlike(self, other: Entry) -> List<Size> {
+  var positions = List<Size>()
+  for at, field in @fields {
+    if field != other.fields[at] { positions.push(at) }
+  }
+
+  positions
+}
+
+pub data Report { messages: List<Text>, has_conflict: Bool }
+
+pub fn Catalog.report(self) -> Report {
+  findings = @findings()
+  Report {
+    messages: findings.map(finding => @describe(finding)),
+    has_conflict: findings.any(finding => finding.key is not none),
+  }
 }

@@ -240,7 +240,7 @@ test "drawn shapes and notations match a plain model" (seed: u64) {
 
   expect outcome(batch, drops_duplicates: false) == printed_table(all, target)
   expect outcome(batch, drops_duplicates: true) == printed_table(distinct, target)
-  expect batch.catalog.duplicates() == duplicates
+  expect batch.catalog.report().messages == duplicates
 }
 
 // Returns a batch that has read the table, and prints in the same notation.

@@ -4,15 +4,17 @@ import io
 import system
 import ./batch { BarredName, Batch, Source }
 import ./dialect { Dialect }
+import ./keys { BadKey }
 import ./shape { Shape }
 
 // Translates tables of exact mathematical data from one notation to another, and finds duplicates:
 // mathtrans --shape 'list(rational)' --to gap --from pari a.txt --from sage b.txt
 // A DIALECT is gap, magma, mathematica, pari, sage, or a file that describes one.
 data Options {
-  shape: Text,   // what each entry is, such as 'list(polynomial(x), 3)'
-  to: cli.File,  // the dialect to print
-  unique: Bool,  // print only the first of equal entries
+  shape: Text,       // what each entry is, such as 'list(polynomial(x), 3)'
+  to: cli.File,      // the dialect to print
+  unique: Bool,      // print only the first of equal entries
+  keys: List<Text>,  // fields that together identify a row, such as N,a
   inputs: List<Input>,
 }
 
@@ -21,7 +23,10 @@ type Input =
   | file(cli.FileOrDash)
 
 Options is cli.Cli {
-  shape as "-s --shape SHAPE", to as "-t --to DIALECT", unique as "-u --unique"
+  shape as "-s --shape SHAPE",
+  to as "-t --to DIALECT",
+  unique as "-u --unique",
+  keys as "-k --key FIELDS"
 }
 
 Input is cli.Cli { dialect as "-f --from DIALECT", file as "FILE" }
@@ -90,10 +95,16 @@ fn check_hides_no_variable(notation: Dialect, expected: Shape) {
 }
 
 fn translate(options: Options) -> Batch {
-  var batch = Batch(load_shape(options.shape), load_dialect(options.to)) catch BarredName(e) {
-    fail SetupError {
-      message: "the output's dialect doesn't allow a {e.role.name} called {e.name}",
+  expected = load_shape(options.shape)
+  target = load_dialect(options.to)
+  var batch = Batch(expected, target, options.keys) catch e {
+    message = match e {
+      BarredName(barred) =>
+        "the output's dialect doesn't allow a {barred.role.name} called {barred.name}"
+      BadKey(key) => "--key: {key.message}"
     }
+
+    fail SetupError { message }
   }
 
   for each in tables_in(options.inputs) {
@@ -129,23 +140,24 @@ fn log_each(messages: [Text]) -> Bool {
 
 // Returns the exit code.
 fn print_results(batch: Batch, drops_duplicates: Bool) -> u8 {
-  claim if result == 0 {
+  claim if result is 0 | 4 {
     io.printed() == batch.catalog.text_up_to(batch.catalog.entries.size, drops_duplicates)
   }
 
   // A report that was lost can't pass for one that found no duplicates.
-  claim if result == 0 {
-    Stderr.write.calls.size == batch.catalog.duplicates().size
+  claim if result is 0 | 4 {
+    Stderr.write.calls.size == batch.catalog.report().messages.size
       and every call in Stderr.write.calls { call.result is :done }
   }
 
-  claim any log_each(messages) returned _ { messages == batch.catalog.duplicates() }
+  claim any log_each(messages) returned _ { messages == batch.catalog.report().messages }
   claim (result == 1) == (batch.rejections.size > 0)
   claim if batch.rejections.size > 0 {
     io.printed() == "" and any log_each(messages) returned _ { messages == batch.rejections }
   }
 
-  is_report_whole = log_each(batch.catalog.duplicates())
+  report = batch.catalog.report()
+  is_report_whole = log_each(report.messages)
   output = batch.output(drops_duplicates) else {
     _ = log_each(batch.rejections)  // The exit code tells of them in any case.
     count = batch.rejections.size.with_noun("entry", "entries")
@@ -156,7 +168,11 @@ fn print_results(batch: Batch, drops_duplicates: Bool) -> u8 {
     return report_error(3, "the output is incomplete: {e.text()}")
   }
 
-  if is_report_whole { 0 } else { report_error(3, "the report of duplicates is incomplete") }
+  if not is_report_whole {
+    return report_error(3, "the report of duplicates is incomplete")
+  }
+
+  if report.has_conflict { 4 } else { 0 }
 }
 
 fn main() -> u8 {

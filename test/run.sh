@@ -34,6 +34,11 @@ expect_text err 'in:1:8: expected a number'
 expect_exit 2 "$PROGRAM" --shape integer --to gap --from pari missing
 expect_text err 'no such file or folder'
 
+printf '[1, 2]\n[1, 3]\n' > rows
+expect_exit 4 "$PROGRAM" --shape 'record(a: integer, b: integer)' --key a --to pari --from pari rows
+expect_text err 'rows:2: conflict with rows:1: same a; different b'
+diff rows out
+
 # A table that wasn't all written mustn't pass for a finished one.
 if [ -w /dev/full ]; then
   expect_exit 3 sh -c '"$0" --shape "list(polynomial(x))" --to gap --from pari in > /dev/full' "$PROGRAM"
@@ -42,6 +47,11 @@ if [ -w /dev/full ]; then
   # Nor must a report that was lost pass for one that found no duplicates.
   expect_exit 3 sh -c '"$0" --shape "list(polynomial(x))" --to mine --unique --from pari in in 2> /dev/full' "$PROGRAM"
   diff expected out
+
+  # A conflict doesn't hide either loss.
+  for stream in 1 2; do
+    expect_exit 3 sh -c '"$0" -s "record(a: integer, b: integer)" -k a -t pari -f pari rows '"$stream> /dev/full" "$PROGRAM"
+  done
 fi
 
 expect_exit 0 "$PROGRAM" --help

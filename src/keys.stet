@@ -1,0 +1,57 @@
+// The fields that together identify a row, as `--key N,a` names them.
+import ./dialect { Dialect }
+import ./shape { Field, Shape }
+import ./value { Value }
+import ./writer
+
+// The positions of a key's fields in the record, in the order that they were named.
+pub type Key = List<Size>
+
+// `fields` is all of the record's fields, or is empty if there's no key to compare them for.
+pub type Keys { pub readonly all: List<Key> = [], pub readonly fields: List<Field> = [] }
+
+pub data BadKey { message: Text }
+
+// Takes each key's names, with commas between them.
+pub fn Keys.new(keys: [Text], shape: Shape) -> Keys {
+  if keys.is_empty() { return Keys {} }
+  :record(fields) = shape else fail BadKey { message: "the shape has to be a record" }
+  Keys { all: keys.map(key => parse_key(key, fields)), fields }
+}
+
+fn parse_key(text: Str, fields: [Field]) -> Key {
+  var key = Key()
+  for part in text.split(',') {
+    name = part.trim()
+    if name.is_empty() {
+      fail BadKey { message: "expected names of fields, with commas between" }
+    }
+
+    position = fields.find_where(field => field.name == name)
+      else fail BadKey { message: "{name} isn't one of the record's own fields" }
+
+    if key.has(position) { fail BadKey { message: "{name} is named twice in one key" } }
+    key.push(position)
+  }
+
+  key
+}
+
+pub fn Keys.names_of(self, positions: [Size]) -> Text {
+  positions.map(at => @fields[at].name).join(", ")
+}
+
+// Fields are kept as text, which takes far less memory than their values. The output's dialect
+// might not tell two fields apart outside their record, but this one can write any value.
+const spelling: Dialect = dialect.built_in("sage") else panic("it's built in")
+
+// Spells each of an entry's fields, so that equal values, and only those, have the same text.
+pub fn Keys.spell_fields(self, entry: Value) -> List<Text> {
+  if @fields.is_empty() { return [] }
+  :record(values) = entry else panic("the entry has the shape that the keys were made for")
+  List.filled_by(@fields.size, at => spell(values[at].value, @fields[at].shape))
+}
+
+fn spell(value: Value, shape: Shape) -> Text {
+  writer.entry_line(value, shape, spelling) catch _ { panic("Sage can write any value") }
+}
