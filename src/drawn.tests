@@ -243,6 +243,63 @@ test "drawn shapes and notations match a plain model" (seed: u64) {
   expect batch.catalog.report().messages == duplicates
 }
 
+// Compares each row with every one before it, as the rule is worded.
+fn model_report(rows: [List<(Text, Datum)>], places: [Text], keys: [List<Text>]) -> List<Text> {
+  var messages = List<Text>()
+  for index, row in rows {
+    if rows[..index].find(row) is some(first) {
+      messages.push("{places[index]}: duplicate of {places[first]}")
+      continue
+    }
+
+    for key in keys {
+      wanted = row.filter(field => key.has(field.0))
+      first = rows[..index].find_where(other => wanted.all(field => other.has(field))) else continue
+      different = row.filter(field => not rows[first].has(field)).map(field => field.0)
+      fields = "same {key.join(", ")}; different {different.join(", ")}"
+      messages.push("{places[index]}: conflict with {places[first]}: {fields}")
+    }
+  }
+
+  messages
+}
+
+test "drawn keys match a plain model" (seed: u64) {
+  var rng = random.new(seed)
+  names: List<Text> = ["N", "label", "a"]
+  columns = names.map(name => (name, drawing.draw_kind(edit rng, 1)))
+  kind = Kind.record(columns)
+  keys = List.filled_by(1 + rng.below(3), _ => rng.sample(names, 1 + rng.below(3)))
+  target = drawing.draw_notation(edit rng)
+  var batch = Batch(
+    shape.parse(kind.declaration()),
+    dialect.parse(target.description()),
+    keys.map(key => key.join(",")),
+  )
+
+  // With only two values for each field, most tables have both duplicates and conflicts.
+  choices = columns.map(((name, field)) => (name, drawing.draw_data(edit rng, field, 2)))
+  var rows = List<List<(Text, Datum)>>(), places = List<Text>()
+  for name in ["a", "b"] {
+    style = drawing.draw_notation(edit rng)
+    added =
+      List.filled_by(rng.below(5), _ => choices.map(each => (each.0, one_of(edit rng, each.1))))
+    file = submitted(seed, added.map(row => Datum.record(row)), kind, style)
+    batch.add_table(Source { name, text: file.text, dialect: dialect.parse(style.description()) })
+    rows.append(added)
+    places.append(file.lines.map(line => "{name}:{line}"))
+  }
+
+  all = rows.map(row => Datum.record(row))
+  expect outcome(batch, drops_duplicates: false) == printed_table(all, target)
+  expect outcome(batch, drops_duplicates: true) == printed_table(Set.of(all).keys(), target)
+
+  expected = model_report(rows, places, keys)
+  report = batch.catalog.report()
+  expect report.messages == expected
+  expect report.has_conflict == expected.any(message => message.contains("conflict"))
+}
+
 // Returns a batch that has read the table, and prints in the same notation.
 fn reprinted(text: Str, kind: Kind, style: Notation) -> Batch {
   notation = dialect.parse(style.description())

@@ -475,3 +475,12 @@ test "a rejected entry is in no conflict, and its exit code wins" with scenarios
       == setup_error("missing: no such file or folder")
   })
 }
+
+test "a key's fields are compared one by one, and not run together" with scenarios {
+  with_tool(() => {
+    input =
+      `["a", "bc"]` + "\n" + `["ab", "c"]` + "\n" + `["a', 'b", "c"]` + "\n" + `["a", "b', 'c"]`
+    result = run_command("-s 'record(x: string, y: string)' -k x,y -f pari -t pari", input: input)
+    expect result == CommandResult { stdout: input + "\n" }
+  })
+}

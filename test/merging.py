@@ -1,0 +1,51 @@
+#!/usr/bin/env python3
+# Runs every character, long unordered lists and a long table with keys through the built program,
+# $PROGRAM, and compares the answers with Python's.
+import os
+import random
+import subprocess
+from fractions import Fraction
+
+rng = random.Random(37)
+
+
+# Returns the exit code, the output and the messages. Each run takes seconds, unless the work grows
+# faster than the table.
+def run(shape, table, *options, source="pari"):
+    command = [os.environ["PROGRAM"], "--shape", shape, "--from", source, "--to", "pari", *options]
+    result = subprocess.run(command, input=table.encode(), capture_output=True, timeout=120)
+    return result.returncode, result.stdout.decode(), result.stderr.decode()
+
+
+def quoted(string, quote='"'):
+    return quote + string.replace("\\", "\\\\").replace(quote, "\\" + quote) + quote
+
+
+def listed(items):
+    return "[" + ", ".join(map(str, items)) + "]"
+
+
+characters = [chr(c) for c in range(32, 0x110000) if c != 127 and not 0xD800 <= c <= 0xDFFF]
+everything = "".join(characters)
+assert run("string", quoted(everything, "'"), source="sage") == (0, quoted(everything) + "\n", "")
+
+strings = ["".join(rng.choices(characters[:200] + rng.sample(characters, 50), k=rng.randrange(4)))
+           for _ in range(20_000)]
+assert run("unordered(string)", listed(map(quoted, strings))) == (
+    0, listed(map(quoted, sorted(strings))) + "\n", "")
+
+numbers = [Fraction(rng.randint(-10**size, 10**size), rng.randint(1, 10**size))
+           for size in rng.choices([1, 20, 40], k=50_000)]
+assert run("unordered(rational)", listed(numbers)) == (0, listed(sorted(numbers)) + "\n", "")
+
+# Every curve has the same conductor, and the last one has the first one's label too.
+count = 300_000
+curves = [f'["{n % (count - 1)}a1", 37, [1, -1, 0, {-n}, {n**3}], [[0, 0], [{n}, 1]]]\n'
+          for n in range(count)]
+messages = [f"stdin:{n}: conflict with stdin:1: same N; different label, a, gens\n"
+            for n in range(2, count)]
+messages.append(f"stdin:{count}: conflict with stdin:1: same N; different a, gens\n")
+messages.append(f"stdin:{count}: conflict with stdin:1: same label; different a, gens\n")
+shape = "record(label: string, N: integer, a: list(integer, 5), gens: unordered(point))"
+assert run(shape, "".join(curves), "-k", "N", "-k", "N,a", "-k", "label") == (
+    4, "".join(curves), "".join(messages))
