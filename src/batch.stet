@@ -2,7 +2,7 @@
 import ./catalog { Catalog, Entry, Place }
 import ./cursor { Rejection }
 import ./dialect { Dialect }
-import ./keys { Keys }
+import ./keys { BadKey, Keys }
 import ./reader
 import ./shape { Shape }
 import ./writer
@@ -18,6 +18,13 @@ pub type Batch {
   claim not @shape.variables().any(name => @target.bars_variable(name))
   claim not @shape.field_names().any(name => @target.bars_field(name))
 
+  // The fields that keys compare are those of the value that's printed.
+  claim every entry in @catalog.entries {
+    writer.meaning_of(entry.text, @shape, @target) is some(value)
+      and @catalog.keys.spell_fields(value) returns _
+      and entry.fields == @catalog.keys.spell_fields(value)
+  }
+
 pub type Role = variable | field
 pub data BarredName { role: Role, name: Text }
 
@@ -27,6 +34,11 @@ pub fn Batch.new(take shape: Shape, take target: Dialect, keys: [Text] = []) -> 
     result.catalog.entries.is_empty() and result.rejections.is_empty()
   }
 
+  claim if succeeds {
+    Keys(keys, old shape) returns parsed and result.catalog.keys == parsed
+  }
+
+  claim if fails BadKey { Keys(keys, old shape) fails _ }
   claim if fails BarredName {
     (old shape).variables().any(name => (old target).bars_variable(name))
       or (old shape).field_names().any(name => (old target).bars_field(name))
@@ -88,7 +100,7 @@ pub spec fn line_number(text: Str, offset: Int) -> Int {
 // Translates every entry in the table.
 pub fn Batch.add_table(edit self, source: Source) {
   spec known = (old @catalog).entries.size
-  claim @shape == old @shape and @target == old @target
+  claim @shape == old @shape and @target == old @target and @catalog.keys == old @catalog.keys
   claim (old @catalog.entries).is_prefix_of(@catalog.entries)
   claim (old @rejections).is_prefix_of(@rejections)
 

@@ -14,6 +14,9 @@ pub data BadKey { message: Text }
 
 // Takes each key's names, with commas between them.
 pub fn Keys.new(keys: [Text], shape: Shape) -> Keys {
+  claim if succeeds { result.all.size == keys.size }
+  claim if keys.is_empty() { succeeds }
+
   if keys.is_empty() { return Keys {} }
   :record(fields) = shape else fail BadKey { message: "the shape has to be a record" }
   Keys { all: keys.map(key => parse_key(key, fields)), fields }
@@ -50,6 +53,17 @@ pub fn Keys.spell_fields(self, entry: Value) -> List<Text> {
   if @fields.is_empty() { return [] }
   :record(values) = entry else panic("the entry has the shape that the keys were made for")
   List.filled_by(@fields.size, at => spell(values[at].value, @fields[at].shape))
+}
+
+pub proof fn same_text_means_same_field(keys: Keys, a: Value, b: Value, at: Size) {
+  require at < keys.fields.size
+  claim if keys.spell_fields(a) returns left {
+    if keys.spell_fields(b) returns right {
+      a is :record(in_a)
+        and b is :record(in_b)
+        and (left[at] == right[at]) == (in_a[at].value == in_b[at].value)
+    }
+  }
 }
 
 fn spell(value: Value, shape: Shape) -> Text {

@@ -144,6 +144,9 @@ fn print_results(batch: Batch, drops_duplicates: Bool) -> u8 {
     io.printed() == batch.catalog.text_up_to(batch.catalog.entries.size, drops_duplicates)
   }
 
+  claim if result == 0 { not batch.catalog.has_different_entries_with_one_key() }
+  claim if result == 4 { batch.catalog.has_different_entries_with_one_key() }
+
   // A report that was lost can't pass for one that found no duplicates.
   claim if result is 0 | 4 {
     Stderr.write.calls.size == batch.catalog.report().messages.size

@@ -37,7 +37,7 @@ pub proof fn same_line_means_same_value(a: Value, b: Value, shape: Shape, dialec
 }
 
 // Returns none unless the text is exactly one entry.
-fn meaning_of(text: Str, shape: Shape, dialect: Dialect) -> Value? {
+pub fn meaning_of(text: Str, shape: Shape, dialect: Dialect) -> Value? {
   var input = Cursor { text, dialect }
   {
     value = reader.read_entry(edit input, shape)
