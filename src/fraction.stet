@@ -15,6 +15,11 @@ pub spec fn whole(number: Int) -> Fraction {
 
 pub spec fn Fraction.negated(self) -> Fraction { Fraction { top: -@top, bottom: @bottom } }
 
+pub spec fn Fraction.compared_to(self, other: Fraction) -> Int {
+  difference = @top * other.bottom - other.top * @bottom
+  if difference < 0 { -1 } else if difference == 0 { 0 } else { 1 }
+}
+
 pub spec fn Fraction.plus(self, other: Fraction) -> Fraction {
   opaque
 

@@ -75,6 +75,8 @@ pub fn Rational.is_one(self) -> Bool {
 
 // Returns -1, 0 or 1, as this fraction is less than, equal to or greater than the other.
 pub fn Rational.compare(self, other: Rational) -> Int {
+  claim result == @value().compared_to(other.value())
+
   if @is_whole() and other.is_whole() { return @numerator.compare(other.numerator) }
   scaled(@numerator, other.denominator).compare(scaled(other.numerator, @denominator))
 }
