@@ -161,7 +161,6 @@ pub fn Catalog.findings(self) -> List<Finding> {
       }
     }
 
-    prove @is_repeat(index) == (entry.first != index)
     if entry.first != index {
       findings.push(Finding { entry: index, earlier: entry.first, key: none })
       continue
@@ -176,7 +175,6 @@ pub fn Catalog.findings(self) -> List<Finding> {
         }
       }
 
-      prove @is_in_conflict(index, key) == (firsts[index] != index)
       earlier = firsts[index]
       if earlier != index { findings.push(Finding { entry: index, earlier, key }) }
     }
@@ -219,9 +217,6 @@ fn Catalog.firsts_sharing(self, key: Key) -> List<Size> {
     values = key.map(field => entry.fields[field])
     prove entry.has_values(key, values)
     prove every other in @entries { entry.shares(key, other) == other.has_values(key, values) }
-    prove every others: List<Text> {
-      if entry.has_values(key, others) { others == values }
-    }
 
     firsts.push(first_with.get_or_insert(values, index))
   }

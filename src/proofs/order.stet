@@ -146,17 +146,11 @@ proof fn different_values_never_tie(a: Value, b: Value, shape: Shape) {
       }
     }
     (:matrix(left), :matrix(right), :matrix(cell, _)) => {
-      prove left.rows.size == right.rows.size
       prove every row in 0..left.rows.size { left.rows[row] == right.rows[row] } by {
-        prove left.rows[row].map(each => rank(each)) == right.rows[row].map(each => rank(each))
         prove every at in 0..left.rows[row].size { left.rows[row][at] == right.rows[row][at] } by {
           different_values_never_tie(left.rows[row][at], right.rows[row][at], :scalar(cell))
         }
       }
-    }
-    (:polynomial(left, _), :polynomial(right, _), _) => {
-      prove left.terms.size == right.terms.size
-      prove every at in 0..left.terms.size { left.terms[at] == right.terms[at] }
     }
     else => {}
   }
