@@ -16,6 +16,8 @@ None.
 10. Exit code 0 means that no two different entries share a key, and every conflict reported is real.
 11. Every character of a string arrives unchanged.
 12. Reordering an unordered list never changes what's printed, and none of its items is lost.
+13. A field that's printed looks just as it does in the whole row.
+14. Naming every field, in the shape's order, changes nothing.
 
 ## Other rules that a user would notice
 - `[[1, 2], [3]]` is rejected if the shape says matrix, though the same text is a good list of lists.
@@ -55,7 +57,12 @@ None.
 - A key may have spaces around its names. One that's given twice is reported twice.
 - Duplicates and conflicts among the good entries are reported even if others are rejected, and come
   before the rejections.
-- An entry is rejected if the output's dialect has no form for it, as pari has none for `(1 : 0 : 0)`.
+- An entry is rejected if the output's dialect has no form for what's printed of it, as pari has none
+  for `(1 : 0 : 0)`.
+- A field that `--print` leaves out is still read and checked, and a mistake in it rejects the entry.
+- Duplicates and conflicts go by the whole entry, whatever `--print` names (rules 6 and 10). So
+  `--unique` keeps two entries that differ only in a field that's left out, though they print alike.
+- `--print` can't be given twice, even with the same names.
 - After a rejected entry, checking resumes at the next line that's indented no further than that
   entry was, and doesn't begin with a closing bracket. So one mistake can hide another, or be
   reported twice.
