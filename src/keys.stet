@@ -1,5 +1,6 @@
 // The fields that together identify a row, as `--key N,a` names them.
 import ./dialect { Dialect }
+import ./field_list
 import ./shape { Field, Shape }
 import ./value { Value }
 import ./writer
@@ -18,26 +19,12 @@ pub fn Keys.new(keys: [Text], shape: Shape) -> Keys {
   claim if keys.is_empty() { succeeds }
 
   if keys.is_empty() { return Keys {} }
-  :record(fields) = shape else fail BadKey { message: "the shape has to be a record" }
-  Keys { all: keys.map(key => parse_key(key, fields)), fields }
-}
-
-fn parse_key(text: Str, fields: [Field]) -> Key {
-  var key = Key()
-  for part in text.split(',') {
-    name = part.trim()
-    if name.is_empty() {
-      fail BadKey { message: "expected names of fields, with commas between" }
-    }
-
-    position = fields.find_where(field => field.name == name)
-      else fail BadKey { message: "{name} isn't one of the record's own fields" }
-
-    if key.has(position) { fail BadKey { message: "{name} is named twice in one key" } }
-    key.push(position)
+  {
+    fields = field_list.fields_of(shape)
+    Keys { all: keys.map(key => field_list.parse(key, fields, "key")), fields }
+  } catch e {
+    fail BadKey { message: e.message }
   }
-
-  key
 }
 
 pub fn Keys.names_of(self, positions: [Size]) -> Text {
