@@ -4,23 +4,26 @@ import ./cursor { Rejection }
 import ./dialect { Dialect }
 import ./keys { BadKey, Keys }
 import ./reader
+import ./selection { BadSelection, Selection }
 import ./shape { Shape }
-import ./writer
 
 pub type Batch {
   pub readonly shape: Shape,
+  pub readonly selection: Selection,
   pub readonly target: Dialect,
   pub readonly catalog: Catalog,
   // A message for each entry that was rejected.
   pub readonly rejections: List<Text> = [],
 }
-  // No barred name is printed, since every name in an entry comes from the shape.
-  claim not @shape.variables().any(name => @target.bars_variable(name))
-  claim not @shape.field_names().any(name => @target.bars_field(name))
+  // No barred name is printed, since every name in a line comes from the selection's shape.
+  claim not @selection.shape.variables().any(name => @target.bars_variable(name))
+  claim not @selection.shape.field_names().any(name => @target.bars_field(name))
 
-  // The fields that keys compare are those of the value that's printed.
+  // The fields that keys compare, and those that are printed, come from the entry's own value.
   claim every entry in @catalog.entries {
-    writer.meaning_of(entry.text, @shape, @target) is some(value)
+    @selection.meaning_of_whole(entry.text, @shape, @target) is some(value)
+      and @selection.lines_of(value, @shape, @target) returns lines
+      and entry.excerpt == lines.excerpt
       and @catalog.keys.spell_fields(value) returns _
       and entry.fields == @catalog.keys.spell_fields(value)
   }
@@ -28,7 +31,12 @@ pub type Batch {
 pub type Role = variable | field
 pub data BarredName { role: Role, name: Text }
 
-pub fn Batch.new(take shape: Shape, take target: Dialect, keys: [Text] = []) -> Batch {
+pub fn Batch.new(
+  take shape: Shape,
+  take target: Dialect,
+  keys: [Text] = [],
+  printed: Text? = none,
+) -> Batch {
   claim if succeeds { result.shape == old shape and result.target == old target }
   claim if succeeds {
     result.catalog.entries.is_empty() and result.rejections.is_empty()
@@ -38,22 +46,29 @@ pub fn Batch.new(take shape: Shape, take target: Dialect, keys: [Text] = []) -> 
     Keys(keys, old shape) returns parsed and result.catalog.keys == parsed
   }
 
-  claim if fails BadKey { Keys(keys, old shape) fails _ }
-  claim if fails BarredName {
-    (old shape).variables().any(name => (old target).bars_variable(name))
-      or (old shape).field_names().any(name => (old target).bars_field(name))
+  claim if succeeds {
+    Selection(printed, old shape) returns chosen and result.selection == chosen
   }
 
-  if shape.variables().first_where(each => target.bars_variable(each)) is some(name) {
+  claim if fails BadSelection { Selection(printed, old shape) fails _ }
+  claim if fails BadKey { Keys(keys, old shape) fails _ }
+  claim if fails BarredName {
+    Selection(printed, old shape) returns chosen
+      and (chosen.shape.variables().any(name => (old target).bars_variable(name))
+        or chosen.shape.field_names().any(name => (old target).bars_field(name)))
+  }
+
+  selection = Selection(printed, shape)
+  if selection.shape.variables().first_where(each => target.bars_variable(each)) is some(name) {
     fail BarredName { role: :variable, name }
   }
 
-  if shape.field_names().first_where(each => target.bars_field(each)) is some(name) {
+  if selection.shape.field_names().first_where(each => target.bars_field(each)) is some(name) {
     fail BarredName { role: :field, name }
   }
 
   catalog = Catalog(Keys(keys, shape))
-  Batch { shape, target, catalog }
+  Batch { shape, selection, target, catalog }
 }
 
 // A table's text, and what messages call it.
@@ -61,13 +76,20 @@ pub data Source { name: Str, text: Str, dialect: read Dialect }
 
 // If these are the translations of the table's first entries, in order and with none left out,
 // returns the offset where those end.
-pub spec fn Source.end_of(self, entries: [Entry], shape: Shape, target: Dialect) -> Size? {
+pub spec fn Source.end_of(
+  self,
+  entries: [Entry],
+  shape: Shape,
+  selection: Selection,
+  target: Dialect,
+) -> Size? {
   last = entries.last() else return 0
-  from = try @end_of(entries[..entries.size - 1], shape, target)
+  from = try @end_of(entries[..entries.size - 1], shape, selection, target)
   if reader.find_entry(@text, @dialect, from) returns some(start)
       and reader.entry_at(@text, @dialect, start, shape) returns found
-      and writer.entry_line(found.value, shape, target) returns line
-      and last.text == line
+      and selection.lines_of(found.value, shape, target) returns lines
+      and last.text == lines.whole
+      and last.excerpt == lines.excerpt
       and last.place.file == @name
       and last.place.line == line_number(@text, start) {
     return found.end
@@ -76,21 +98,33 @@ pub spec fn Source.end_of(self, entries: [Entry], shape: Shape, target: Dialect)
   none
 }
 
-pub spec fn Source.is_all_in(self, entries: [Entry], shape: Shape, target: Dialect) -> Bool {
-  @end_of(entries, shape, target) is some(end)
+pub spec fn Source.is_all_in(
+  self,
+  entries: [Entry],
+  shape: Shape,
+  selection: Selection,
+  target: Dialect,
+) -> Bool {
+  @end_of(entries, shape, selection, target) is some(end)
     and reader.find_entry(@text, @dialect, end) returns none
 }
 
 // Says that after the entries comes one that can't be read, or can't be written.
-pub spec fn Source.goes_wrong_after(self, entries: [Entry], shape: Shape, target: Dialect) -> Bool {
+pub spec fn Source.goes_wrong_after(
+  self,
+  entries: [Entry],
+  shape: Shape,
+  selection: Selection,
+  target: Dialect,
+) -> Bool {
   opaque
 
-  from = @end_of(entries, shape, target) else return false
+  from = @end_of(entries, shape, selection, target) else return false
   reader.find_entry(@text, @dialect, from) fails _
     or (reader.find_entry(@text, @dialect, from) returns some(start)
       and (reader.entry_at(@text, @dialect, start, shape) fails _
         or (reader.entry_at(@text, @dialect, start, shape) returns found
-          and writer.entry_line(found.value, shape, target) fails _)))
+          and selection.lines_of(found.value, shape, target) fails _)))
 }
 
 pub spec fn line_number(text: Str, offset: Int) -> Int {
@@ -101,27 +135,28 @@ pub spec fn line_number(text: Str, offset: Int) -> Int {
 pub fn Batch.add_table(edit self, source: Source) {
   spec known = (old @catalog).entries.size
   claim @shape == old @shape and @target == old @target and @catalog.keys == old @catalog.keys
+  claim @selection == old @selection
   claim (old @catalog.entries).is_prefix_of(@catalog.entries)
   claim (old @rejections).is_prefix_of(@rejections)
 
   // No entry goes missing without a rejection.
   claim @rejections.size > (old @rejections).size
-    or source.is_all_in(@catalog.entries[known..], @shape, @target)
+    or source.is_all_in(@catalog.entries[known..], @shape, @selection, @target)
 
   // A table whose entries are all good isn't rejected.
   claim @rejections.size == (old @rejections).size or any count in known..=@catalog.entries.size {
-    source.goes_wrong_after(@catalog.entries[known..count], @shape, @target)
+    source.goes_wrong_after(@catalog.entries[known..count], @shape, @selection, @target)
   }
 
   var at: Size = 0, position = Position {}
   spec var good = known  // How many entries there were at the first rejection.
   loop {
     invariant @rejections.size > (old @rejections).size
-      or source.end_of(@catalog.entries[known..], @shape, @target) == at
+      or source.end_of(@catalog.entries[known..], @shape, @selection, @target) == at
 
     invariant @rejections.size == (old @rejections).size
       or (known <= good <= @catalog.entries.size
-        and source.goes_wrong_after(@catalog.entries[known..good], @shape, @target))
+        and source.goes_wrong_after(@catalog.entries[known..good], @shape, @selection, @target))
 
     spec is_clean = @rejections.size == (old @rejections).size
     spec good = if is_clean { @catalog.entries.size } else { good }
@@ -139,14 +174,14 @@ pub fn Batch.add_table(edit self, source: Source) {
     }
 
     at = found.end
-    line = writer.entry_line(found.value, @shape, @target) catch reason {
+    lines = @selection.lines_of(found.value, @shape, @target) catch reason {
       rejection = Rejection { offset: start, message: reason.message }
       @rejections.push(source.describe(rejection, position))
       continue
     }
 
     fields = @catalog.keys.spell_fields(found.value)
-    @catalog.add(line, fields, Place { file: source.name, line: position.line })
+    @catalog.add(lines, fields, Place { file: source.name, line: position.line })
   }
 }
 

@@ -2,11 +2,21 @@
 // Two entries, or two fields, have the same text exactly when they have the same value, as
 // `writer.same_line_means_same_value` says.
 import ./keys { Key, Keys }
+import ./selection { Lines }
 
 pub data Place { file: Text, line: Int }
 
-// `first` is the index of the earliest entry with this text, which may be this one.
-pub data Entry { text: Text, fields: List<Text>, place: Place, first: Size }
+pub data Entry {
+  text: Text,      // The whole entry, however little of it is printed.
+  excerpt: Text?,  // What's printed in its place, if only some fields are.
+  fields: List<Text>,
+  place: Place,
+  first: Size,  // The index of the earliest entry with this text, which may be this one.
+}
+
+pub fn Entry.printed(self) -> Str {
+  if @excerpt is some(excerpt) { excerpt } else { @text }
+}
 
 pub type Catalog {
   pub readonly keys: Keys,
@@ -23,8 +33,9 @@ pub type Catalog {
     }
   }
 
-  // A duplicate has the same keys as its original.
+  // A duplicate has the same keys as its original, and is printed in the same way.
   claim every entry in @entries { entry.fields == @entries[entry.first].fields }
+  claim every entry in @entries { entry.excerpt == @entries[entry.first].excerpt }
 
   // The index agrees with the list.
   claim every entry in @entries { @first_with.get(entry.text) == entry.first }
@@ -32,18 +43,20 @@ pub type Catalog {
 
 pub fn Catalog.new(take keys: Keys) -> Catalog { Catalog { keys } }
 
-pub fn Catalog.add(edit self, text: Str, take fields: List<Text>, place: Place) {
+pub fn Catalog.add(edit self, take lines: Lines, take fields: List<Text>, place: Place) {
   proved require every entry in @entries {
-    if entry.text == text { entry.fields == fields }
+    if entry.text == lines.whole { entry.fields == fields and entry.excerpt == lines.excerpt }
   }
 
   claim @keys == old @keys
   claim @entries.size == (old @entries).size + 1 and (old @entries).is_prefix_of(@entries)
-  claim @entries[@entries.size - 1].text == text and @entries[@entries.size - 1].place == place
+  claim @entries[@entries.size - 1].text == (old lines).whole
+  claim @entries[@entries.size - 1].excerpt == (old lines).excerpt
+  claim @entries[@entries.size - 1].place == place
   claim @entries[@entries.size - 1].fields == old fields
 
-  first: Size = @first_with.get_or_insert(text, @entries.size)
-  @entries.push(Entry { text, fields, place, first })
+  first: Size = @first_with.get_or_insert(lines.whole, @entries.size)
+  @entries.push(Entry { text: lines.whole, excerpt: lines.excerpt, fields, place, first })
 }
 
 // Says that an earlier entry has the same text as this one.
@@ -52,11 +65,11 @@ pub spec fn Catalog.is_repeat(self, index: Int) -> Bool {
     and any earlier in 0..index { @entries[earlier].text == @entries[index].text }
 }
 
-// The text of the first `count` entries in order, with or without the repeats.
+// What's printed of the first `count` entries in order, with or without the repeats.
 pub spec fn Catalog.text_up_to(self, count: Int, drops_repeats: Bool) -> [u8] {
   last = @entries.get(count - 1) else return []
   earlier = @text_up_to(count - 1, drops_repeats)
-  if drops_repeats and @is_repeat(count - 1) { earlier } else { earlier + last.text.bytes }
+  if drops_repeats and @is_repeat(count - 1) { earlier } else { earlier + last.printed().bytes }
 }
 
 pub fn Catalog.text(self, drops_repeats: Bool) -> Text {
@@ -64,7 +77,7 @@ pub fn Catalog.text(self, drops_repeats: Bool) -> Text {
 
   var text = ""
   for index, entry in @entries {
-    if entry.first == index or not drops_repeats { text.add(entry.text) }
+    if entry.first == index or not drops_repeats { text.add(entry.printed()) }
   }
 
   text
@@ -76,7 +89,7 @@ pub proof fn every_entry_is_in_the_text(catalog: Catalog, index: Size, drops_rep
 
   spec entry = catalog.entries[index]
   spec before = catalog.text_up_to(entry.first, drops_repeats)
-  claim (before + entry.text.bytes).is_prefix_of(
+  claim (before + entry.printed().bytes).is_prefix_of(
     catalog.text_up_to(catalog.entries.size, drops_repeats)
   )
 

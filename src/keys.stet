@@ -33,7 +33,7 @@ pub fn Keys.names_of(self, positions: [Size]) -> Text {
 
 // Fields are kept as text, which takes far less memory than their values. The output's dialect
 // might not tell two fields apart outside their record, but this one can write any value.
-const spelling: Dialect = dialect.built_in("sage") else panic("it's built in")
+pub const spelling: Dialect = dialect.built_in("sage") else panic("it's built in")
 
 // Spells each of an entry's fields, so that equal values, and only those, have the same text.
 pub fn Keys.spell_fields(self, entry: Value) -> List<Text> {
@@ -53,6 +53,7 @@ pub proof fn same_text_means_same_field(keys: Keys, a: Value, b: Value, at: Size
   }
 }
 
-fn spell(value: Value, shape: Shape) -> Text {
+// Equal values, and only those, get the same text.
+pub fn spell(value: Value, shape: Shape) -> Text {
   writer.entry_line(value, shape, spelling) catch _ { panic("Sage can write any value") }
 }

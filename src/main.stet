@@ -5,18 +5,23 @@ import system
 import ./batch { BarredName, Batch, Source }
 import ./dialect { Dialect }
 import ./keys { BadKey }
+import ./selection { BadSelection }
 import ./shape { Shape }
 
 // Translates tables of exact mathematical data from one notation to another, and finds duplicates:
 // mathtrans --shape 'list(rational)' --to gap --from pari a.txt --from sage b.txt
 // A DIALECT is gap, magma, mathematica, pari, sage, or a file that describes one.
 data Options {
-  shape: Text,       // what each entry is, such as 'list(polynomial(x), 3)'
-  to: cli.File,      // the dialect to print
-  unique: Bool,      // print only the first of equal entries
-  keys: List<Text>,  // fields that together identify a row, such as N,a
+  shape: Text,          // what each entry is, such as 'list(polynomial(x), 3)'
+  to: cli.File,         // the dialect to print
+  unique: Bool,         // print only the first of equal entries
+  keys: List<Text>,     // fields that together identify a row, such as N,a
+  printed: AtMostOnce,  // print only these fields, in this order, such as label,a
   inputs: List<Input>,
 }
+
+// An optional would quietly keep the last value, as the other options do.
+type AtMostOnce = List<Text> where it.size <= 1, "it can only be given once"
 
 type Input =
   | dialect(cli.File)  // the dialect of the files that follow, or of standard input
@@ -26,7 +31,8 @@ Options is cli.Cli {
   shape as "-s --shape SHAPE",
   to as "-t --to DIALECT",
   unique as "-u --unique",
-  keys as "-k --key FIELDS"
+  keys as "-k --key FIELDS",
+  printed as "-p --print FIELDS"
 }
 
 Input is cli.Cli { dialect as "-f --from DIALECT", file as "FILE" }
@@ -97,10 +103,11 @@ fn check_hides_no_variable(notation: Dialect, expected: Shape) {
 fn translate(options: Options) -> Batch {
   expected = load_shape(options.shape)
   target = load_dialect(options.to)
-  var batch = Batch(expected, target, options.keys) catch e {
+  var batch = Batch(expected, target, options.keys, options.printed.first()) catch e {
     message = match e {
       BarredName(barred) =>
         "the output's dialect doesn't allow a {barred.role.name} called {barred.name}"
+      BadSelection(selection) => "--print: {selection.message}"
       BadKey(key) => "--key: {key.message}"
     }
 
@@ -178,8 +185,23 @@ fn print_results(batch: Batch, drops_duplicates: Bool) -> u8 {
   if report.has_conflict { 4 } else { 0 }
 }
 
+// std/cli would say of any list that it can be repeated, which `--print` can't.
+fn print_help(lines: [LogLine]) {
+  for line in lines {
+    text = line.unquoted()
+    Console.print(
+      if text.contains("--print") { text.trim_suffix(" (can be repeated)") } else { text }
+    )
+  }
+}
+
 fn main() -> u8 {
-  options = cli.read<Options>("mathtrans") catch e { return cli.report(e) }
+  options = cli.read<Options>("mathtrans", prints_help: false) catch e {
+    if e.reason is not :help { return cli.report(e) }
+    print_help(e.help)
+    return 0
+  }
+
   batch = translate(options) catch e {
     return match e {
       SetupError(mistake) => report_error(2, mistake.message)
