@@ -300,6 +300,82 @@ test "drawn keys match a plain model" (seed: u64) {
   expect report.has_conflict == expected.any(message => message.contains("conflict"))
 }
 
+// Returns up to four fields, whose names aren't in alphabetical order.
+fn draw_columns(edit rng: Rng) -> List<(Text, Kind)> {
+  names: List<Text> = ["label", "N", "a", "a1"]
+  names[..1 + rng.below(4)].map(name => (name, drawing.draw_kind(edit rng, 2)))
+}
+
+// With only two values for each field, many rows differ in just one of them.
+fn draw_rows(edit rng: Rng, columns: [(Text, Kind)]) -> List<List<(Text, Datum)>> {
+  choices = columns.map(((name, field)) => (name, drawing.draw_data(edit rng, field, 2)))
+  List.filled_by(rng.below(7), _ => choices.map(each => (each.0, one_of(edit rng, each.1))))
+}
+
+// The model spells a field in the same way wherever it stands, so this compares it with the whole
+// row too.
+test "drawn choices of fields match a plain model" (seed: u64) {
+  var rng = random.new(seed)
+  columns = draw_columns(edit rng)
+  kind = Kind.record(columns)
+  names = columns.map(column => column.0)
+  var chosen = copy names
+  rng.shuffle(edit chosen)
+  chosen.truncate(1 + rng.below(names.size))
+  keys = List.filled_by(rng.below(3), _ => rng.sample(names, 1 + rng.below(names.size)))
+  target = drawing.draw_notation(edit rng)
+  var batch = Batch(
+    shape.parse(kind.declaration()),
+    dialect.parse(target.description()),
+    keys.map(key => key.join(",")),
+    chosen.join(one_of(edit rng, [",", " , "])),
+  )
+
+  rows = draw_rows(edit rng, columns)
+  style = drawing.draw_notation(edit rng)
+  file = submitted(seed, rows.map(row => Datum.record(row)), kind, style)
+  batch.add_table(Source {
+    name: "a",
+    text: file.text,
+    dialect: dialect.parse(style.description()),
+  })
+
+  for drops_duplicates in [false, true] {
+    kept = if drops_duplicates { Set.of(rows).keys() } else { rows }
+    excerpts =
+      kept.map(row => Datum.record(chosen.flat_map(name => row.filter(field => field.0 == name))))
+    expect outcome(batch, drops_duplicates) == printed_table(excerpts, target)
+  }
+
+  places = file.lines.map(line => "a:{line}")
+  expect batch.catalog.report().messages == model_report(rows, places, keys)
+}
+
+test "naming every field in order changes nothing, even if entries are rejected" (seed: u64) {
+  var rng = random.new(seed)
+  columns = draw_columns(edit rng)
+  kind = Kind.record(columns)
+  style = drawing.draw_notation(edit rng)
+  text =
+    submitted(seed, draw_rows(edit rng, columns).map(row => Datum.record(row)), kind, style).text
+  source = Source { name: "a", text, dialect: dialect.parse(style.description()) }
+
+  // The output's dialect may lack some forms, and a second table may have a mistake.
+  settings = drawing.draw_notation(edit rng).description().lines().filter(_ => rng.below(8) > 0)
+  target = dialect.parse(settings.join("\n"))
+  keys: List<Text> = if flip(edit rng) { ["label"] } else { [] }
+  var plain = Batch(shape.parse(kind.declaration()), target, keys)
+  var named = Batch(plain.shape, target, keys, columns.map(column => column.0).join(","))
+  for each in [source, Source { ..source, text: one_of(edit rng, ["", "", "?"]) }] {
+    plain.add_table(each)
+    named.add_table(each)
+  }
+
+  expect outcome(named, drops_duplicates: false) == outcome(plain, drops_duplicates: false)
+  expect outcome(named, drops_duplicates: true) == outcome(plain, drops_duplicates: true)
+  expect named.catalog.report() == plain.catalog.report()
+}
+
 // Returns a batch that has read the table, and prints in the same notation.
 fn reprinted(text: Str, kind: Kind, style: Notation) -> Batch {
   notation = dialect.parse(style.description())
