@@ -1,6 +1,6 @@
 #!/usr/bin/env python3
-# Runs every character, long unordered lists and a long table with keys through the built program,
-# $PROGRAM, and compares the answers with Python's.
+# Runs every character, long unordered lists and long tables with --key and --print through the built
+# program, $PROGRAM, and compares the answers with Python's.
 import os
 import random
 import subprocess
@@ -49,3 +49,14 @@ messages.append(f"stdin:{count}: conflict with stdin:1: same label; different a,
 shape = "record(label: string, N: integer, a: list(integer, 5), gens: unordered(point))"
 assert run(shape, "".join(curves), "-k", "N", "-k", "N,a", "-k", "label") == (
     4, "".join(curves), "".join(messages))
+
+# The rows still differ, and share their keys, when all that's printed of them is the same.
+assert run(shape, "".join(curves), "-k", "N", "-k", "label", "-u", "-p", "N") == (
+    4, "[37]\n" * count, "".join(messages))
+
+# Fields that are left out are compared however large they are, and whatever characters they have.
+digits = "".join(rng.choices("123456789", k=1_000_000))
+rows = [f"[{number}, {quoted(everything)}, x^{2**56}*y^{2**56}, 11]\n"
+        for number in [digits + "0", digits + "1", digits + "*10"]]
+shape = "record(n: integer, s: string, f: polynomial(x, y), N: integer)"
+assert run(shape, "".join(rows), "-u", "-p", "N") == (0, "[11]\n" * 2, "stdin:3: duplicate of stdin:1\n")
