@@ -7,8 +7,8 @@ import ./selection { Lines }
 pub data Place { file: Text, line: Int }
 
 pub data Entry {
-  text: Text,      // The whole entry, however little of it is printed.
-  excerpt: Text?,  // What's printed in its place, if only some fields are.
+  text: Text,           // The whole entry, however little of it is printed.
+  excerpt: Box<Text>?,  // What's printed in its place, if only some fields are.
   fields: List<Text>,
   place: Place,
   first: Size,  // The index of the earliest entry with this text, which may be this one.

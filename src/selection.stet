@@ -27,14 +27,15 @@ pub fn Selection.new(names: Text?, whole: Shape) -> Selection {
   }
 }
 
-// Entries are compared by `whole`. If there's an `excerpt`, it's printed instead.
-pub data Lines { whole: Text, excerpt: Text? }
+// Entries are compared by `whole`. If there's an `excerpt`, it's printed instead. That's boxed to
+// save room in each entry of a run that has none.
+pub data Lines { whole: Text, excerpt: Box<Text>? }
 
 pub fn Selection.lines_of(self, entry: Value, shape: Shape, target: Dialect) -> Lines {
   positions = @positions
     else return Lines { whole: writer.entry_line(entry, shape, target), excerpt: none }
 
-  excerpt = writer.entry_line(pick(entry, positions), @shape, target)
+  excerpt = Box.of(writer.entry_line(pick(entry, positions), @shape, target))
 
   // The output's dialect may have no form for a field that's left out.
   Lines { whole: keys.spell(entry, shape), excerpt }
