@@ -1,6 +1,6 @@
 // The translated entries, in order, and which of them repeat an earlier one or share a key with it.
 // Two entries, or two fields, have the same text exactly when they have the same value, as
-// `writer.same_line_means_same_value` says.
+// `selection.same_whole_means_same_value` and `keys.same_text_means_same_field` say.
 import ./keys { Key, Keys }
 import ./selection { Lines }
 

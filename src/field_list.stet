@@ -10,8 +10,17 @@ pub fn fields_of(shape: Shape) -> List<Field> {
 
 // Returns the fields' positions, in the order that they were named. Messages call the list `noun`.
 pub fn parse(text: Str, fields: [Field], noun: Str) -> List<Size> {
+  spec names = text.split(',').remaining()
+  claim if succeeds {
+    result.size == names.size
+      and every i, at in result { at < fields.size and fields[at].name == names[i].trim() }
+  }
+
   var positions = List<Size>()
   for part in text.split(',') {
+    invariant positions.size <= names.size and _rest.remaining() == names[positions.size..]
+    invariant every i, at in positions { at < fields.size and fields[at].name == names[i].trim() }
+
     name = part.trim()
     if name.is_empty() {
       fail BadList { message: "expected names of fields, with commas between" }

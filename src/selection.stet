@@ -17,6 +17,20 @@ pub data BadSelection { message: Text }
 
 // Takes the fields' names, with commas between them.
 pub fn Selection.new(names: Text?, whole: Shape) -> Selection {
+  claim if names is none {
+    succeeds and result.positions is none and result.shape == whole
+  }
+
+  claim if succeeds and names is some(text) {
+    whole is :record(all)
+      and result.shape is :record(printed)
+      and result.positions is some(positions)
+      and field_list.parse(text, all, "list") returns named
+      and positions == named
+      and printed.size == positions.size
+      and every i, at in positions { at < all.size and printed[i] == all[at] }
+  }
+
   text = names else return Selection { positions: none, shape: whole }
   {
     fields = field_list.fields_of(whole)
@@ -32,6 +46,18 @@ pub fn Selection.new(names: Text?, whole: Shape) -> Selection {
 pub data Lines { whole: Text, excerpt: Box<Text>? }
 
 pub fn Selection.lines_of(self, entry: Value, shape: Shape, target: Dialect) -> Lines {
+  claim if succeeds { @meaning_of_whole(result.whole, shape, target) == entry }
+  claim if succeeds { (result.excerpt is none) == (@positions is none) }
+
+  // An excerpt holds the named fields, unchanged and in the order given, and nothing else.
+  claim if succeeds and @positions is some(positions) {
+    result.excerpt is some(line)
+      and writer.meaning_of(line, @shape, target) is some(:record(printed))
+      and entry is :record(all)
+      and printed.size == positions.size
+      and every i, at in positions { at < all.size and printed[i] == all[at] }
+  }
+
   positions = @positions
     else return Lines { whole: writer.entry_line(entry, shape, target), excerpt: none }
 
@@ -47,6 +73,49 @@ pub spec fn Selection.meaning_of_whole(self, line: Str, shape: Shape, target: Di
     writer.meaning_of(line, shape, target)
   } else {
     writer.meaning_of(line, shape, keys.spelling)
+  }
+}
+
+// However little is printed, only equal entries are duplicates, and all of those are.
+pub proof fn same_whole_means_same_value(
+  selection: Selection,
+  a: Value,
+  b: Value,
+  shape: Shape,
+  target: Dialect,
+) {
+  claim if selection.lines_of(a, shape, target) returns left {
+    if selection.lines_of(b, shape, target) returns right {
+      (left.whole == right.whole) == (a == b)
+    }
+  }
+}
+
+// With every field named in the shape's order, an entry gets the same line, or is refused as
+// before.
+pub proof fn naming_every_field_changes_nothing(
+  names: Text,
+  entry: Value,
+  shape: Shape,
+  target: Dialect,
+) {
+  require shape is :record(fields)
+    and entry is :record(values)
+    and values.size == fields.size
+    and Selection(names, shape) returns selection
+    and selection.positions is some(positions)
+    and positions.size == fields.size
+    and every i, at in positions { at == i }
+
+  claim Selection(names, shape).shape == shape
+  claim if Selection(names, shape).lines_of(entry, shape, target) returns lines {
+    writer.entry_line(entry, shape, target) returns line
+      and lines.excerpt is some(excerpt)
+      and excerpt.value == line
+  }
+
+  claim if Selection(names, shape).lines_of(entry, shape, target) fails _ {
+    writer.entry_line(entry, shape, target) fails _
   }
 }
 
