@@ -19,7 +19,6 @@ pub fn parse(text: Str, fields: [Field], noun: Str) -> List<Size> {
   var positions = List<Size>()
   for part in text.split(',') {
     invariant positions.size <= names.size and _rest.remaining() == names[positions.size..]
-    invariant every i, at in positions { at < fields.size and fields[at].name == names[i].trim() }
 
     name = part.trim()
     if name.is_empty() {

@@ -107,7 +107,7 @@ fn Steps.applied_to(self, take a: Nat, take b: Nat) -> (Nat, Nat) {
 
     // The limbs that are done, with the carries, are the weighted sums of the old ones.
     invariant is_summed_to(index, left, left_carry, @p, xs, @q, ys)
-    invariant is_summed_to(index, right, right_carry, @r, xs, @s, ys)
+    invariant is_summed_to(index, right, right_carry, @r, xs, @s, ys)  // The other sum.
 
     x = left[index]
     y = right[index]

@@ -51,7 +51,7 @@ pub proof fn same_ratios_make_the_same_point(a: Point, b: Point) {
     // Each coordinate has only one spelling.
     rational.same_value_makes_the_same_fraction(a.x, b.x)
     rational.same_value_makes_the_same_fraction(a.y, b.y)
-    rational.same_value_makes_the_same_fraction(a.z, b.z)
+    rational.same_value_makes_the_same_fraction(a.z, b.z)  // This is 0 or 1.
   }
 }
 

@@ -89,7 +89,7 @@ proof fn sameness_is_transitive(a: Ratios, b: Ratios, c: Ratios) {
 
   nonzero = if b.z != 0 { b.z } else if b.y != 0 { b.y } else { b.x }
   divisors.cancel(a.x * c.y, a.y * c.x, nonzero)
-  divisors.cancel(a.y * c.z, a.z * c.y, nonzero)
+  divisors.cancel(a.y * c.z, a.z * c.y, nonzero)  // The same goes for y and z.
 }
 
 proof fn same_ratios_have_the_same_zeros(a: Ratios, b: Ratios) {
