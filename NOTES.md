@@ -9,7 +9,8 @@ None.
 3. Equal polynomials print identically, however I arranged their terms.
 4. A matrix with uneven rows never gets through.
 5. What's printed means, in the new dialect, just what I wrote in the old one.
-6. Two entries are called duplicates exactly when they have the same value.
+6. Two entries are called duplicates exactly when they have the same value, in every field, printed
+   or not.
 7. No entry goes missing without my being told. What reads as a comment isn't an entry.
 8. No variable or field is ever printed under a name that the output's dialect bars for it.
 9. A last comma never changes a value, or lets an uneven matrix through.
@@ -59,10 +60,8 @@ None.
   before the rejections.
 - An entry is rejected if the output's dialect has no form for what's printed of it, as pari has none
   for `(1 : 0 : 0)`.
-- A field that `--print` leaves out is still read and checked, and a mistake in it rejects the entry.
-- Duplicates and conflicts go by the whole entry, whatever `--print` names (rules 6 and 10). So
-  `--unique` keeps two entries that differ only in a field that's left out, though they print alike.
-- `--print` can't be given twice, even with the same names.
+- With `--print`, an entry is rejected if its shorter line wouldn't read back, as when the new first
+  field makes `{-` begin a comment. A conflict's message names the fields that are left out too.
 - After a rejected entry, checking resumes at the next line that's indented no further than that
   entry was, and doesn't begin with a closing bracket. So one mistake can hide another, or be
   reported twice.
