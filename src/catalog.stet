@@ -15,6 +15,9 @@ pub data Entry {
 }
 
 pub fn Entry.printed(self) -> Str {
+  // The claims about the output rest on this, so it can't show a field that was left out.
+  claim if @excerpt is some(line) { result == line.value } else { result == @text }
+
   if @excerpt is some(excerpt) { excerpt } else { @text }
 }
 
