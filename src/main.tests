@@ -633,3 +633,20 @@ test "duplicates and conflicts go by the whole entry, whatever is printed" with 
       == CommandResult { exit_code: 4, stdout, stderr: duplicate + conflict }
   })
 }
+
+test "entries on separate lines aren't joined, even if a form could go on" with scenarios {
+  with_tool(() => {
+    write_file("rows", "matrix = [_, _] [_, _]\n")
+    input = "[1, 2] [3, 4]\n[5, 6] [7, 8]\n\n[1, 2] [3, 8/2]\n"
+    declared = each("matrix(integer)", "matrix(integer, 2, 2)")
+    expect run_command("-s '{declared}' -f rows -t pari", input: input) == CommandResult {
+      stdout: "[1, 2; 3, 4]\n[5, 6; 7, 8]\n[1, 2; 3, 4]\n",
+      stderr: "stdin:4: duplicate of stdin:1\n",
+    }
+
+    write_file("pairs", "list = (_)(_)\ncontinuation = \\\n")
+    pairs = "(1)(2)\n(3)\\\n(4)\n(\n5)(6\n)\n"
+    expect run_command("-s 'list(integer)' -f pairs -t pari", input: pairs)
+      == CommandResult { stdout: "[1, 2]\n[3, 4]\n[5, 6]\n" }
+  })
+}
