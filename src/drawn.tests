@@ -1,7 +1,7 @@
 // Translates drawn data of drawn shapes between drawn notations, and compares with a plain model.
 import random { Rng }
 import ./batch { BarredName, Batch, Source }
-import ./dialect
+import ./dialect { Dialect }
 import ./drawing { Brackets, Datum, Kind, Notation, Ratio, Summand, flip, one_of }
 import ./helpers
 import ./shape
@@ -376,12 +376,16 @@ test "naming every field in order changes nothing, even if entries are rejected"
   expect named.catalog.report() == plain.catalog.report()
 }
 
+fn read_in(notation: Dialect, text: Str, kind: Kind, target: Dialect) -> Batch {
+  var batch = Batch(shape.parse(kind.declaration()), target)
+  batch.add_table(Source { name: "a", text, dialect: notation })
+  batch
+}
+
 // Returns a batch that has read the table, and prints in the same notation.
 fn reprinted(text: Str, kind: Kind, style: Notation) -> Batch {
   notation = dialect.parse(style.description())
-  var batch = Batch(shape.parse(kind.declaration()), notation)
-  batch.add_table(Source { name: "a", text, dialect: notation })
-  batch
+  read_in(notation, text, kind, notation)
 }
 
 test "a long unordered list is printed in one order, however it's shuffled" (seed: u64) {
@@ -400,6 +404,59 @@ test "a printed table reads back as itself" (seed: u64) {
   style = drawing.draw_notation(edit rng)
   text = printed_table(drawing.draw_data(edit rng, kind, 4), style)
   expect outcome(reprinted(text, kind, style), drops_duplicates: false) == text
+}
+
+// Gives the form a separator that also spells the end of one entry and the start of the next, as in
+// `(_)(_)`. That entry may be a list that holds the form.
+fn running_on(edit rng: Rng, form: Brackets, style: Notation) -> Brackets {
+  outer = style.lists[0]
+  end = style.end else ""
+  between: Text = if rng.below(4) == 0 { "{outer.close}{end} {outer.open}" } else { "{end} " }
+  Brackets { ..form, separator: "{form.close}{between}{form.open}" }
+}
+
+// Draws a notation in which a line could pass for more of the entry before it.
+fn draw_run_on_notation(edit rng: Rng) -> Notation {
+  var style = drawing.draw_notation(edit rng)
+  style.record = running_on(edit rng, style.record, style)
+  style.row_separator = running_on(edit rng, style.matrix, style).separator
+  style.projective = running_on(edit rng, style.projective, style)
+  style.affine = style.projective
+  style.infinity = style.projective.around(["0"])
+  if flip(edit rng) { style.lists = [running_on(edit rng, style.lists[0], style)] }
+  style
+}
+
+test "whatever table the program prints reads back, even if its forms run on" (seed: u64) {
+  var rng = random.new(seed)
+  kind = drawing.draw_kind(edit rng, 1 + rng.below(2))
+  style = drawing.draw_notation(edit rng)
+  plain = dialect.parse(style.description())
+  text = printed_table(drawing.draw_data(edit rng, kind, 4), style)
+  notation = dialect.parse(draw_run_on_notation(edit rng).description()) catch _ { return }
+  output = read_in(plain, text, kind, notation).output(drops_duplicates: false) else return
+  expect outcome(read_in(notation, output, kind, plain), drops_duplicates: false) == text
+}
+
+test "an entry that's good alone means the same, whatever is on the next line" (seed: u64) {
+  var rng = random.new(seed)
+  kind = drawing.draw_kind(edit rng, 1 + rng.below(2))
+  style = draw_run_on_notation(edit rng)
+
+  // A longer form may be tried before or after one that it begins with.
+  var settings = style.description().lines()
+  rng.shuffle(edit settings)
+  notation = dialect.parse(settings.join("\n")) catch _ { return }
+  gap = helpers.dialect_from("gap")
+  var text = "", expected = ""
+  for index, datum in drawing.draw_data(edit rng, kind, 4) {
+    entry = submitted(seed +% u64(index), [datum], kind, style).text + "\n"
+    alone = read_in(notation, entry, kind, gap).output(drops_duplicates: false) else continue
+    text.add(entry)
+    expected.add(alone)
+  }
+
+  expect outcome(read_in(notation, text, kind, gap), drops_duplicates: false) == expected
 }
 
 test "a table that's cut off after any line is rejected, or loses only whole entries" (seed: u64) {
