@@ -1,7 +1,9 @@
 # Notes
 
 ## Open questions about the spec
-None.
+- With `matrix = [_, _]; [_, _]` and `end = ;`, are the lines `[1];` and `[2];` one entry or two? An
+  entry may go on in a dialect with `end`, but that's just how two matrices are printed. Rule 15 wins,
+  so they're two: an entry that's complete at a line break, with its `end`, ends there.
 
 ## Rules that must always hold
 1. No digit of my numbers is ever lost or changed, however long they are.
@@ -19,6 +21,7 @@ None.
 12. Reordering an unordered list never changes what's printed, and none of its items is lost.
 13. A field that's printed looks just as it does in the whole row.
 14. Naming every field, in the shape's order, changes nothing.
+15. A whole table that the program prints reads back, in that dialect, as the same entries.
 
 ## Other rules that a user would notice
 - `[[1, 2], [3]]` is rejected if the shape says matrix, though the same text is a good list of lists.
@@ -43,6 +46,9 @@ None.
   and isn't part of its indentation.
 - If one form extends an earlier one, as `[_, _]~` does `[_, _]`, the extra part has to begin on the
   same line, and can't be a mark that might follow the value anyway.
+- An entry is complete once any of its forms has closed, even if it lacks items or fields. So with
+  `record = (_)(_)`, the lines `(1)` and `(2)` aren't one record. With only `point = (_)(_)`, they're
+  one point, since the form itself needs both.
 - Only a dialect's `trailing` symbol can follow the last item. It can't follow a function's argument,
   as in `matrix([[1]],)`, and a form that already ends with it, as `(_, _,)` does, gets no second one.
 - A matrix's rows can't be empty, though it may have no rows. Then it's 0 by 0, and a shape with any

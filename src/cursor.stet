@@ -13,15 +13,22 @@ pub data Cursor {
   at: Size = 0,
   // Whether a line break counts as a space here, as it does inside brackets.
   spans_lines: Bool = true,
+  // The latest line break that was skipped just after a token that an entry can end with.
+  possible_end: Size = 0,
 }
 
 pub fn Cursor.rest(self) -> [u8] { @text.bytes[@at..] }
 
 // Skips spaces and comments, and returns the next byte without consuming it.
 pub fn Cursor.peek(edit self) -> u8? {
+  start = @at
   loop {
     byte = try @text.get(@at)
-    if names.indentation.has(byte) or (byte == '\n' and @spans_lines) {
+    if names.indentation.has(byte) {
+      @at += 1
+    } else if byte == '\n' and @spans_lines {
+      before = @text.bytes[..start]
+      if @dialect.last_tokens.any(token => before.ends_with(token)) { @possible_end = @at }
       @at += 1
     } else if not @eat_comment() and not @eat_continuation() {
       return byte

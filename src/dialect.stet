@@ -24,6 +24,8 @@ pub type Dialect {
   pub readonly trailing: Text? = none,
   // Each mark that can come after a string, a list, a record, a matrix or a point.
   pub readonly followers: List<Mark> = [],
+  // The last token of each form that can come last in an entry, or just that of `end`.
+  pub readonly last_tokens: List<Text> = [],
   // No variable is printed under a name in either list, and no field under a keyword.
   pub readonly reserved: List<Text> = [],
   pub readonly keywords: List<Text> = [],
@@ -86,6 +88,7 @@ pub fn parse(description: Str) -> Dialect {
   dialect.comments.sort_by(comment => -comment.open.size)
   if dialect.trailing is some(symbol) { dialect.allow_last(Mark(symbol)) }
   dialect.followers = dialect.find_followers()
+  dialect.last_tokens = dialect.find_last_tokens(settings)
   for setting in settings { dialect.check_for_clashes(setting) }
   dialect
 }
@@ -102,6 +105,12 @@ fn Dialect.find_followers(self) -> List<Mark> {
   var marks = containers.flat_map(series => [series.separator, series.close])
   if @end is some(end) { marks.push(end) }
   marks
+}
+
+fn Dialect.find_last_tokens(self, settings: [Setting]) -> List<Text> {
+  if @end is some(end) { return end.tokens.last_items(1) }
+  examples = settings.filter(setting => setting.key is :list | :record | :matrix | :point)
+  Set.of(examples.filter_map(setting => Mark(setting.example).tokens.last())).keys()
 }
 
 fn parse_settings(description: Str) -> List<Setting> {

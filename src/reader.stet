@@ -42,7 +42,7 @@ pub fn entry_at(text: Str, dialect: Dialect, start: Size, shape: Shape) -> Found
 pub fn read_entry(edit input: Cursor, shape: Shape) -> Value {
   start = input.at
   input.spans_lines = shape is not :scalar(_) or input.dialect.end is not none
-  value = read_value(edit input, shape)
+  value = read_value(edit input, shape, none)
   if input.dialect.end is some(end) {
     input.expect_mark(end)
   } else {
@@ -101,26 +101,43 @@ fn skip_rejected_entry(edit input: Cursor, start: Size) {
   input.at = text.size
 }
 
-fn read_value(edit input: Cursor, shape: Shape) -> Value {
+// The closing marks of the forms that a value is inside, from the innermost out.
+data Enclosing { close: read Mark, outer: read Enclosing? }
+
+fn read_value(edit input: Cursor, shape: Shape, outer: read Enclosing?) -> Value {
   dialect = input.dialect
   match shape {
     :scalar(scalar) => read_scalar(edit input, scalar)
-    :string => read_any(edit input, dialect.strings, "a string", (edit from, quotes) => {
+    :string => read_any(edit input, dialect.strings, "a string", outer, (edit from, quotes) => {
       :string(from.expect_string(quotes))
     })
-    :list(item, size) => read_any(edit input, dialect.lists, "a list", (edit from, form) => {
-      :list(read_items(edit from, form, item, size))
+    :list(item, size) => read_any(edit input, dialect.lists, "a list", outer, (edit from, form) => {
+      :list(read_items(edit from, form, item, size, outer))
     })
-    :unordered(item, size) => read_any(edit input, dialect.lists, "a list", (edit from, form) => {
-      :list(order.ascending(read_items(edit from, form, item, size)))
-    })
-    :record(fields) => read_any(edit input, dialect.records, "a record", (edit from, form) => {
-      read_record(edit from, form, fields)
-    })
-    :matrix(cell, size) => read_any(edit input, dialect.matrices, "a matrix", (edit from, form) => {
-      read_matrix(edit from, form, cell, size)
-    })
-    :point => read_any(edit input, dialect.points, "a point", (edit from, form) => {
+    :unordered(item, size) => read_any(
+      edit input,
+      dialect.lists,
+      "a list",
+      outer,
+      (edit from, form) => {
+        :list(order.ascending(read_items(edit from, form, item, size, outer)))
+      },
+    )
+    :record(fields) => read_any(
+      edit input,
+      dialect.records,
+      "a record",
+      outer,
+      (edit from, form) => { read_record(edit from, form, fields, outer) },
+    )
+    :matrix(cell, size) => read_any(
+      edit input,
+      dialect.matrices,
+      "a matrix",
+      outer,
+      (edit from, form) => { read_matrix(edit from, form, cell, size, outer) },
+    )
+    :point => read_any(edit input, dialect.points, "a point", outer, (edit from, form) => {
       :point(read_point(edit from, form))
     })
   }
@@ -146,6 +163,7 @@ fn read_any<Form>(
   edit input: Cursor,
   forms: [Form],
   kind: Str,
+  outer: read Enclosing?,
   read_form: fn(edit Cursor, Form) -> Value fails Rejection,
 ) -> Value fails Rejection {
   _ = input.peek()
@@ -155,7 +173,7 @@ fn read_any<Form>(
   }
 
   var farthest = start, reason: Rejection? = none, first_fit: Found? = none
-  for form in forms {
+  for index, form in forms {
     input.at = start
     value = read_form(edit input, form) catch rejection {
       if input.at > farthest {
@@ -164,6 +182,15 @@ fn read_any<Form>(
       }
 
       continue
+    }
+
+    // A form can't run on past a line break where another one completes the entry.
+    if input.possible_end > start {
+      within = Cursor { text: input.text[..input.at], dialect: input.dialect, at: start }
+      runs_on = forms[..index].any(other => form_completes_entry(within, other, outer, read_form))
+        or forms[index + 1..].any(other => form_completes_entry(within, other, outer, read_form))
+
+      if runs_on { continue }
     }
 
     // If something is left over, as `[_, _]` leaves of `[1, 2]~`, a later form may take it all.
@@ -184,23 +211,63 @@ fn read_any<Form>(
 // Returns true if the line ends here, or a mark that can follow a value is next. Consumes nothing.
 fn can_end_value(edit input: Cursor) -> Bool {
   start = input.at
-  spanned_lines = replace(edit input.spans_lines, false)
-  ends_line = input.peek() is none | some('\n')
-  input.spans_lines = spanned_lines
+  ends_line = next_on_line(edit input) is none | some('\n')
   followers = input.dialect.followers
   can_end = ends_line or followers.any(mark => input.eat(mark))
   input.at = start
   can_end
 }
 
-fn read_items(edit input: Cursor, form: Series, item: Shape, size: Size?) -> List<Value> {
+fn form_completes_entry<Form>(
+  start: Cursor,
+  form: Form,
+  outer: read Enclosing?,
+  read_form: fn(edit Cursor, Form) -> Value fails Rejection,
+) -> Bool {
+  var input = copy start
+  _ = read_form(edit input, form) catch rejection {
+    // It still counts if it was read to its close, and then rejected as a whole, as for its size.
+    if rejection.offset != start.at or input.at == start.at { return false }
+  }
+
+  completes_entry(edit input, outer)
+}
+
+// Returns true if all that's left of the line is what closes the entry. Consumes nothing.
+fn completes_entry(edit input: Cursor, outer: read Enclosing?) -> Bool {
+  start = input.at
+  is_complete = if outer is some(form) {
+    input.eat(form.close) and completes_entry(edit input, form.outer)
+  } else {
+    (input.dialect.end is not some(end) or input.eat(end)) and next_on_line(edit input) == '\n'
+  }
+
+  input.at = start
+  is_complete
+}
+
+fn next_on_line(edit input: Cursor) -> u8? {
+  spanned_lines = replace(edit input.spans_lines, false)
+  next = input.peek()
+  input.spans_lines = spanned_lines
+  next
+}
+
+fn read_items(
+  edit input: Cursor,
+  form: Series,
+  item: Shape,
+  size: Size?,
+  outer: read Enclosing?,
+) -> List<Value> {
+  inside = Enclosing { close: form.close, outer }
   offset = input.at
   input.expect_mark(form.open)
   var items = List<Value>()
   if not input.eat(form.close, follows_item: false) {
     loop {
-      items.push(read_value(edit input, item))
-      if not continues(edit input, form) { break }
+      items.push(read_value(edit input, item, inside))
+      if not continues(edit input, form, outer) { break }
     }
   }
 
@@ -212,7 +279,13 @@ fn read_items(edit input: Cursor, form: Series, item: Shape, size: Size?) -> Lis
   items
 }
 
-fn read_record(edit input: Cursor, form: RecordForm, fields: [Field]) -> Value {
+fn read_record(
+  edit input: Cursor,
+  form: RecordForm,
+  fields: [Field],
+  outer: read Enclosing?,
+) -> Value {
+  inside = Enclosing { close: form.series.close, outer }
   offset = input.at
   input.expect_mark(form.series.open)
   var found = Map<Size, Value>()
@@ -228,8 +301,8 @@ fn read_record(edit input: Cursor, form: RecordForm, fields: [Field]) -> Value {
       message: "expected only {fields.size.with_noun("field", "fields")}",
     }
 
-    found[index] = read_value(edit input, field.shape)
-    if not continues(edit input, form.series) { break }
+    found[index] = read_value(edit input, field.shape, inside)
+    if not continues(edit input, form.series, outer) { break }
   }
 
   var values = List<NamedValue>()
@@ -265,9 +338,15 @@ fn read_field_name(
   index
 }
 
-fn read_matrix(edit input: Cursor, form: MatrixForm, cell: Scalar, size: (Size, Size)?) -> Value {
+fn read_matrix(
+  edit input: Cursor,
+  form: MatrixForm,
+  cell: Scalar,
+  size: (Size, Size)?,
+  outer: read Enclosing?,
+) -> Value {
   offset = input.at
-  rows = read_rows(edit input, form, cell)
+  rows = read_rows(edit input, form, cell, outer)
   matrix = Matrix(rows) catch uneven {
     lengths =
       "row 1 has length {uneven.first_length}, but row {uneven.row} has length {uneven.length}"
@@ -283,7 +362,12 @@ fn read_matrix(edit input: Cursor, form: MatrixForm, cell: Scalar, size: (Size, 
   :matrix(matrix)
 }
 
-fn read_rows(edit input: Cursor, form: MatrixForm, cell: Scalar) -> List<List<Value>> {
+fn read_rows(
+  edit input: Cursor,
+  form: MatrixForm,
+  cell: Scalar,
+  outer: read Enclosing?,
+) -> List<List<Value>> {
   match form {
     :empty(whole) => {
       input.expect_mark(whole)
@@ -295,8 +379,8 @@ fn read_rows(edit input: Cursor, form: MatrixForm, cell: Scalar) -> List<List<Va
       input.expect_mark(close)
       [[only]]
     }
-    :one_row(series) => read_cells(edit input, series, [], cell)
-    :rows(series, row_separator) => read_cells(edit input, series, [row_separator], cell)
+    :one_row(series) => read_cells(edit input, series, [], cell, outer)
+    :rows(series, row_separator) => read_cells(edit input, series, [row_separator], cell, outer)
   }
 }
 
@@ -305,13 +389,14 @@ fn read_cells(
   form: Series,
   row_separators: [Mark],
   cell: Scalar,
+  outer: read Enclosing?,
 ) -> List<List<Value>> {
   marks = [form.separator] + row_separators + [form.close]
   input.expect_mark(form.open)
   var rows = List<List<Value>>(), row = List<Value>()
   loop {
     row.push(read_scalar(edit input, cell))
-    found = read_one_of(edit input, marks)
+    found = read_one_of(edit input, marks, outer)
     ends_row = found > 0
     if ends_row { rows.push(replace(edit row, [])) }
     if found == marks.size - 1 { return rows }
@@ -348,16 +433,18 @@ fn read_coordinate(edit input: Cursor, mark_before: Mark) -> Rational {
 }
 
 // Consumes a separator or the closing mark, and returns true if it was a separator.
-fn continues(edit input: Cursor, form: Series) -> Bool {
-  read_one_of(edit input, [form.separator, form.close]) == 0
+fn continues(edit input: Cursor, form: Series, outer: read Enclosing?) -> Bool {
+  read_one_of(edit input, [form.separator, form.close], outer) == 0
 }
 
-// Consumes one of the marks, and returns its index. If one begins with another, the longer wins.
-fn read_one_of(edit input: Cursor, marks: [Mark]) -> Size {
+// Consumes one of the marks, and returns its index. If one begins with another, the longer wins,
+// unless the last of them, which closes the form, completes the entry.
+fn read_one_of(edit input: Cursor, marks: [Mark], outer: read Enclosing?) -> Size {
   start = input.at
   var found: Size? = none, end = start
   for index, mark in marks {
-    if input.eat(mark) and input.at > end {
+    is_close = index == marks.size - 1
+    if input.eat(mark) and (input.at > end or (is_close and completes_entry(edit input, outer))) {
       found = index
       end = input.at
     }

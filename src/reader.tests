@@ -126,3 +126,42 @@ test "what isn't a point is rejected" {
   expect in_pari("[1]", "point") == "2: expected `,`, but found `]`"
   expect in_pari("[1, 2, 3]", "point") == "5: expected `]`, but found `,`"
 }
+
+const row_by_row = "matrix = [_, _] [_, _]\ncomment = # _\ncontinuation = \\"
+
+test "a complete entry ends with its line, whatever size the shape gives" {
+  gap = each("\n", "\r\n  ", " # a\n\n")
+  expect in_pari("[1] [2]{gap}[3]", "matrix(integer)", row_by_row) == "[1; 2]"
+  expect in_pari("[1]{gap}[2]", "matrix(integer, 2, 1)", row_by_row)
+    == "0: expected a 2 by 1 matrix, but found a 1 by 1 one"
+  expect in_pari("(1){gap}(2)", "record(a: integer, b: integer)", "record = (_)(_)\ncomment = # _")
+    == "0: the field b is missing"
+}
+
+test "an entry goes on inside brackets, after a continuation, or until it's complete" {
+  expect in_pari("<[1]\n[2]>", "list(matrix(integer))", "{row_by_row}\nlist = <_, _>") == "[[1; 2]]"
+  expect in_pari("((1)\n(2))\n((3))", "list(list(integer))", "list = (_)(_)") == "[[1, 2]]"
+  expect in_pari("[1]\\\n[2]", "matrix(integer)", row_by_row) == "[1; 2]"
+  expect in_pari("[1]\n[2];", "matrix(integer)", "{row_by_row}\nend = ;") == "[1; 2]"
+  expect in_pari("[1],\n[2]", "matrix(integer)", "matrix = [_, _], [_, _]") == "[1; 2]"
+  expect in_pari("(1)\n(2)", "point", "point = (_)(_)") == "[1, 2]"
+
+  nested = "list = [_, _]\nmatrix = [[_, _]]\nmatrix = [[_, _], [_, _]]"
+  expect in_pari("[[[1]\n, [2]]]", "list(matrix(integer))", nested) == "[[1; 2]]"
+}
+
+test "a longer form doesn't run on past the line where a shorter one ends" {
+  expect in_pari("(1)(2)\n(4)", "point", "point = (_)(_)(_)\npoint = (_)(_)") == "[1, 2]"
+  marked = "matrix = [_, _] [_, _]!\nmatrix = [_, _]"
+  expect in_pari("[1,\n2]\n[3, 4]!", "matrix(integer)", marked) == "Mat([1, 2])"
+  expect in_pari("[1]\n[2]!", "matrix(integer, 2, 1)", marked)
+    == "0: expected a 2 by 1 matrix, but found a 1 by 1 one"
+}
+
+test "a separator doesn't swallow what closes an entry at the end of a line" {
+  semicolons = "matrix = [_, _]; [_, _]\nend = ;"
+  expect in_pari("[1]; [2];\n[3];", "matrix(integer)", semicolons) == "[1; 2]"
+  expect in_pari("[1]\n; [2];", "matrix(integer)", semicolons) == "[1; 2]"
+  bars = "list = |_, _|\nmatrix = [_, _] || [_, _]"
+  expect in_pari("|[1] || [2]|\n|[3]|", "list(matrix(integer))", bars) == "[[1; 2]]"
+}
