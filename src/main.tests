@@ -650,3 +650,19 @@ test "entries on separate lines aren't joined, even if a form could go on" with 
       == CommandResult { stdout: "[1, 2]\n[3, 4]\n[5, 6]\n" }
   })
 }
+
+// `place` is the file, the line and the column.
+fn rejection(place: Str, message: Str) -> CommandResult {
+  CommandResult {
+    exit_code: 1,
+    stderr: "{place}: {message}\nmathtrans: rejected 1 entry, so nothing was printed\n",
+  }
+}
+
+test "a comment that lacks its close doesn't swallow entries" with scenarios {
+  with_tool(() => {
+    input = "[1];\n/* note\n[2];\n/* checked */\n[3];\n"
+    expect run_command("-s 'list(integer)' -f magma -t pari", input: input)
+      == rejection("stdin:2:1", "this comment isn't closed before the next `/*`")
+  })
+}
