@@ -1,0 +1,66 @@
+// Draws comments, to check that none hides data without a word, and that the others are skipped.
+import random { Rng }
+import ./batch { Batch, Source }
+import ./drawing { one_of }
+import ./helpers
+import ./shape
+
+// One opening is a word, and two begin with others.
+const closed_kinds = [("/*", "*/"), ("/*!", "!/"), ("(*", "*)"), ("#=", "=#"), ("NOTE", "DONE")]
+const line_openings = ["#", "//", "REM"]
+
+// Returns the table as it's printed, or else the reasons that it's rejected.
+fn outcome(text: Str, declared: Str = "list(integer)") -> Text {
+  comments = closed_kinds.map(((open, close)) => "comment = {open} _ {close}\n").join("")
+    + line_openings.map(open => "comment = {open} _\n").join("")
+
+  dialect = helpers.dialect_from("list = [_, _]\nstring = '_'\n{comments}")
+  var batch = Batch(shape.parse(declared), dialect)
+  batch.add_table(Source { name: "a", text, dialect })
+  batch.output(drops_duplicates: false) else batch.rejections.join("\n")
+}
+
+// Returns some words that a comment might hold, none of which closes one.
+fn draw_remarks(edit rng: Rng) -> List<Text> {
+  words = `/* /*! (* #= NOTE NOTES KEYNOTE NOTE_1 # // REM / * [9] é`.words().list()
+  List.filled_by(rng.below(5), _ => one_of(edit rng, words))
+}
+
+// Puts a comment between entries, inside one or after one. If `problem` is none, it has to be
+// skipped, and otherwise it's the only thing that's reported.
+fn expect_comment(edit rng: Rng, comment: Str, problem: Str?) {
+  (before, after, place) = one_of(edit rng, [
+    ("", "\n[1]\n[2, 3]\n", "1:1"),
+    ("[1]\n  ", "\n[2, 3]", "2:3"),
+    ("[1]\n[2, ", "\n 3]\n", "2:5"),
+    ("[1]\n[2 ", "\n , 3]\n", "2:4"),
+    ("[1] ", "\n[2, 3]\n", "1:5"),
+    ("[1]\n[2, 3]\n", "", "3:1"),
+  ])
+
+  expected: Text = if problem is some(message) { "a:{place}: {message}" } else { "[1]\n[2, 3]\n" }
+  expect outcome("{before}{comment}{after}") == expected
+}
+
+test "a comment is rejected exactly if it holds its own opening before its close" (seed: u64) {
+  var rng = random.new(seed)
+  (open, close) = one_of(edit rng, closed_kinds)
+  remarks = draw_remarks(edit rng)
+  comment = "{open} {remarks.join(one_of(edit rng, [" ", "\n", ",\n[7]\n"]))} {close}"
+  problem = "this comment isn't closed before the next `{open}`"
+  expect_comment(edit rng, comment, if remarks.has(open) { problem } else { none })
+}
+
+test "a comment that ends with its line may hold any opening" (seed: u64) {
+  var rng = random.new(seed)
+  comment = "{one_of(edit rng, line_openings)} {draw_remarks(edit rng).join(" ")}"
+  expect_comment(edit rng, comment, none)
+}
+
+test "a table with any one comment's close left out is rejected" (seed: u64) {
+  var rng = random.new(seed)
+  (open, close) = one_of(edit rng, closed_kinds)
+  lacking = rng.below(4)
+  lines = List.filled_by(4, at => "[{at}] {open} a {if at == lacking { "" } else { close }}\n")
+  expect outcome(lines.join("")).starts_with("a:{lacking + 1}:5: this comment ")
+}
