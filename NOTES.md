@@ -4,6 +4,8 @@
 - With `matrix = [_, _]; [_, _]` and `end = ;`, are the lines `[1];` and `[2];` one entry or two? An
   entry may go on in a dialect with `end`, but that's just how two matrices are printed. Rule 15 wins,
   so they're two: an entry that's complete at a line break, with its `end`, ends there.
+- With both `/* _ */` and `/** _ **/` as comments, is `/**` inside the first its own opening again? The
+  longer opening wins, as it does elsewhere, so it's another kind's, and doesn't count.
 
 ## Rules that must always hold
 1. No digit of my numbers is ever lost or changed, however long they are.
@@ -22,6 +24,7 @@
 13. A field that's printed looks just as it does in the whole row.
 14. Naming every field, in the shape's order, changes nothing.
 15. A whole table that the program prints reads back, in that dialect, as the same entries.
+16. A comment never silently runs through a second opening of its kind to reach its close.
 
 ## Other rules that a user would notice
 - `[[1, 2], [3]]` is rejected if the shape says matrix, though the same text is a good list of lists.
@@ -70,9 +73,9 @@
   field makes `{-` begin a comment. A conflict's message names the fields that are left out too.
 - After a rejected entry, checking resumes at the next line that's indented no further than that
   entry was, and doesn't begin with a closing bracket. So one mistake can hide another, or be
-  reported twice.
+  reported twice. After a rejected comment between entries, it resumes where the comment ends.
 - A dialect is refused if a separator would be read as arithmetic, a form contains the start of a
-  comment, or two operators share a symbol. Spaces alone can't separate items. Comments don't nest.
+  comment, or two operators share a symbol. Spaces alone can't separate items.
 - A dialect is also refused if a comment begins with a digit, if its opening is a sign, a parenthesis
   or part of an operator (even a default one), or if two kinds of comment have the same opening. So
   is one in which a mark or an operator ends with the continuation's symbol.

@@ -160,9 +160,11 @@ pub fn Batch.add_table(edit self, source: Source) {
 
     spec is_clean = @rejections.size == (old @rejections).size
     spec good = if is_clean { @catalog.entries.size } else { good }
-    next = reader.find_entry(source.text, source.dialect, at) catch rejection {
-      position = position.moved_to(source.text, rejection.offset)
-      return @rejections.push(source.describe(rejection, position))
+    next = reader.find_entry(source.text, source.dialect, at) catch skipped {
+      position = position.moved_to(source.text, skipped.rejection.offset)
+      @rejections.push(source.describe(skipped.rejection, position))
+      at = skipped.end
+      continue
     }
 
     start = next else return

@@ -64,3 +64,18 @@ test "a table with any one comment's close left out is rejected" (seed: u64) {
   lines = List.filled_by(4, at => "[{at}] {open} a {if at == lacking { "" } else { close }}\n")
   expect outcome(lines.join("")).starts_with("a:{lacking + 1}:5: this comment ")
 }
+
+test "an opening only counts if it's wholly inside the comment, and isn't part of a word" {
+  comment = each("/**/", "/*/ */", "/* a /*/", "/*** a ***/", "NOTE NOTEDONE", "NOTE 1NOTE DONE")
+  expect outcome("[1] {comment}\n[2]") == "[1]\n[2]\n"
+  expect outcome(each("/*/**/", "/* a /**/", "NOTE(NOTE)DONE")).contains("isn't closed before")
+  expect outcome("['/* /* */']", "list(string)") == "['/* /* */']\n"
+}
+
+test "checking goes on after a rejected comment" {
+  expect outcome("/* a\n/* b */\n[1/0]\n(* c\n[1/0] (* d *)\n") == """
+    a:1:1: this comment isn't closed before the next `/*`
+    a:3:4: division by zero
+    a:4:1: this comment isn't closed before the next `(*`
+    """
+}

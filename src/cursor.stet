@@ -145,7 +145,12 @@ fn Cursor.eat_comment(edit self) -> Bool {
         fail Rejection { offset: start, message: "this comment is never closed" }
       }
 
+      is_reopened = @has_opening(comment.open, @at + length)
       @at += length + close.size
+      if is_reopened {
+        message = "this comment isn't closed before the next `{comment.open}`"
+        fail Rejection { offset: start, message }
+      }
     } else {
       @at += @rest().find_or_end('\n')
     }
@@ -154,6 +159,27 @@ fn Cursor.eat_comment(edit self) -> Bool {
   }
 
   false
+}
+
+// Returns true if `open` comes before `end`, and not as part of a word or of a longer opening.
+fn Cursor.has_opening(self, open: Str, end: Size) -> Bool {
+  var at = @at
+  while @text.bytes[at..end].find_bytes(open) is some(length) {
+    at += length
+    longest = @dialect.comments.first_where(comment => {
+      @text.bytes[at..end].starts_with(comment.open) and not @is_part_of_word(comment.open, at)
+    })
+
+    if longest is some(comment) and comment.open == open { return true }
+    at += 1
+  }
+
+  false
+}
+
+fn Cursor.is_part_of_word(self, open: Str, at: Size) -> Bool {
+  open[0].is_letter()
+    and (names.word_bytes.has(@text[at - 1]) or @text.skip(at, names.word_bytes) > at + open.size)
 }
 
 // A word only opens a comment by itself, so `REM` doesn't hide a variable called `REMAINDER`.

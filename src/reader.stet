@@ -21,7 +21,8 @@ pub fn has_entry(edit input: Cursor) -> Bool {
 // Returns where the next entry begins, or none if there's only space and comments after `from`.
 pub fn find_entry(text: Str, dialect: Dialect, from: Size) -> Size? {
   var input = Cursor { text, dialect, at: from }
-  if has_entry(edit input) { input.at } else { none }
+  is_found = has_entry(edit input) catch rejection { fail Skipped { rejection, end: input.at } }
+  if is_found { input.at } else { none }
 }
 
 // `end` is where to look for the next entry.
