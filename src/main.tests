@@ -666,3 +666,10 @@ test "a comment that lacks its close doesn't swallow entries" with scenarios {
       == rejection("stdin:2:1", "this comment isn't closed before the next `/*`")
   })
 }
+
+test "a blank line doesn't split a continued number" with scenarios {
+  with_tool(() => {
+    expect run_command("-s integer -f pari -t gap", input: "123\\\n\n456\n")
+      == rejection("stdin:1:4", "this line is continued, but the next one is empty")
+  })
+}
