@@ -473,6 +473,51 @@ test "a table that's cut off after any line is rejected, or loses only whole ent
   }
 }
 
+// Returns a line that's blank or holds only comments, without its line break.
+fn draw_empty_line(edit rng: Rng, style: Notation) -> Text {
+  var lines: List<Text> = ["", "", " \t", "\r"]
+  for (open, close) in style.comments {
+    lines.push(if close is some(mark) { " {open} 7\n8 {mark}" } else { "{open} 7" })
+  }
+
+  one_of(edit rng, lines)
+}
+
+test "double-spacing a table never splits an entry without a word" (seed: u64) {
+  var rng = random.new(seed)
+  kind = drawing.draw_kind(edit rng, rng.below(2))
+  style = Notation { ..drawing.draw_notation(edit rng), continuation: "\\" }
+  entries = drawing.draw_data(edit rng, kind, 2)
+  text = if flip(edit rng) {
+    submitted(seed, entries, kind, style).text
+  } else {
+    // This is how an algebra system wraps a long line.
+    printed_table(entries, style).replace("00", "0\\\n0").replace(" - ", " \\\n-")
+  }
+
+  spaced = text.replace("\n", "\n{draw_empty_line(edit rng, style)}\n")
+  output = reprinted(spaced, kind, style).output(drops_duplicates: false) else return
+  expect output.count("\n") == entries.size
+}
+
+test "an entry can't end on an empty line that it was continued onto" (seed: u64) {
+  var rng = random.new(seed)
+  kind = drawing.draw_kind(edit rng, rng.below(3))
+  style = Notation { ..drawing.draw_notation(edit rng), continuation: "\\" }
+  datum = drawing.draw_datum(edit rng, kind)
+  whole = printed_table([datum], style)
+  line = printed(datum, style) + one_of(edit rng, ["", " "])
+  continued = "{line}\\\n{draw_empty_line(edit rng, style)}"
+  if style.end is some(end) {
+    expect outcome(reprinted("{continued}\n{end}", kind, style), drops_duplicates: false) == whole
+    return
+  }
+
+  rest = one_of(edit rng, ["", "\n", "\n{whole}"])
+  expect reprinted(continued + rest, kind, style).rejections is [message]
+    and message.starts_with("a:1:{line.char_count() + 1}: this line is continued, but ")
+}
+
 // Returns some spaces and tabs, and how many. The carriage return takes up no room.
 fn draw_margin(edit rng: Rng) -> (Text, Int) {
   blanks = List.filled_by(rng.below(3), _ => one_of(edit rng, [" ", "\t"]))
