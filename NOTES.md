@@ -6,6 +6,9 @@
   so they're two: an entry that's complete at a line break, with its `end`, ends there.
 - With both `/* _ */` and `/** _ **/` as comments, is `/**` inside the first its own opening again? The
   longer opening wins, as it does elsewhere, so it's another kind's, and doesn't count.
+- With `comment = c _`, is a line that ends with `c\` above a blank one a comment, or the start of a name
+  such as `c4` in a file that got double-spaced? It's a comment, since a continuation doesn't extend
+  one. So rule 17 misses a name that's continued just after a word that opens comments.
 
 ## Rules that must always hold
 1. No digit of my numbers is ever lost or changed, however long they are.
@@ -25,6 +28,7 @@
 14. Naming every field, in the shape's order, changes nothing.
 15. A whole table that the program prints reads back, in that dialect, as the same entries.
 16. A comment never silently runs through a second opening of its kind to reach its close.
+17. Double-spacing a table never silently splits an entry.
 
 ## Other rules that a user would notice
 - `[[1, 2], [3]]` is rejected if the shape says matrix, though the same text is a good list of lists.
@@ -81,8 +85,10 @@
   is one in which a mark or an operator ends with the continuation's symbol.
 - If one comment's opening begins another's, the longer wins. An opening such as `REM` has to be a
   whole word, and a shape with a variable of that name is refused for tables in that dialect.
-- A continued number goes on after the next line's indentation, but a continued name ends there. A
-  table that ends with a continuation is rejected, since it seems to have been cut short.
+- A continued number goes on after the next line's indentation, but a continued name ends there, or at
+  an empty line. A table that ends with a continuation is rejected, since it seems to have been cut
+  short.
+- A string that's continued onto a blank line is rejected where it began, as one that isn't closed.
 - A continuation doesn't join the halves of a symbol such as `**` or `*/`, or extend a comment.
 - A built-in dialect's name wins over a file's, so write `./sage` for the file.
 - Files are UTF-8, and may have a byte-order mark or CR LF line ends. One whose lines end with CR

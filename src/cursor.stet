@@ -30,10 +30,28 @@ pub fn Cursor.peek(edit self) -> u8? {
       before = @text.bytes[..start]
       if @dialect.last_tokens.any(token => before.ends_with(token)) { @possible_end = @at }
       @at += 1
-    } else if not @eat_comment() and not @eat_continuation() {
+    } else if not @eat_comment() and not @continue_entry() {
       return byte
     }
   }
+}
+
+// Skips spaces and comments, and returns true if the line ends there.
+pub fn Cursor.skip_to_line_end(edit self) -> Bool {
+  loop {
+    @at = @text.skip(@at, names.indentation)
+    if @rest() is [] | ['\n', ..] { return true }
+    if not @eat_comment() { return false }
+  }
+}
+
+// Does the same, but goes on after each continuation.
+pub fn Cursor.skip_to_joined_line_end(edit self) -> Bool {
+  while not @skip_to_line_end() {
+    if not @eat_continuation() { return false }
+  }
+
+  true
 }
 
 // Consumes `symbol` if it's the very next thing, with no space before it.
@@ -71,14 +89,22 @@ pub fn Cursor.expect_mark(edit self, mark: Mark) {
 // A word goes on after a continuation, unless the next line is indented.
 pub fn Cursor.eat_word(edit self) -> Text {
   var word = @eat_while(names.word_bytes)
-  while @eat_continuation() { word.add(@eat_while(names.word_bytes)) }
+  var end = @at
+  while @eat_continuation() {
+    more = @eat_while(names.word_bytes)
+    if not more.is_empty() { end = @at }
+    word.add(more)
+  }
+
+  // A continuation after the word is left for `peek`, which knows whether the entry could end.
+  @at = end
   word
 }
 
 // Consumes a number's digits. Algebra systems break a long one over several lines.
 pub fn Cursor.eat_digits(edit self) -> Text {
   var digits = @eat_while(names.digits)
-  while @eat_continuation() {
+  while @continue_entry() {
     @at = @text.skip(@at, names.indentation)
     digits.add(@eat_while(names.digits))
   }
@@ -189,6 +215,20 @@ fn Cursor.eat_opening(edit self, open: Str) -> Bool {
   is_in_longer_word = open[0].is_letter() and @eat_word().size > open.size
   @at = start
   not is_in_longer_word and @eat_exactly(open)
+}
+
+// Consumes a continuation. If a line break would end the entry, the next line can't be empty, or
+// the rest of the entry would pass for another one.
+fn Cursor.continue_entry(edit self) -> Bool {
+  start = @at
+  if not @eat_continuation() { return false }
+  next_line = @at
+  if not @spans_lines and @skip_to_line_end() {
+    fail Rejection { offset: start, message: "this line is continued, but the next one is empty" }
+  }
+
+  @at = next_line
+  true
 }
 
 fn Cursor.eat_continuation(edit self) -> Bool {

@@ -212,9 +212,8 @@ fn read_any<Form>(
 // Returns true if the line ends here, or a mark that can follow a value is next. Consumes nothing.
 fn can_end_value(edit input: Cursor) -> Bool {
   start = input.at
-  ends_line = next_on_line(edit input) is none | some('\n')
   followers = input.dialect.followers
-  can_end = ends_line or followers.any(mark => input.eat(mark))
+  can_end = input.skip_to_joined_line_end() or followers.any(mark => input.eat(mark))
   input.at = start
   can_end
 }
@@ -234,24 +233,19 @@ fn form_completes_entry<Form>(
   completes_entry(edit input, outer)
 }
 
-// Returns true if all that's left of the line is what closes the entry. Consumes nothing.
+// Returns true if just what closes the entry comes before a line break. Consumes nothing.
 fn completes_entry(edit input: Cursor, outer: read Enclosing?) -> Bool {
   start = input.at
   is_complete = if outer is some(form) {
     input.eat(form.close) and completes_entry(edit input, form.outer)
+  } else if input.dialect.end is some(end) {
+    input.eat(end) and input.skip_to_line_end() and not input.rest().is_empty()
   } else {
-    (input.dialect.end is not some(end) or input.eat(end)) and next_on_line(edit input) == '\n'
+    input.skip_to_joined_line_end() and not input.rest().is_empty()
   }
 
   input.at = start
   is_complete
-}
-
-fn next_on_line(edit input: Cursor) -> u8? {
-  spanned_lines = replace(edit input.spans_lines, false)
-  next = input.peek()
-  input.spans_lines = spanned_lines
-  next
 }
 
 fn read_items(

@@ -165,3 +165,24 @@ test "a separator doesn't swallow what closes an entry at the end of a line" {
   bars = "list = |_, _|\nmatrix = [_, _] || [_, _]"
   expect in_pari("|[1] || [2]|\n|[3]|", "list(matrix(integer))", bars) == "[[1; 2]]"
 }
+
+test "an entry can't end on an empty line that it was continued onto" {
+  empty = "this line is continued, but the next one is empty"
+  rest = each("\n\n2", "\r\n \r\n2", "\n\\\\ a", "\n /* a\nb */ /**/\n2")
+  expect in_pari("1\\{rest}", "integer") == "1: {empty}"
+  expect in_pari("x\\{rest}", "polynomial(x)") == "1: {empty}"
+  expect in_pari("x + \\{rest}", "polynomial(x)") == "4: {empty}"
+  expect in_pari("\"a\"\\{rest}", "string") == "3: {empty}"
+  expect in_pari("[1]\\\n\\{rest}", "list(integer)") == "5: {empty}"
+  expect in_pari("[1]\\\n\n[2]", "matrix(integer)", row_by_row) == "3: {empty}"
+}
+
+test "an empty line after a continuation is harmless where the entry goes on anyway" {
+  expect in_pari("[[1\\\n\n]\\\n\n, \\\n\n[2]]", "list(list(integer))") == "[[1], [2]]"
+  expect in_pari("(1\\\n\n+ 2)", "integer") == "3"
+  expect in_pari("1\\\n/* a\nb */ + 2", "integer") == "3"
+  expect in_pari("1\\\n\n+ 2\\\n\n;\\\n\n", "integer", "gap") == "3"
+  semicolons = "matrix = [_, _]; [_, _]\nmatrix = [_, _]\nend = ;\ncontinuation = \\"
+  expect in_pari("[1];\\\n\n[2];", "matrix(integer)", semicolons) == "[1; 2]"
+  expect in_pari("1 REM\\\n\n2", "integer", "comment = REM _\ncontinuation = \\") == "1"
+}
