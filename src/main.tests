@@ -673,3 +673,16 @@ test "a blank line doesn't split a continued number" with scenarios {
       == rejection("stdin:1:4", "this line is continued, but the next one is empty")
   })
 }
+
+test "a remark in a dialect isn't printed as data" with scenarios {
+  with_tool(() => {
+    write_file("mine", "# Mine\nlist = [_, _]  # as in Python\n")
+    dialects = each("-f pari -t mine", "-f mine -t pari")
+    expect run_command("-s 'list(integer)' {dialects}", input: "[1,2]\n")
+      == setup_error("mine:2: a remark needs a line of its own")
+
+    write_file("scheme", "  # Vectors # and block comments\nlist = #(_, _)\ncomment = #| _ |#\n")
+    expect run_command("-s 'list(rational)' -f scheme -t scheme", input: "#(1, #| half |# 2/4)\n")
+      == CommandResult { stdout: "#(1, 1/2)\n" }
+  })
+}
