@@ -1,3 +1,6 @@
+import random
+import ./drawing { one_of }
+
 fn problem_with(description: Str) -> Text {
   _ = parse(description) catch e { return "{e.line}: {e.message}" }
   "none"
@@ -106,4 +109,16 @@ test "a barred name isn't a mark, so it clashes with nothing" {
 test "two kinds of comment can't begin alike" {
   expect problem_with("comment = # _\ncomment = # _ !") == "1: `#` begins two kinds of comment"
   expect problem_with("comment = # _\ncomment = # _") == "none"
+}
+
+test "a remark is refused after any setting, and changes nothing on its own line" (seed: u64) {
+  var rng = random.new(seed)
+  description = drawing.draw_notation(edit rng).description() + "\nreserved = E\nkeywords = if"
+  lines = description.lines()
+  at = rng.below(lines.size)
+  remark = one_of(edit rng, [" ", "\t", " \t "]) + one_of(edit rng, ["#", "# a", "#_ = #", "## é"])
+  before = lines[..at + 1].join("\n")
+  after = lines[at + 1..].join("\n")
+  expect problem_with("{before}{remark}\n{after}") == "{at + 1}: a remark needs a line of its own"
+  expect parse("{before}\n{remark}\n{after}") == parse(description)
 }
