@@ -118,7 +118,7 @@ fn parse_settings(description: Str) -> List<Setting> {
   for index, text in description.lines() {
     line = index + 1
     if text.is_blank() or text.trim().starts_with("#") { continue }
-    (word, some(example)) = text.cut('=')
+    (word, some(value)) = text.cut('=')
       else fail BadDescription { line, message: "expected KEY = EXAMPLE" }
 
     key = Key.from_name(word.trim()) else {
@@ -126,7 +126,13 @@ fn parse_settings(description: Str) -> List<Setting> {
       fail BadDescription { line, message: "the key has to be one of {known}" }
     }
 
-    settings.push(Setting { line, key, example: example.trim() })
+    // It would pass for part of a mark, and be printed with the data.
+    example = value.trim()
+    if example.contains(" #") or example.contains("\t#") {
+      fail BadDescription { line, message: "a remark needs a line of its own" }
+    }
+
+    settings.push(Setting { line, key, example })
   }
 
   settings

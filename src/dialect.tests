@@ -55,7 +55,7 @@ test "an example has to suit its key" {
     ("times", "_ times _"),
     ("power", "_ _"),
     ("divide", "_-_"),
-    ("comment", "_ #"),
+    ("comment", "_ %"),
     ("end", ""),
     ("continuation", "_"),
     ("trailing", ""),
@@ -67,7 +67,7 @@ test "an example has to suit its key" {
     ("keywords", ""),
     ("keywords", "if __"),
     ("keywords", "é"),
-    ("keywords", "if # a comment"),
+    ("keywords", "if#"),
   )
   expect problem_with("{key} = {example}").starts_with("1: {key} needs ")
 }
@@ -121,4 +121,11 @@ test "a remark is refused after any setting, and changes nothing on its own line
   after = lines[at + 1..].join("\n")
   expect problem_with("{before}{remark}\n{after}") == "{at + 1}: a remark needs a line of its own"
   expect parse("{before}\n{remark}\n{after}") == parse(description)
+}
+
+test "a # is a mark if it begins the value or touches the character before it" {
+  expect problem_with(each("list =\t #(_, _)", "list = [_,# _]#", "string = #_#", "end = #"))
+    == "none"
+  expect problem_with(each("keywords = if # a comment", "list = [_ # _]", "comment = _ #"))
+    == "1: a remark needs a line of its own"
 }
