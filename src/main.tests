@@ -686,3 +686,22 @@ test "a remark in a dialect isn't printed as data" with scenarios {
       == CommandResult { stdout: "#(1, 1/2)\n" }
   })
 }
+
+test "unusual line ends don't let a comment hide a whole table" with scenarios {
+  with_tool(() => {
+    (end, name) = each(("\u{2028}", "U+2028"), ("\u{85}", "U+0085"))
+    input = "# table{end}[1]{end}[2]{end}"
+    expect run_command("-s 'list(integer)' -f sage -t pari", input: input)
+      == rejection("stdin:1:1", "this comment holds {name}, which doesn't end a line here")
+  })
+}
+
+test "strings and other kinds of comment may still hold openings and line ends" with scenarios {
+  with_tool(() => {
+    input = "\\\\ Ångström… /* /*\n/**/ [\"/* /*\", /* a \\\\ b\u{2028} */ \\\n\n\"a\u{2028}b\"]\n"
+      + "/*** last ***/\n[\"c\"]\n"
+
+    expect run_command("-s 'list(string)' -f pari -t gap", input: input)
+      == CommandResult { stdout: "[ \"/* /*\", \"a\u{2028}b\" ];\n[ \"c\" ];\n" }
+  })
+}
