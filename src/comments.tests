@@ -79,3 +79,27 @@ test "checking goes on after a rejected comment" {
     a:4:1: this comment isn't closed before the next `(*`
     """
 }
+
+// These are the ones beyond ASCII in Unicode's rules for breaking lines.
+const line_ends = [('\u{85}', "U+0085"), ('\u{2028}', "U+2028"), ('\u{2029}', "U+2029")]
+
+test "just the comments that end with their line can't hold another line end" (seed: u64) {
+  var rng = random.new(seed)
+
+  // Most of the others have some of the same bytes in UTF-8.
+  chars = "a Å…\u{84}\u{86}\u{a8}\u{2027}\u{202f}\u{3028}\u{85}\u{2028}\u{2029}".char_list()
+  inside = List.filled_by(rng.below(5), _ => "{one_of(edit rng, chars)}").join("")
+  (open, close) = one_of(edit rng, closed_kinds)
+  expect_comment(edit rng, "{open} {inside} {close}", none)
+  expect outcome("['# {inside}']", "list(string)") == "['# {inside}']\n"
+
+  found = line_ends.first_where(end => inside.chars.has(end.0))
+  problem = found.map(end => "this comment holds {end.1}, which doesn't end a line here")
+  expect_comment(edit rng, "{one_of(edit rng, line_openings)} {inside}", problem)
+}
+
+test "a table with any other line ends is rejected, wherever its first comment is" {
+  (end, _) = each(line_ends)
+  lines = List.filled_by(3, _ => each("[1]", "# a", "[2] // b", "/* c */"))
+  expect outcome(lines.join("{end}")).starts_with("a:1:")
+}
