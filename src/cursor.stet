@@ -179,12 +179,23 @@ fn Cursor.eat_comment(edit self) -> Bool {
       }
     } else {
       @at += @rest().find_or_end('\n')
+      check_hides_no_lines(@text[start..@at], start)
     }
 
     return true
   }
 
   false
+}
+
+// Some editors end a line with each of these.
+const other_line_ends = [("\u{85}", "U+0085"), ("\u{2028}", "U+2028"), ("\u{2029}", "U+2029")]
+
+fn check_hides_no_lines(comment: Str, offset: Size) {
+  if comment.is_ascii() { return }
+  if other_line_ends.first_where(end => comment.contains(end.0)) is some((_, name)) {
+    fail Rejection { offset, message: "this comment holds {name}, which doesn't end a line here" }
+  }
 }
 
 // Returns true if `open` comes before `end`, and not as part of a word or of a longer opening.
