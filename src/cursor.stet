@@ -30,7 +30,7 @@ pub fn Cursor.peek(edit self) -> u8? {
       before = @text.bytes[..start]
       if @dialect.last_tokens.any(token => before.ends_with(token)) { @possible_end = @at }
       @at += 1
-    } else if not @eat_comment() and not @continue_entry() {
+    } else if not (@dialect.may_begin_gap[byte] and (@eat_comment() or @continue_entry())) {
       return byte
     }
   }

@@ -20,6 +20,8 @@ pub type Dialect {
   pub readonly end: Mark? = none,
   // What joins a line to the next one, even in the middle of a number.
   pub readonly continuation: Text? = none,
+  // Says of each byte whether a comment or the continuation begins with it. Few do.
+  pub readonly may_begin_gap: [Bool; 256] = [false; 256],
   // The last comma: a symbol that may follow the last item too, wherever it separates items.
   pub readonly trailing: Text? = none,
   // Each mark that can come after a string, a list, a record, a matrix or a point.
@@ -86,6 +88,8 @@ pub fn parse(description: Str) -> Dialect {
   if dialect.divide.is_empty() { dialect.divide.push(Mark("/")) }
   if dialect.power.is_empty() { dialect.power.push(Mark("^")) }
   dialect.comments.sort_by(comment => -comment.open.size)
+  for comment in dialect.comments { dialect.may_begin_gap[comment.open[0]] = true }
+  if dialect.continuation is some(symbol) { dialect.may_begin_gap[symbol[0]] = true }
   if dialect.trailing is some(symbol) { dialect.allow_last(Mark(symbol)) }
   dialect.followers = dialect.find_followers()
   dialect.last_tokens = dialect.find_last_tokens(settings)
