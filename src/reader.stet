@@ -218,6 +218,7 @@ fn can_end_value(edit input: Cursor) -> Bool {
   can_end
 }
 
+// Returns true if, read in this form, the value would complete the entry at a line break.
 fn form_completes_entry<Form>(
   start: Cursor,
   form: Form,

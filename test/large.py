@@ -80,6 +80,16 @@ curves = [f"[{n}, [1, -1, 0, -{digits(9)}, {digits(15)}], [[0]]]" for n in range
 check("a long table", "record(N: integer, a: list(integer, 5), torsion: list(point))",
       curves, curves, duplicates=50_000)
 
+with open("rows.dialect", "w") as description:
+    description.write("matrix = [_, _] [_, _]\nlist = <_, _>\ncomment = REM _ END\n")
+numbers = range(100_000)
+check("matrices that could run on", "matrix(integer)", [f"[{n}] [1]" for n in numbers],
+      [f"[{n}; 1]" for n in numbers], source="rows.dialect")
+check("a matrix that does run on", "list(matrix(integer))", ["<", *(f"[{n}]" for n in numbers), ">"],
+      ["[[" + "; ".join(map(str, numbers)) + "]]"], source="rows.dialect")
+check("a comment of near openings", "integer", ["REM " + "REM" * 1_000_000 + " END 1"], ["1"],
+      source="rows.dialect")
+
 
 # Returns the messages. This takes a second or so, unless the work grows faster than the table.
 def messages_for(points):
