@@ -15,6 +15,8 @@ pub data Cursor {
   spans_lines: Bool = true,
   // The latest line break that was skipped just after a token that an entry can end with.
   possible_end: Size = 0,
+  // Whether this only looks to see if the entry ends at such a line break.
+  is_trial: Bool = false,
 }
 
 pub fn Cursor.rest(self) -> [u8] { @text.bytes[@at..] }

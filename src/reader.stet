@@ -185,9 +185,10 @@ fn read_any<Form>(
       continue
     }
 
-    // A form can't run on past a line break where another one completes the entry.
-    if input.possible_end > start {
-      within = Cursor { text: input.text[..input.at], dialect: input.dialect, at: start }
+    // A form can't run on past a line break where another one completes the entry. Trials
+    // don't nest, or each level could double the time.
+    if input.possible_end > start and not input.is_trial {
+      within = Cursor { ..input, text: input.text[..input.at], at: start, is_trial: true }
       runs_on = forms[..index].any(other => form_completes_entry(within, other, outer, read_form))
         or forms[index + 1..].any(other => form_completes_entry(within, other, outer, read_form))
 

@@ -158,6 +158,13 @@ test "a longer form doesn't run on past the line where a shorter one ends" {
     == "0: expected a 2 by 1 matrix, but found a 1 by 1 one"
 }
 
+// Trying the other form again at every level would take 2^98 steps.
+test "line breaks don't slow down the deepest nesting" {
+  declared = "{"list(".repeat(98)}integer{")".repeat(98)}"
+  entry = "{"[".repeat(98)}5{"]\n".repeat(98)}"
+  expect in_pari(entry, declared, "list = [_, _]\nlist = [_, _]~") == entry.replace("\n", "")
+}
+
 test "a separator doesn't swallow what closes an entry at the end of a line" {
   semicolons = "matrix = [_, _]; [_, _]\nend = ;"
   expect in_pari("[1]; [2];\n[3];", "matrix(integer)", semicolons) == "[1; 2]"
