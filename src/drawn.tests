@@ -506,8 +506,14 @@ test "an entry can't end on an empty line that it was continued onto" (seed: u64
   style = Notation { ..drawing.draw_notation(edit rng), continuation: "\\" }
   datum = drawing.draw_datum(edit rng, kind)
   whole = printed_table([datum], style)
-  line = printed(datum, style) + one_of(edit rng, ["", " "])
-  continued = "{line}\\\n{draw_empty_line(edit rng, style)}"
+  entry = printed(datum, style)
+  empty = draw_empty_line(edit rng, style)
+
+  // Straight after a word, `T` would be the rest of that word, and not a comment.
+  stem = entry.trim_chars(ascii_set("0123456789_"))
+  would_join = empty.starts_with("T") and stem.bytes.last() is some(last) and last.is_letter()
+  line = entry + (if would_join or flip(edit rng) { " " } else { "" })
+  continued = "{line}\\\n{empty}"
   if style.end is some(end) {
     expect outcome(reprinted("{continued}\n{end}", kind, style), drops_duplicates: false) == whole
     return

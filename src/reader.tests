@@ -42,6 +42,13 @@ test "the start of a continued name doesn't open a comment" {
   expect in_pari("1 c&\n + 2;", "integer", "{fortran}\nend = ;") == "3"
 }
 
+test "the rest of a continued word doesn't open a comment" {
+  basic = "list = begin _ : _ .end\ncomment = T _\ncontinuation = \\"
+  expect in_pari("x\\\nT", "polynomial(xT)", basic) == "xT"
+  expect in_pari("begin 1 .end\\\nT 7", "list(integer)", basic)
+    == "8: expected `:` or `.end`, but found `.`"
+}
+
 test "a wrapped sum isn't taken for two entries" {
   sum = "x^2\n  {each("+ 1", "+1", "- 1", "-\t1")}"
   expect in_pari(sum, "polynomial(x)").starts_with("6: this sign seems to continue the line before")
