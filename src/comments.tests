@@ -1,8 +1,10 @@
 // Draws comments, to check that none hides data without a word, and that the others are skipped.
 import random { Rng }
+import server/scenarios { CommandResult, run_command, write_file }
 import ./batch { Batch, Source }
 import ./drawing { one_of }
 import ./helpers
+import ./main { with_tool }
 import ./shape
 
 // One opening is a word, and two begin with others.
@@ -102,4 +104,29 @@ test "a table with any other line ends is rejected, wherever its first comment i
   (end, _) = each(line_ends)
   lines = List.filled_by(3, _ => each("[1]", "# a", "[2] // b", "/* c */"))
   expect outcome(lines.join("{end}")).starts_with("a:1:")
+}
+
+test "a longer opening, or a longer word, doesn't open a comment again" with scenarios {
+  with_tool(() => {
+    comments = "comment = /* _ */\ncomment = /** _ **/\ncomment = NOTE _ DONE\n"
+    write_file("mine", "list = [_, _]\n{comments}")
+    input = "[1, /* a /** b */ 2]\nNOTE KEYNOTE NOTES\n[9] DONE\n/** c */ [9] **/ [3]\n"
+    expect run_command("-s 'list(integer)' -f mine -t pari", input: input)
+      == CommandResult { stdout: "[1, 2]\n[3]\n" }
+  })
+}
+
+test "a rejected comment counts among the rejected entries" with scenarios {
+  with_tool(() => {
+    input = "/* a\n/* b */\n[1]\n[2, 1/0]\n"
+    expect run_command("-s 'list(rational)' -f pari -t gap", input: input) == CommandResult {
+      exit_code: 1,
+      stderr: """
+        stdin:1:1: this comment isn't closed before the next `/*`
+        stdin:4:7: division by zero
+        mathtrans: rejected 2 entries, so nothing was printed
+
+        """,
+    }
+  })
 }

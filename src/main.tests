@@ -3,7 +3,7 @@ import random { Rng }
 import server/scenarios { CommandResult, run_command, start_command, write_file }
 import ./drawing
 
-fn with_tool(scene: fn()) {
+pub fn with_tool(scene: fn()) {
   files = [
     ("a.gp", "\\\\ Two curves\n[0, -1, 1, -10, -20]\n\n[2/4, 2^70] /* large */\n"),
     ("b.m", "\u{feff}[* 1,\r\n  12\\\r\n  34 *]; [];  // two on a line\r\n"),
@@ -14,7 +14,7 @@ fn with_tool(scene: fn()) {
 
 const misplaced = "put --from DIALECT before the files that are written in it"
 
-fn setup_error(message: Str) -> CommandResult {
+pub fn setup_error(message: Str) -> CommandResult {
   CommandResult { exit_code: 2, stderr: "mathtrans: {message}\n" }
 }
 

@@ -1,4 +1,6 @@
+import server/scenarios { CommandResult, run_command }
 import ./helpers { translated }
+import ./main { with_tool }
 
 // Checks that the items are printed as they're given here, however they're rotated or reversed.
 fn expect_ascending(item: Str, items: [Str]) {
@@ -61,4 +63,12 @@ test "repeats count toward the declared size" {
   expect translated("(2, 1, 2,)", "unordered(integer, 3)", "sage", "pari") == "[1, 2, 2]"
   expect translated("[2, 1, 2]", "unordered(integer, 2)", "sage", "pari")
     == "0: expected 2 items, but found 3"
+}
+
+test "polynomials are multiplied out before they're put in order" with scenarios {
+  with_tool(() => {
+    input = "\{1/2 x (x + 2 y), -2^2, y (* alone *), x - 1, (x + y)^2 - x^2 - y^2, x, 0 x}\n"
+    expect run_command("-s 'unordered(polynomial(x, y))' -f mathematica -t sage", input: input)
+      == CommandResult { stdout: "[0, -4, y, x, x - 1, 2*x*y, 1/2*x^2 + x*y]\n" }
+  })
 }
