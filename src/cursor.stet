@@ -19,6 +19,11 @@ pub data Cursor {
   is_trial: Bool = false,
 }
 
+// Returns where the line that `offset` is on begins.
+pub fn line_start(text: [u8], offset: Size) -> Size {
+  if text[..offset].find_last('\n') is some(newline) { newline + 1 } else { 0 }
+}
+
 pub fn Cursor.rest(self) -> [u8] { @text.bytes[@at..] }
 
 // Skips spaces and comments, and returns the next byte without consuming it.

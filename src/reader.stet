@@ -1,6 +1,7 @@
 // Reads entries. The shape says what comes next, so brackets never have to be guessed at.
 import ./cursor { Cursor, Rejection }
 import ./dialect { Dialect }
+import ./ending { Nesting }
 import ./expression
 import ./forms { MatrixForm, PointForm, RecordForm, Series }
 import ./matrix { Matrix }
@@ -42,51 +43,17 @@ pub fn entry_at(text: Str, dialect: Dialect, start: Size, shape: Shape) -> Found
 // Reads an entry, along with whatever ends it.
 pub fn read_entry(edit input: Cursor, shape: Shape) -> Value {
   start = input.at
-  input.spans_lines = shape is not :scalar(_) or input.dialect.end is not none
-  value = read_value(edit input, shape, none)
-  if input.dialect.end is some(end) {
-    input.expect_mark(end)
-  } else {
-    input.spans_lines = false
-    if input.peek() is some(next) and next != '\n' { fail input.expected("the end of the line") }
-    if shape is :scalar(scalar) { check_not_wrapped(edit input, scalar, start) }
-  }
-
+  input.spans_lines = ending.spans_lines(shape, input.dialect.end)
+  value = read_value(edit input, shape, Nesting.outermost())
+  ending.expect_end(edit input, shape, start)
   value
-}
-
-// A sum that was wrapped before a sign would otherwise pass for two entries.
-fn check_not_wrapped(edit input: Cursor, scalar: Scalar, start: Size) {
-  if not has_entry(edit input) { return }
-  is_wrapped = match input.rest() {
-    ['+', ..] | ['-', ' ' | '\t', ..] => true
-    // A number may be indented because its column is aligned on the right.
-    ['-', ..] if scalar is :polynomial(_) =>
-      indent_at(input.text, input.at) > indent_at(input.text, start)
-    else => false
-  }
-
-  if is_wrapped {
-    message = "this sign seems to continue the line before; if so, put the entry in parentheses"
-    fail Rejection { offset: input.at, message }
-  }
-}
-
-// Counts the spaces and tabs that begin the line that `offset` is on.
-fn indent_at(text: [u8], offset: Size) -> Size {
-  line = line_start(text, offset)
-  text[line..text.skip(line, names.indentation)].count(byte => byte != '\r')
-}
-
-fn line_start(text: [u8], offset: Size) -> Size {
-  if text[..offset].find_last('\n') is some(newline) { newline + 1 } else { 0 }
 }
 
 // Moves past the rejected entry that began at `start`, to the next line that seems to begin one.
 // A wrong guess only costs a message, since a table with a rejected entry is never printed.
 fn skip_rejected_entry(edit input: Cursor, start: Size) {
   text = input.text.bytes
-  first_line = line_start(text, start)
+  first_line = cursor.line_start(text, start)
   margin = text.skip(first_line, names.indentation) - first_line
   var at = start
   while text[at..].find('\n') is some(length) {
@@ -102,43 +69,44 @@ fn skip_rejected_entry(edit input: Cursor, start: Size) {
   input.at = text.size
 }
 
-// The closing marks of the forms that a value is inside, from the innermost out.
-data Enclosing { close: read Mark, outer: read Enclosing? }
-
-fn read_value(edit input: Cursor, shape: Shape, outer: read Enclosing?) -> Value {
+fn read_value(edit input: Cursor, shape: Shape, nesting: Nesting) -> Value {
   dialect = input.dialect
   match shape {
     :scalar(scalar) => read_scalar(edit input, scalar)
-    :string => read_any(edit input, dialect.strings, "a string", outer, (edit from, quotes) => {
+    :string => read_any(edit input, dialect.strings, "a string", nesting, (edit from, quotes) => {
       :string(from.expect_string(quotes))
     })
-    :list(item, size) => read_any(edit input, dialect.lists, "a list", outer, (edit from, form) => {
-      :list(read_items(edit from, form, item, size, outer))
-    })
+    :list(item, size) => read_any(
+      edit input,
+      dialect.lists,
+      "a list",
+      nesting,
+      (edit from, form) => { :list(read_items(edit from, form, item, size, nesting)) },
+    )
     :unordered(item, size) => read_any(
       edit input,
       dialect.lists,
       "a list",
-      outer,
+      nesting,
       (edit from, form) => {
-        :list(order.ascending(read_items(edit from, form, item, size, outer)))
+        :list(order.ascending(read_items(edit from, form, item, size, nesting)))
       },
     )
     :record(fields) => read_any(
       edit input,
       dialect.records,
       "a record",
-      outer,
-      (edit from, form) => { read_record(edit from, form, fields, outer) },
+      nesting,
+      (edit from, form) => { read_record(edit from, form, fields, nesting) },
     )
     :matrix(cell, size) => read_any(
       edit input,
       dialect.matrices,
       "a matrix",
-      outer,
-      (edit from, form) => { read_matrix(edit from, form, cell, size, outer) },
+      nesting,
+      (edit from, form) => { read_matrix(edit from, form, cell, size, nesting) },
     )
-    :point => read_any(edit input, dialect.points, "a point", outer, (edit from, form) => {
+    :point => read_any(edit input, dialect.points, "a point", nesting, (edit from, form) => {
       :point(read_point(edit from, form))
     })
   }
@@ -164,7 +132,7 @@ fn read_any<Form>(
   edit input: Cursor,
   forms: [Form],
   kind: Str,
-  outer: read Enclosing?,
+  nesting: Nesting,
   read_form: fn(edit Cursor, Form) -> Value fails Rejection,
 ) -> Value fails Rejection {
   _ = input.peek()
@@ -189,8 +157,8 @@ fn read_any<Form>(
     // don't nest, or each level could double the time.
     if input.possible_end > start and not input.is_trial {
       within = Cursor { ..input, text: input.text[..input.at], at: start, is_trial: true }
-      runs_on = forms[..index].any(other => form_completes_entry(within, other, outer, read_form))
-        or forms[index + 1..].any(other => form_completes_entry(within, other, outer, read_form))
+      runs_on = forms[..index].any(other => form_completes_entry(within, other, nesting, read_form))
+        or forms[index + 1..].any(other => form_completes_entry(within, other, nesting, read_form))
 
       if runs_on { continue }
     }
@@ -223,7 +191,7 @@ fn can_end_value(edit input: Cursor) -> Bool {
 fn form_completes_entry<Form>(
   start: Cursor,
   form: Form,
-  outer: read Enclosing?,
+  nesting: Nesting,
   read_form: fn(edit Cursor, Form) -> Value fails Rejection,
 ) -> Bool {
   var input = copy start
@@ -232,22 +200,7 @@ fn form_completes_entry<Form>(
     if rejection.offset != start.at or input.at == start.at { return false }
   }
 
-  completes_entry(edit input, outer)
-}
-
-// Returns true if just what closes the entry comes before a line break. Consumes nothing.
-fn completes_entry(edit input: Cursor, outer: read Enclosing?) -> Bool {
-  start = input.at
-  is_complete = if outer is some(form) {
-    input.eat(form.close) and completes_entry(edit input, form.outer)
-  } else if input.dialect.end is some(end) {
-    input.eat(end) and input.skip_to_line_end() and not input.rest().is_empty()
-  } else {
-    input.skip_to_joined_line_end() and not input.rest().is_empty()
-  }
-
-  input.at = start
-  is_complete
+  ending.completes_entry(edit input, nesting)
 }
 
 fn read_items(
@@ -255,16 +208,16 @@ fn read_items(
   form: Series,
   item: Shape,
   size: Size?,
-  outer: read Enclosing?,
+  nesting: Nesting,
 ) -> List<Value> {
-  inside = Enclosing { close: form.close, outer }
+  inside = nesting.inside(form)
   offset = input.at
   input.expect_mark(form.open)
   var items = List<Value>()
   if not input.eat(form.close, follows_item: false) {
     loop {
       items.push(read_value(edit input, item, inside))
-      if not continues(edit input, form, outer) { break }
+      if ending.read_after_item(edit input, form, nesting) is :close { break }
     }
   }
 
@@ -276,13 +229,8 @@ fn read_items(
   items
 }
 
-fn read_record(
-  edit input: Cursor,
-  form: RecordForm,
-  fields: [Field],
-  outer: read Enclosing?,
-) -> Value {
-  inside = Enclosing { close: form.series.close, outer }
+fn read_record(edit input: Cursor, form: RecordForm, fields: [Field], nesting: Nesting) -> Value {
+  inside = nesting.inside(form.series)
   offset = input.at
   input.expect_mark(form.series.open)
   var found = Map<Size, Value>()
@@ -299,7 +247,7 @@ fn read_record(
     }
 
     found[index] = read_value(edit input, field.shape, inside)
-    if not continues(edit input, form.series, outer) { break }
+    if ending.read_after_item(edit input, form.series, nesting) is :close { break }
   }
 
   var values = List<NamedValue>()
@@ -340,10 +288,10 @@ fn read_matrix(
   form: MatrixForm,
   cell: Scalar,
   size: (Size, Size)?,
-  outer: read Enclosing?,
+  nesting: Nesting,
 ) -> Value {
   offset = input.at
-  rows = read_rows(edit input, form, cell, outer)
+  rows = read_rows(edit input, form, cell, nesting)
   matrix = Matrix(rows) catch uneven {
     lengths =
       "row 1 has length {uneven.first_length}, but row {uneven.row} has length {uneven.length}"
@@ -363,7 +311,7 @@ fn read_rows(
   edit input: Cursor,
   form: MatrixForm,
   cell: Scalar,
-  outer: read Enclosing?,
+  nesting: Nesting,
 ) -> List<List<Value>> {
   match form {
     :empty(whole) => {
@@ -376,27 +324,25 @@ fn read_rows(
       input.expect_mark(close)
       [[only]]
     }
-    :one_row(series) => read_cells(edit input, series, [], cell, outer)
-    :rows(series, row_separator) => read_cells(edit input, series, [row_separator], cell, outer)
+    :one_row(series) => read_cells(edit input, series, none, cell, nesting)
+    :rows(series, row_separator) => read_cells(edit input, series, row_separator, cell, nesting)
   }
 }
 
 fn read_cells(
   edit input: Cursor,
   form: Series,
-  row_separators: [Mark],
+  row_separator: read Mark?,
   cell: Scalar,
-  outer: read Enclosing?,
+  nesting: Nesting,
 ) -> List<List<Value>> {
-  marks = [form.separator] + row_separators + [form.close]
   input.expect_mark(form.open)
   var rows = List<List<Value>>(), row = List<Value>()
   loop {
     row.push(read_scalar(edit input, cell))
-    found = read_one_of(edit input, marks, outer)
-    ends_row = found > 0
-    if ends_row { rows.push(replace(edit row, [])) }
-    if found == marks.size - 1 { return rows }
+    mark = ending.read_after_item(edit input, form, nesting, row_separator)
+    if mark is :row_separator | :close { rows.push(replace(edit row, [])) }
+    if mark is :close { return rows }
   }
 }
 
@@ -427,28 +373,4 @@ fn read_point(edit input: Cursor, form: PointForm) -> Point {
 fn read_coordinate(edit input: Cursor, mark_before: Mark) -> Rational {
   input.expect_mark(mark_before)
   expression.read_rational(edit input)
-}
-
-// Consumes a separator or the closing mark, and returns true if it was a separator.
-fn continues(edit input: Cursor, form: Series, outer: read Enclosing?) -> Bool {
-  read_one_of(edit input, [form.separator, form.close], outer) == 0
-}
-
-// Consumes one of the marks, and returns its index. If one begins with another, the longer wins,
-// unless the last of them, which closes the form, completes the entry.
-fn read_one_of(edit input: Cursor, marks: [Mark], outer: read Enclosing?) -> Size {
-  start = input.at
-  var found: Size? = none, end = start
-  for index, mark in marks {
-    is_close = index == marks.size - 1
-    if input.eat(mark) and (input.at > end or (is_close and completes_entry(edit input, outer))) {
-      found = index
-      end = input.at
-    }
-
-    input.at = start
-  }
-
-  input.at = end
-  found else fail input.expected(marks.map(mark => mark.quoted()).join(" or "))
 }
