@@ -13,10 +13,9 @@ pub data Cursor {
   at: Size = 0,
   // Whether a line break counts as a space here, as it does inside brackets.
   spans_lines: Bool = true,
-  // The latest line break that was skipped just after a token that an entry can end with.
+  // The latest line break that was skipped just after a token that an entry can end with. It's
+  // how `ending.runs_on` knows that there's something to look for.
   possible_end: Size = 0,
-  // Whether this only looks to see if the entry ends at such a line break.
-  is_trial: Bool = false,
 }
 
 // Returns where the line that `offset` is on begins.

@@ -1,4 +1,18 @@
-// Where an entry ends.
+// Where an entry ends. This is the whole rule.
+//
+// 1. An entry is one value, and then the dialect's `end`, or with no `end`, the end of the line
+//    (`expect_end`). Until its value is whole, a line break is just a space, except in bare
+//    arithmetic that has no `end` to wait for (`spans_lines`). Such an entry is rejected if the
+//    next line looks like the rest of it (`check_not_wrapped`).
+// 2. An entry that's complete at a line break ends there, even if the next line could be read as
+//    more of it. It's complete if every form around that point closes, and the `end` follows
+//    (`completes_entry`). Neither of the two ways to read on past it is allowed:
+//    - By a separator. With `matrix = [_, _] [_, _]`, the lines `[1]` and `[2]` have `] [` between
+//      them, but the `]` wins as the close (`read_after_item`).
+//    - By a longer form. With `point = (_)(_)(_)` and `point = (_)(_)`, the lines `(1)(2)` and
+//      `(4)` fit the first, but it's passed over, since the second completes the entry (`runs_on`).
+// 3. Within a line, a form doesn't end a value if it leaves over something that can't follow one.
+//    So `[_, _]` leaves `[1, 2]~` to a later `[_, _]~` (`can_end_value`).
 import ./cursor { Cursor, Rejection }
 import ./forms { Series }
 import ./names
@@ -6,7 +20,11 @@ import ./shape { Scalar, Shape }
 import ./template { Mark }
 
 // Where a value stands in its entry.
-pub type Nesting { enclosing: Enclosing? = none }
+pub type Nesting {
+  enclosing: Enclosing? = none,
+  // Whether it's only being read to answer `runs_on`, for itself or for a value around it.
+  is_trial: Bool = false,
+}
 
 // The closing mark of the form that a value is directly inside, and where that form stands.
 type Enclosing { close: read Mark, outer: read Nesting }
@@ -16,7 +34,7 @@ pub fn Nesting.outermost() -> Nesting { Nesting {} }
 
 // Returns the nesting of the items in a form that stands here.
 pub fn Nesting.inside(self, form: Series) -> Nesting {
-  Nesting { enclosing: Enclosing { close: form.close, outer: self } }
+  Nesting { enclosing: Enclosing { close: form.close, outer: self }, is_trial: @is_trial }
 }
 
 // Returns true if an entry of this shape is read across line breaks until its value is whole.
@@ -30,9 +48,33 @@ pub fn expect_end(edit input: Cursor, shape: Shape, start: Size) {
   if shape is :scalar(scalar) { check_not_wrapped(edit input, scalar, start) }
 }
 
+// A sum that was wrapped before a sign would otherwise pass for two entries.
+fn check_not_wrapped(edit input: Cursor, scalar: Scalar, start: Size) {
+  input.spans_lines = true
+  _ = input.peek()
+  is_wrapped = match input.rest() {
+    ['+', ..] | ['-', ' ' | '\t', ..] => true
+    // A number may be indented because its column is aligned on the right.
+    ['-', ..] if scalar is :polynomial(_) =>
+      indent_at(input.text, input.at) > indent_at(input.text, start)
+    else => false
+  }
+
+  if is_wrapped {
+    message = "this sign seems to continue the line before; if so, put the entry in parentheses"
+    fail Rejection { offset: input.at, message }
+  }
+}
+
+// Counts the spaces and tabs that begin the line that `offset` is on.
+fn indent_at(text: [u8], offset: Size) -> Size {
+  line = cursor.line_start(text, offset)
+  text[line..text.skip(line, names.indentation)].count(byte => byte != '\r')
+}
+
 // Returns true if all that's left before a line break is the enclosing forms' closing marks, and
 // the dialect's `end`. Consumes nothing.
-pub fn completes_entry(edit input: Cursor, nesting: Nesting) -> Bool {
+fn completes_entry(edit input: Cursor, nesting: Nesting) -> Bool {
   start = input.at
   is_complete = if nesting.enclosing is some(form) {
     input.eat(form.close) and completes_entry(edit input, form.outer)
@@ -77,26 +119,36 @@ fn size_of_next(edit input: Cursor, mark: Mark) -> Size {
   if input.eat(mark) { replace(edit input.at, start) - start } else { 0 }
 }
 
-// A sum that was wrapped before a sign would otherwise pass for two entries.
-fn check_not_wrapped(edit input: Cursor, scalar: Scalar, start: Size) {
-  input.spans_lines = true
-  _ = input.peek()
-  is_wrapped = match input.rest() {
-    ['+', ..] | ['-', ' ' | '\t', ..] => true
-    // A number may be indented because its column is aligned on the right.
-    ['-', ..] if scalar is :polynomial(_) =>
-      indent_at(input.text, input.at) > indent_at(input.text, start)
-    else => false
+// Returns true if the value that was just read, from `start`, ran on past a line break at which
+// another form completes the entry. `reaches_close` reads it again in the form with that index.
+pub fn runs_on(
+  input: Cursor,
+  start: Size,
+  nesting: Nesting,
+  form_count: Size,
+  reaches_close: fn(edit Cursor, Nesting, Size) -> Bool,
+) -> Bool {
+  // Few values hold a line break that an entry could end at, and the rest needn't be read again.
+  // Nor is one that's part of a trial already, or each level could double the time.
+  if input.possible_end <= start or nesting.is_trial { return false }
+
+  in_trial = Nesting { ..nesting, is_trial: true }
+  for form in 0..form_count {
+    // The text stops where the value does, so only a line break inside it counts.
+    var trial = Cursor { ..input, text: input.text[..input.at], at: start }
+    if reaches_close(edit trial, in_trial, form) and completes_entry(edit trial, nesting) {
+      return true
+    }
   }
 
-  if is_wrapped {
-    message = "this sign seems to continue the line before; if so, put the entry in parentheses"
-    fail Rejection { offset: input.at, message }
-  }
+  false
 }
 
-// Counts the spaces and tabs that begin the line that `offset` is on.
-fn indent_at(text: [u8], offset: Size) -> Size {
-  line = cursor.line_start(text, offset)
-  text[line..text.skip(line, names.indentation)].count(byte => byte != '\r')
+// Returns true if the line ends here, or a mark that can follow a value is next. Consumes nothing.
+pub fn can_end_value(edit input: Cursor) -> Bool {
+  start = input.at
+  followers = input.dialect.followers
+  can_end = input.skip_to_joined_line_end() or followers.any(mark => input.eat(mark))
+  input.at = start
+  can_end
 }

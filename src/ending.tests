@@ -1,5 +1,6 @@
 // Where an entry ends, above all in dialects whose forms could run on into the next line.
 import server/scenarios { CommandResult, run_command, write_file }
+import ./helpers { translated }
 import ./main { with_tool }
 
 test "a line that's complete in a shorter form ends there, and others go on" with scenarios {
@@ -29,4 +30,10 @@ test "a form that extends another is read in an entry that spans lines" with sce
     expect run_command("-s 'list(list(integer))' -f mine -t gap", input: input)
       == CommandResult { stdout: "[ [ 1, 2 ], [ 3 ], [  ] ];\n[ [ 4 ] ];\n" }
   })
+}
+
+test "a record with too many fields counts as closed where those begin" {
+  forms = "record = [_; _]]\nrecord = [_] _)"
+  expect translated("[1]]", "record(a: integer)", forms, "pari") == "[1]"
+  expect translated("[1]\n]", "record(a: integer)", forms, "pari") == "0: expected only 1 field"
 }

@@ -69,46 +69,113 @@ fn skip_rejected_entry(edit input: Cursor, start: Size) {
   input.at = text.size
 }
 
-fn read_value(edit input: Cursor, shape: Shape, nesting: Nesting) -> Value {
+fn read_value(edit input: Cursor, shape: Shape, nesting: Nesting) -> Value fails Rejection {
+  dialect = input.dialect
+  (kind, form_count) = match shape {
+    :scalar(scalar) => return read_scalar(edit input, scalar)
+    :string => ("a string", dialect.strings.size)
+    :list(_, _) | :unordered(_, _) => ("a list", dialect.lists.size)
+    :record(_) => ("a record", dialect.records.size)
+    :matrix(_, _) => ("a matrix", dialect.matrices.size)
+    :point => ("a point", dialect.points.size)
+  }
+
+  read_in_any_form(edit input, shape, nesting, kind, form_count)
+}
+
+// Tries each of the dialect's forms for this kind of value, and takes the first that fits.
+fn read_in_any_form(
+  edit input: Cursor,
+  shape: Shape,
+  nesting: Nesting,
+  kind: Str,
+  form_count: Size,
+) -> Value {
+  _ = input.peek()
+  start = input.at
+  if form_count == 0 {
+    fail Rejection { offset: start, message: "the input's dialect has no way to write {kind}" }
+  }
+
+  var misses = Misses { farthest: start }
+  for form in 0..form_count {
+    input.at = start
+    value = read_in_form(edit input, shape, nesting, form) catch e {
+      misses.add_rejection(input.at, match e {
+        Rejection(rejection) => rejection
+        Misfit(misfit) => Rejection { offset: start, message: misfit.message }
+      })
+
+      continue
+    }
+
+    runs_on = ending.runs_on(input, start, nesting, form_count, (edit trial, in_trial, other) => {
+      other != form and reaches_close(edit trial, shape, in_trial, other)
+    })
+
+    if runs_on { continue }
+    if ending.can_end_value(edit input) { return value }
+    misses.add_partial(Found { value, end: input.at })
+  }
+
+  misses.settle(edit input, kind)
+}
+
+// What's kept of the forms that didn't fit, in case none does.
+type Misses {
+  // The first form that left something over, as `[_, _]` does of `[1, 2]~`.
+  partial: Found? = none,
+  // The farthest that a rejected form was read, and why that one was rejected.
+  farthest: Size,
+  reason: Rejection? = none,
+}
+
+fn Misses.add_partial(edit self, take found: Found) {
+  if @partial is none { @partial = found }
+}
+
+fn Misses.add_rejection(edit self, reached: Size, take rejection: Rejection) {
+  if reached > @farthest {
+    @farthest = reached
+    @reason = rejection
+  }
+}
+
+// Falls back on a form that left something over, since the caller will reject that, and can say
+// what it expected there. Otherwise the form that got farthest says what's wrong.
+fn Misses.settle(take self, edit input: Cursor, kind: Str) -> Value {
+  if take @partial is some(found) {
+    input.at = found.end
+    return found.value
+  }
+
+  input.at = @farthest
+  fail @reason else input.expected(kind)
+}
+
+// A value that's written as its form asks, but is rejected as a whole, as for its size. The form
+// has been read to its close, or in a record with too many fields, to the first of those.
+type Misfit { message: Text }
+
+// Returns true if the text is written in this form, whether or not its value suits the shape.
+fn reaches_close(edit input: Cursor, shape: Shape, nesting: Nesting, form: Size) -> Bool {
+  _ = read_in_form(edit input, shape, nesting, form) catch e { return e is Misfit(_) }
+  true
+}
+
+// `form` is an index into the dialect's forms for this kind of value.
+fn read_in_form(edit input: Cursor, shape: Shape, nesting: Nesting, form: Size) -> Value {
   dialect = input.dialect
   match shape {
-    :scalar(scalar) => read_scalar(edit input, scalar)
-    :string => read_any(edit input, dialect.strings, "a string", nesting, (edit from, quotes) => {
-      :string(from.expect_string(quotes))
-    })
-    :list(item, size) => read_any(
-      edit input,
-      dialect.lists,
-      "a list",
-      nesting,
-      (edit from, form) => { :list(read_items(edit from, form, item, size, nesting)) },
-    )
-    :unordered(item, size) => read_any(
-      edit input,
-      dialect.lists,
-      "a list",
-      nesting,
-      (edit from, form) => {
-        :list(order.ascending(read_items(edit from, form, item, size, nesting)))
-      },
-    )
-    :record(fields) => read_any(
-      edit input,
-      dialect.records,
-      "a record",
-      nesting,
-      (edit from, form) => { read_record(edit from, form, fields, nesting) },
-    )
-    :matrix(cell, size) => read_any(
-      edit input,
-      dialect.matrices,
-      "a matrix",
-      nesting,
-      (edit from, form) => { read_matrix(edit from, form, cell, size, nesting) },
-    )
-    :point => read_any(edit input, dialect.points, "a point", nesting, (edit from, form) => {
-      :point(read_point(edit from, form))
-    })
+    :scalar(_) => panic("arithmetic has no forms")
+    :string => :string(input.expect_string(dialect.strings[form]))
+    :list(item, size) => :list(read_items(edit input, dialect.lists[form], item, size, nesting))
+    :unordered(item, size) => {
+      :list(order.ascending(read_items(edit input, dialect.lists[form], item, size, nesting)))
+    }
+    :record(fields) => read_record(edit input, dialect.records[form], fields, nesting)
+    :matrix(cell, size) => read_matrix(edit input, dialect.matrices[form], cell, size, nesting)
+    :point => :point(read_point(edit input, dialect.points[form]))
   }
 }
 
@@ -127,82 +194,6 @@ fn read_scalar(edit input: Cursor, scalar: Scalar) -> Value {
   :number(number)
 }
 
-// Tries each of the dialect's forms in turn. If none fits, the one that got farthest says why.
-fn read_any<Form>(
-  edit input: Cursor,
-  forms: [Form],
-  kind: Str,
-  nesting: Nesting,
-  read_form: fn(edit Cursor, Form) -> Value fails Rejection,
-) -> Value fails Rejection {
-  _ = input.peek()
-  start = input.at
-  if forms.is_empty() {
-    fail Rejection { offset: start, message: "the input's dialect has no way to write {kind}" }
-  }
-
-  var farthest = start, reason: Rejection? = none, first_fit: Found? = none
-  for index, form in forms {
-    input.at = start
-    value = read_form(edit input, form) catch rejection {
-      if input.at > farthest {
-        farthest = input.at
-        reason = rejection
-      }
-
-      continue
-    }
-
-    // A form can't run on past a line break where another one completes the entry. Trials
-    // don't nest, or each level could double the time.
-    if input.possible_end > start and not input.is_trial {
-      within = Cursor { ..input, text: input.text[..input.at], at: start, is_trial: true }
-      runs_on = forms[..index].any(other => form_completes_entry(within, other, nesting, read_form))
-        or forms[index + 1..].any(other => form_completes_entry(within, other, nesting, read_form))
-
-      if runs_on { continue }
-    }
-
-    // If something is left over, as `[_, _]` leaves of `[1, 2]~`, a later form may take it all.
-    if can_end_value(edit input) { return value }
-    if first_fit is none { first_fit = Found { value, end: input.at } }
-  }
-
-  // The caller will reject what's left over, and can say what it expected there.
-  if take first_fit is some(found) {
-    input.at = found.end
-    return found.value
-  }
-
-  input.at = farthest
-  fail reason else input.expected(kind)
-}
-
-// Returns true if the line ends here, or a mark that can follow a value is next. Consumes nothing.
-fn can_end_value(edit input: Cursor) -> Bool {
-  start = input.at
-  followers = input.dialect.followers
-  can_end = input.skip_to_joined_line_end() or followers.any(mark => input.eat(mark))
-  input.at = start
-  can_end
-}
-
-// Returns true if, read in this form, the value would complete the entry at a line break.
-fn form_completes_entry<Form>(
-  start: Cursor,
-  form: Form,
-  nesting: Nesting,
-  read_form: fn(edit Cursor, Form) -> Value fails Rejection,
-) -> Bool {
-  var input = copy start
-  _ = read_form(edit input, form) catch rejection {
-    // It still counts if it was read to its close, and then rejected as a whole, as for its size.
-    if rejection.offset != start.at or input.at == start.at { return false }
-  }
-
-  ending.completes_entry(edit input, nesting)
-}
-
 fn read_items(
   edit input: Cursor,
   form: Series,
@@ -211,7 +202,6 @@ fn read_items(
   nesting: Nesting,
 ) -> List<Value> {
   inside = nesting.inside(form)
-  offset = input.at
   input.expect_mark(form.open)
   var items = List<Value>()
   if not input.eat(form.close, follows_item: false) {
@@ -222,8 +212,7 @@ fn read_items(
   }
 
   if size is some(wanted) and items.size != wanted {
-    message = "expected {wanted.with_noun("item", "items")}, but found {items.size}"
-    fail Rejection { offset, message }
+    fail Misfit { message: "expected {wanted.with_noun("item", "items")}, but found {items.size}" }
   }
 
   items
@@ -231,7 +220,6 @@ fn read_items(
 
 fn read_record(edit input: Cursor, form: RecordForm, fields: [Field], nesting: Nesting) -> Value {
   inside = nesting.inside(form.series)
-  offset = input.at
   input.expect_mark(form.series.open)
   var found = Map<Size, Value>()
   loop {
@@ -241,10 +229,8 @@ fn read_record(edit input: Cursor, form: RecordForm, fields: [Field], nesting: N
       found.size
     }
 
-    field = fields.get(index) else fail Rejection {
-      offset,
-      message: "expected only {fields.size.with_noun("field", "fields")}",
-    }
+    field = fields.get(index)
+      else fail Misfit { message: "expected only {fields.size.with_noun("field", "fields")}" }
 
     found[index] = read_value(edit input, field.shape, inside)
     if ending.read_after_item(edit input, form.series, nesting) is :close { break }
@@ -253,7 +239,7 @@ fn read_record(edit input: Cursor, form: RecordForm, fields: [Field], nesting: N
   var values = List<NamedValue>()
   for index, field in fields {
     value = found.swap_remove(index)
-      else fail Rejection { offset, message: "the field {field.name} is missing" }
+      else fail Misfit { message: "the field {field.name} is missing" }
 
     values.push(NamedValue { name: field.name, value })
   }
@@ -290,18 +276,17 @@ fn read_matrix(
   size: (Size, Size)?,
   nesting: Nesting,
 ) -> Value {
-  offset = input.at
   rows = read_rows(edit input, form, cell, nesting)
   matrix = Matrix(rows) catch uneven {
     lengths =
       "row 1 has length {uneven.first_length}, but row {uneven.row} has length {uneven.length}"
-    fail Rejection { offset, message: "the matrix has uneven rows: {lengths}" }
+    fail Misfit { message: "the matrix has uneven rows: {lengths}" }
   }
 
   found = matrix.size()
   if size is some(wanted) and found != wanted {
     message = "expected a {wanted.0} by {wanted.1} matrix, but found a {found.0} by {found.1} one"
-    fail Rejection { offset, message }
+    fail Misfit { message }
   }
 
   :matrix(matrix)
@@ -347,7 +332,6 @@ fn read_cells(
 }
 
 fn read_point(edit input: Cursor, form: PointForm) -> Point {
-  offset = input.at
   match form {
     :infinity(whole) => {
       input.expect_mark(whole)
@@ -365,7 +349,7 @@ fn read_point(edit input: Cursor, form: PointForm) -> Point {
       z = read_coordinate(edit input, series.separator)
       input.expect_mark(series.close)
       Point.projective(x, y, z)
-        else fail Rejection { offset, message: "a point's coordinates can't all be zero" }
+        else fail Misfit { message: "a point's coordinates can't all be zero" }
     }
   }
 }
