@@ -2,9 +2,10 @@
 import ./catalog { Catalog, Entry, Place }
 import ./cursor { Rejection }
 import ./dialect { Dialect }
-import ./keys { BadKey, Keys }
+import ./field_list { BadList }
+import ./keys { Keys }
 import ./reader
-import ./selection { BadSelection, Selection }
+import ./selection { Selection }
 import ./shape { Shape }
 
 pub type Batch {
@@ -50,8 +51,8 @@ pub fn Batch.new(
     Selection(printed, old shape) returns chosen and result.selection == chosen
   }
 
-  claim if fails BadSelection { Selection(printed, old shape) fails _ }
-  claim if fails BadKey { Keys(keys, old shape) fails _ }
+  claim if fails BadList { option: :print, .. } { Selection(printed, old shape) fails _ }
+  claim if fails BadList { option: :key, .. } { Keys(keys, old shape) fails _ }
   claim if fails BarredName {
     Selection(printed, old shape) returns chosen
       and (chosen.shape.variables().any(name => (old target).bars_variable(name))

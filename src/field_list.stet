@@ -1,15 +1,21 @@
 // Some of a record's own fields, as an option names them: `N, a`.
 import ./shape { Field, Shape }
 
-pub data BadList { message: Text }
+// The option that a list is given to, and what a message calls the list.
+pub table Option | noun: Str {
+  key            | "key"
+  print          | "list"
+}
 
-pub fn fields_of(shape: Shape) -> List<Field> {
-  :record(fields) = shape else fail BadList { message: "the shape has to be a record" }
+pub data BadList { option: Option, message: Text }
+
+pub fn fields_of(shape: Shape, option: Option) -> List<Field> {
+  :record(fields) = shape else fail BadList { option, message: "the shape has to be a record" }
   fields
 }
 
-// Returns the fields' positions, in the order that they were named. Messages call the list `noun`.
-pub fn parse(text: Str, fields: [Field], noun: Str) -> List<Size> {
+// Returns the fields' positions, in the order that they were named.
+pub fn parse(text: Str, fields: [Field], option: Option) -> List<Size> {
   spec names = text.split(',').remaining()
   claim if succeeds {
     result.size == names.size
@@ -22,14 +28,14 @@ pub fn parse(text: Str, fields: [Field], noun: Str) -> List<Size> {
 
     name = part.trim()
     if name.is_empty() {
-      fail BadList { message: "expected names of fields, with commas between" }
+      fail BadList { option, message: "expected names of fields, with commas between" }
     }
 
     position = fields.find_where(field => field.name == name)
-      else fail BadList { message: "{name} isn't one of the record's own fields" }
+      else fail BadList { option, message: "{name} isn't one of the record's own fields" }
 
     if positions.has(position) {
-      fail BadList { message: "{name} is named twice in one {noun}" }
+      fail BadList { option, message: "{name} is named twice in one {option.noun}" }
     }
 
     positions.push(position)

@@ -4,8 +4,7 @@ import io
 import system
 import ./batch { BarredName, Batch, Source }
 import ./dialect { Dialect }
-import ./keys { BadKey }
-import ./selection { BadSelection }
+import ./field_list { BadList }
 import ./shape { Shape }
 
 // Translates tables of exact mathematical data from one notation to another, and finds duplicates:
@@ -107,8 +106,7 @@ fn translate(options: Options) -> Batch {
     message = match e {
       BarredName(barred) =>
         "the output's dialect doesn't allow a {barred.role.name} called {barred.name}"
-      BadSelection(selection) => "--print: {selection.message}"
-      BadKey(key) => "--key: {key.message}"
+      BadList(list) => "--{list.option.name}: {list.message}"
     }
 
     fail SetupError { message }

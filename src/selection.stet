@@ -1,7 +1,7 @@
 // What's printed of each entry: all of it, or the fields that `--print label,a` names.
+import ./canonical
 import ./dialect { Dialect }
 import ./field_list
-import ./keys
 import ./shape { Shape }
 import ./value { Value }
 import ./writer
@@ -13,8 +13,6 @@ pub type Selection {
   pub readonly shape: Shape,
 }
 
-pub data BadSelection { message: Text }
-
 // Takes the fields' names, with commas between them.
 pub fn Selection.new(names: Text?, whole: Shape) -> Selection {
   claim if names is none {
@@ -25,20 +23,16 @@ pub fn Selection.new(names: Text?, whole: Shape) -> Selection {
     whole is :record(all)
       and result.shape is :record(printed)
       and result.positions is some(positions)
-      and field_list.parse(text, all, "list") returns named
+      and field_list.parse(text, all, :print) returns named
       and positions == named
       and printed.size == positions.size
       and every i, at in positions { at < all.size and printed[i] == all[at] }
   }
 
   text = names else return Selection { positions: none, shape: whole }
-  {
-    fields = field_list.fields_of(whole)
-    positions = field_list.parse(text, fields, "list")
-    Selection { positions, shape: :record(positions.map(at => fields[at])) }
-  } catch e {
-    fail BadSelection { message: e.message }
-  }
+  fields = field_list.fields_of(whole, :print)
+  positions = field_list.parse(text, fields, :print)
+  Selection { positions, shape: :record(positions.map(at => fields[at])) }
 }
 
 // Entries are compared by `whole`. If there's an `excerpt`, it's printed instead. That's boxed to
@@ -64,7 +58,7 @@ pub fn Selection.lines_of(self, entry: Value, shape: Shape, target: Dialect) -> 
   excerpt = Box.of(writer.entry_line(pick(entry, positions), @shape, target))
 
   // The output's dialect may have no form for a field that's left out.
-  Lines { whole: keys.spell(entry, shape), excerpt }
+  Lines { whole: canonical.spell(entry, shape), excerpt }
 }
 
 // Reads back what `lines_of` gave as the whole entry.
@@ -72,7 +66,7 @@ pub spec fn Selection.meaning_of_whole(self, line: Str, shape: Shape, target: Di
   if @positions is none {
     writer.meaning_of(line, shape, target)
   } else {
-    writer.meaning_of(line, shape, keys.spelling)
+    canonical.meaning_of(line, shape)
   }
 }
 
