@@ -1,5 +1,5 @@
-// The translated entries, in order, and which of them repeat an earlier one or share a key with it.
-// Two entries, or two fields, have the same text exactly when they have the same value, as
+// The translated entries, in order, and which of them duplicate an earlier one or share a key with
+// it. Two entries, or two fields, have the same text exactly when they have the same value, as
 // `selection.same_whole_means_same_value` and `keys.same_text_means_same_field` say.
 import ./keys { Key, Keys }
 import ./selection { Lines }
@@ -63,48 +63,53 @@ pub fn Catalog.add(edit self, take lines: Lines, take fields: List<Text>, place:
 }
 
 // Says that an earlier entry has the same text as this one.
-pub spec fn Catalog.is_repeat(self, index: Int) -> Bool {
+pub spec fn Catalog.is_duplicate(self, index: Int) -> Bool {
   0 <= index < @entries.size
     and any earlier in 0..index { @entries[earlier].text == @entries[index].text }
 }
 
-// What's printed of the first `count` entries in order, with or without the repeats.
-pub spec fn Catalog.text_up_to(self, count: Int, drops_repeats: Bool) -> [u8] {
+// What's printed of the first `count` entries in order, with or without the duplicates.
+pub spec fn Catalog.text_up_to(self, count: Int, drops_duplicates: Bool) -> [u8] {
   last = @entries.get(count - 1) else return []
-  earlier = @text_up_to(count - 1, drops_repeats)
-  if drops_repeats and @is_repeat(count - 1) { earlier } else { earlier + last.printed().bytes }
+  earlier = @text_up_to(count - 1, drops_duplicates)
+  if drops_duplicates and @is_duplicate(count - 1) {
+    earlier
+  } else {
+    earlier + last.printed().bytes
+  }
 }
 
-pub fn Catalog.text(self, drops_repeats: Bool) -> Text {
-  claim result.bytes == @text_up_to(@entries.size, drops_repeats)
+pub fn Catalog.text(self, drops_duplicates: Bool) -> Text {
+  claim result.bytes == @text_up_to(@entries.size, drops_duplicates)
 
   var text = ""
   for index, entry in @entries {
-    if entry.first == index or not drops_repeats { text.add(entry.printed()) }
+    if entry.first == index or not drops_duplicates { text.add(entry.printed()) }
   }
 
   text
 }
 
-// Dropping repeats never drops the only copy of an entry.
-pub proof fn every_entry_is_in_the_text(catalog: Catalog, index: Size, drops_repeats: Bool) {
+// Dropping duplicates never drops the only copy of an entry.
+pub proof fn every_entry_is_in_the_text(catalog: Catalog, index: Size, drops_duplicates: Bool) {
   require index < catalog.entries.size
 
   spec entry = catalog.entries[index]
-  spec before = catalog.text_up_to(entry.first, drops_repeats)
+  spec before = catalog.text_up_to(entry.first, drops_duplicates)
   claim (before + entry.printed().bytes).is_prefix_of(
-    catalog.text_up_to(catalog.entries.size, drops_repeats)
+    catalog.text_up_to(catalog.entries.size, drops_duplicates)
   )
 
-  text_only_grows(catalog, entry.first + 1, catalog.entries.size, drops_repeats)
+  text_only_grows(catalog, entry.first + 1, catalog.entries.size, drops_duplicates)
 }
 
-proof fn text_only_grows(catalog: Catalog, low: Int, high: Int, drops_repeats: Bool) {
+proof fn text_only_grows(catalog: Catalog, low: Int, high: Int, drops_duplicates: Bool) {
   require 0 <= low <= high <= catalog.entries.size
   decreases high
-  claim catalog.text_up_to(low, drops_repeats).is_prefix_of(catalog.text_up_to(high, drops_repeats))
+  claim catalog.text_up_to(low, drops_duplicates)
+    .is_prefix_of(catalog.text_up_to(high, drops_duplicates))
 
-  if low < high { text_only_grows(catalog, low, high - 1, drops_repeats) }
+  if low < high { text_only_grows(catalog, low, high - 1, drops_duplicates) }
 }
 
 // Says that two entries have equal values in all of the key's fields.
@@ -126,7 +131,7 @@ pub spec fn Catalog.are_alike(self, a: Entry, b: Entry, key: Size?) -> Bool {
 pub spec fn Catalog.is_real(self, finding: Finding) -> Bool {
   Finding { entry, earlier, key } = finding
   earlier < entry < @entries.size
-    and (key is none) == @is_repeat(entry)
+    and (key is none) == @is_duplicate(entry)
     and @are_alike(@entries[entry], @entries[earlier], key)
     and every other in 0..earlier { not @are_alike(@entries[entry], @entries[other], key) }
 }
@@ -134,7 +139,7 @@ pub spec fn Catalog.is_real(self, finding: Finding) -> Bool {
 pub spec fn Catalog.is_in_conflict(self, index: Int, key: Int) -> Bool {
   0 <= index < @entries.size
     and 0 <= key < @keys.all.size
-    and not @is_repeat(index)
+    and not @is_duplicate(index)
     and any earlier in 0..index { @entries[index].shares(@keys.all[key], @entries[earlier]) }
 }
 
@@ -152,7 +157,7 @@ pub fn Catalog.findings(self) -> List<Finding> {
 
   // None is missed.
   claim every index in 0..@entries.size {
-    if @is_repeat(index) {
+    if @is_duplicate(index) {
       any finding in result { finding.entry == index and finding.key is none }
     }
   }
