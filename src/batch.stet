@@ -7,24 +7,28 @@ import ./keys { Keys }
 import ./reader
 import ./selection { Selection }
 import ./shape { Shape }
+import ./translation { Translation }
 
 pub type Batch {
-  pub readonly shape: Shape,
-  pub readonly selection: Selection,
-  pub readonly target: Dialect,
+  pub readonly translation: Translation,
   pub readonly catalog: Catalog,
   // A message for each entry that was rejected.
   pub readonly rejections: List<Text> = [],
 }
   // No barred name is printed, since every name in a line comes from the selection's shape.
-  claim not @selection.shape.variables().any(name => @target.bars_variable(name))
-  claim not @selection.shape.field_names().any(name => @target.bars_field(name))
+  claim every name in @translation.selection.shape.variables() {
+    not @translation.target.bars_variable(name)
+  }
+
+  claim every name in @translation.selection.shape.field_names() {
+    not @translation.target.bars_field(name)
+  }
 
   // The fields that keys compare, and those that are printed, come from the entry's own value.
   claim every entry in @catalog.entries {
-    @selection.meaning_of_whole(entry.text, @shape, @target) is some(value)
-      and @selection.lines_of(value, @shape, @target) returns lines
-      and entry.excerpt == lines.excerpt
+    @translation.meaning_of(entry.text.identity()) is some(value)
+      and @translation.text_of(value) returns text
+      and entry.text == text
       and @catalog.keys.spell_fields(value) returns _
       and entry.fields == @catalog.keys.spell_fields(value)
   }
@@ -38,7 +42,10 @@ pub fn Batch.new(
   keys: [Text] = [],
   printed: Text? = none,
 ) -> Batch {
-  claim if succeeds { result.shape == old shape and result.target == old target }
+  claim if succeeds {
+    result.translation.shape == old shape and result.translation.target == old target
+  }
+
   claim if succeeds {
     result.catalog.entries.is_empty() and result.rejections.is_empty()
   }
@@ -48,7 +55,7 @@ pub fn Batch.new(
   }
 
   claim if succeeds {
-    Selection(printed, old shape) returns chosen and result.selection == chosen
+    Selection(printed, old shape) returns chosen and result.translation.selection == chosen
   }
 
   claim if fails BadList { option: :print, .. } { Selection(printed, old shape) fails _ }
@@ -69,7 +76,7 @@ pub fn Batch.new(
   }
 
   catalog = Catalog(Keys(keys, shape))
-  Batch { shape, selection, target, catalog }
+  Batch { translation: Translation { shape, selection, target }, catalog }
 }
 
 // A table's text, and what messages call it.
@@ -77,20 +84,13 @@ pub data Source { name: Str, text: Str, dialect: read Dialect }
 
 // If these are the translations of the table's first entries, in order and with none left out,
 // returns the offset where those end.
-pub spec fn Source.end_of(
-  self,
-  entries: [Entry],
-  shape: Shape,
-  selection: Selection,
-  target: Dialect,
-) -> Size? {
+pub spec fn Source.end_of(self, entries: [Entry], translation: Translation) -> Size? {
   last = entries.last() else return 0
-  from = try @end_of(entries[..entries.size - 1], shape, selection, target)
+  from = try @end_of(entries[..entries.size - 1], translation)
   if reader.find_entry(@text, @dialect, from) returns some(start)
-      and reader.entry_at(@text, @dialect, start, shape) returns found
-      and selection.lines_of(found.value, shape, target) returns lines
-      and last.text == lines.whole
-      and last.excerpt == lines.excerpt
+      and reader.entry_at(@text, @dialect, start, translation.shape) returns found
+      and translation.text_of(found.value) returns text
+      and last.text == text
       and last.place.file == @name
       and last.place.line == line_number(@text, start) {
     return found.end
@@ -99,33 +99,21 @@ pub spec fn Source.end_of(
   none
 }
 
-pub spec fn Source.is_all_in(
-  self,
-  entries: [Entry],
-  shape: Shape,
-  selection: Selection,
-  target: Dialect,
-) -> Bool {
-  @end_of(entries, shape, selection, target) is some(end)
+pub spec fn Source.is_all_in(self, entries: [Entry], translation: Translation) -> Bool {
+  @end_of(entries, translation) is some(end)
     and reader.find_entry(@text, @dialect, end) returns none
 }
 
 // Says that after the entries comes one that can't be read, or can't be written.
-pub spec fn Source.goes_wrong_after(
-  self,
-  entries: [Entry],
-  shape: Shape,
-  selection: Selection,
-  target: Dialect,
-) -> Bool {
+pub spec fn Source.goes_wrong_after(self, entries: [Entry], translation: Translation) -> Bool {
   opaque
 
-  from = @end_of(entries, shape, selection, target) else return false
+  from = @end_of(entries, translation) else return false
   reader.find_entry(@text, @dialect, from) fails _
     or (reader.find_entry(@text, @dialect, from) returns some(start)
-      and (reader.entry_at(@text, @dialect, start, shape) fails _
-        or (reader.entry_at(@text, @dialect, start, shape) returns found
-          and selection.lines_of(found.value, shape, target) fails _)))
+      and (reader.entry_at(@text, @dialect, start, translation.shape) fails _
+        or (reader.entry_at(@text, @dialect, start, translation.shape) returns found
+          and translation.text_of(found.value) fails _)))
 }
 
 pub spec fn line_number(text: Str, offset: Int) -> Int {
@@ -135,29 +123,28 @@ pub spec fn line_number(text: Str, offset: Int) -> Int {
 // Translates every entry in the table.
 pub fn Batch.add_table(edit self, source: Source) {
   spec known = (old @catalog).entries.size
-  claim @shape == old @shape and @target == old @target and @catalog.keys == old @catalog.keys
-  claim @selection == old @selection
+  claim @translation == old @translation and @catalog.keys == old @catalog.keys
   claim (old @catalog.entries).is_prefix_of(@catalog.entries)
   claim (old @rejections).is_prefix_of(@rejections)
 
   // No entry goes missing without a rejection.
   claim @rejections.size > (old @rejections).size
-    or source.is_all_in(@catalog.entries[known..], @shape, @selection, @target)
+    or source.is_all_in(@catalog.entries[known..], @translation)
 
   // A table whose entries are all good isn't rejected.
   claim @rejections.size == (old @rejections).size or any count in known..=@catalog.entries.size {
-    source.goes_wrong_after(@catalog.entries[known..count], @shape, @selection, @target)
+    source.goes_wrong_after(@catalog.entries[known..count], @translation)
   }
 
   var at: Size = 0, position = Position {}
   spec var good = known  // How many entries there were at the first rejection.
   loop {
     invariant @rejections.size > (old @rejections).size
-      or source.end_of(@catalog.entries[known..], @shape, @selection, @target) == at
+      or source.end_of(@catalog.entries[known..], @translation) == at
 
     invariant @rejections.size == (old @rejections).size
       or (known <= good <= @catalog.entries.size
-        and source.goes_wrong_after(@catalog.entries[known..good], @shape, @selection, @target))
+        and source.goes_wrong_after(@catalog.entries[known..good], @translation))
 
     spec is_clean = @rejections.size == (old @rejections).size
     spec good = if is_clean { @catalog.entries.size } else { good }
@@ -170,21 +157,21 @@ pub fn Batch.add_table(edit self, source: Source) {
 
     start = next else return
     position = position.moved_to(source.text, start)
-    found = reader.entry_at(source.text, source.dialect, start, @shape) catch skipped {
+    found = reader.entry_at(source.text, source.dialect, start, @translation.shape) catch skipped {
       @rejections.push(source.describe(skipped.rejection, position))
       at = skipped.end
       continue
     }
 
     at = found.end
-    lines = @selection.lines_of(found.value, @shape, @target) catch reason {
+    text = @translation.text_of(found.value) catch reason {
       rejection = Rejection { offset: start, message: reason.message }
       @rejections.push(source.describe(rejection, position))
       continue
     }
 
     fields = @catalog.keys.spell_fields(found.value)
-    @catalog.add(lines, fields, Place { file: source.name, line: position.line })
+    @catalog.add(text, fields, Place { file: source.name, line: position.line })
   }
 }
 

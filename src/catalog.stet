@@ -1,24 +1,16 @@
 // The translated entries, in order, and which of them duplicate an earlier one or share a key with
 // it. Two entries, or two fields, have the same text exactly when they have the same value, as
-// `selection.same_whole_means_same_value` and `keys.same_text_means_same_field` say.
+// `translation.same_text_means_same_value` and `keys.same_text_means_same_field` say.
 import ./keys { Key, Keys }
-import ./selection { Lines }
+import ./translation { EntryText }
 
 pub data Place { file: Text, line: Int }
 
 pub data Entry {
-  text: Text,           // The whole entry, however little of it is printed.
-  excerpt: Box<Text>?,  // What's printed in its place, if only some fields are.
-  fields: List<Text>,
+  text: EntryText,
+  fields: List<Text>,  // Each in the canonical spelling, if there are keys to compare them for.
   place: Place,
   first: Size,  // The index of the earliest entry with this text, which may be this one.
-}
-
-pub fn Entry.printed(self) -> Str {
-  // The claims about the output rest on this, so it can't show a field that was left out.
-  claim if @excerpt is some(line) { result == line.value } else { result == @text }
-
-  if @excerpt is some(excerpt) { excerpt } else { @text }
 }
 
 pub type Catalog {
@@ -36,30 +28,30 @@ pub type Catalog {
     }
   }
 
-  // A duplicate has the same keys as its original, and is printed in the same way.
+  // A duplicate has the same keys as its original.
   claim every entry in @entries { entry.fields == @entries[entry.first].fields }
-  claim every entry in @entries { entry.excerpt == @entries[entry.first].excerpt }
 
   // The index agrees with the list.
-  claim every entry in @entries { @first_with.get(entry.text) == entry.first }
-  claim every text, first in @first_with { first < @entries.size and @entries[first].text == text }
+  claim every entry in @entries { @first_with.get(entry.text.identity()) == entry.first }
+  claim every identity, first in @first_with {
+    first < @entries.size and @entries[first].text.identity() == identity
+  }
 
 pub fn Catalog.new(take keys: Keys) -> Catalog { Catalog { keys } }
 
-pub fn Catalog.add(edit self, take lines: Lines, take fields: List<Text>, place: Place) {
+pub fn Catalog.add(edit self, take text: EntryText, take fields: List<Text>, place: Place) {
   proved require every entry in @entries {
-    if entry.text == lines.whole { entry.fields == fields and entry.excerpt == lines.excerpt }
+    if entry.text.identity() == text.identity() { entry.text == text and entry.fields == fields }
   }
 
   claim @keys == old @keys
   claim @entries.size == (old @entries).size + 1 and (old @entries).is_prefix_of(@entries)
-  claim @entries[@entries.size - 1].text == (old lines).whole
-  claim @entries[@entries.size - 1].excerpt == (old lines).excerpt
+  claim @entries[@entries.size - 1].text == old text
   claim @entries[@entries.size - 1].place == place
   claim @entries[@entries.size - 1].fields == old fields
 
-  first: Size = @first_with.get_or_insert(lines.whole, @entries.size)
-  @entries.push(Entry { text: lines.whole, excerpt: lines.excerpt, fields, place, first })
+  first: Size = @first_with.get_or_insert(text.identity(), @entries.size)
+  @entries.push(Entry { text, fields, place, first })
 }
 
 // Says that an earlier entry has the same text as this one.
@@ -75,7 +67,7 @@ pub spec fn Catalog.text_up_to(self, count: Int, drops_duplicates: Bool) -> [u8]
   if drops_duplicates and @is_duplicate(count - 1) {
     earlier
   } else {
-    earlier + last.printed().bytes
+    earlier + last.text.printed().bytes
   }
 }
 
@@ -84,7 +76,7 @@ pub fn Catalog.text(self, drops_duplicates: Bool) -> Text {
 
   var text = ""
   for index, entry in @entries {
-    if entry.first == index or not drops_duplicates { text.add(entry.printed()) }
+    if entry.first == index or not drops_duplicates { text.add(entry.text.printed()) }
   }
 
   text
@@ -96,7 +88,7 @@ pub proof fn every_entry_is_in_the_text(catalog: Catalog, index: Size, drops_dup
 
   spec entry = catalog.entries[index]
   spec before = catalog.text_up_to(entry.first, drops_duplicates)
-  claim (before + entry.printed().bytes).is_prefix_of(
+  claim (before + entry.text.printed().bytes).is_prefix_of(
     catalog.text_up_to(catalog.entries.size, drops_duplicates)
   )
 
@@ -288,6 +280,15 @@ pub fn Catalog.report(self) -> Report {
   claim result.messages.size == @findings().size
   claim every at, finding in @findings() { result.messages[at] == @describe(finding) }
   claim result.has_conflict == @has_different_entries_with_one_key()
+
+  // If two different entries share a key, so do their originals, and the later is in conflict.
+  prove every a in @entries {
+    every b in @entries {
+      every at, key in @keys.all {
+        if a.text != b.text and a.shares(key, b) { @is_in_conflict(max(a.first, b.first), at) }
+      }
+    }
+  }
 
   findings = @findings()
   Report {

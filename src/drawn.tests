@@ -365,7 +365,8 @@ test "naming every field in order changes nothing, even if entries are rejected"
   target = dialect.parse(settings.join("\n"))
   keys: List<Text> = if flip(edit rng) { ["label"] } else { [] }
   var plain = Batch(shape.parse(kind.declaration()), target, keys)
-  var named = Batch(plain.shape, target, keys, columns.map(column => column.0).join(","))
+  var named =
+    Batch(plain.translation.shape, target, keys, columns.map(column => column.0).join(","))
   for each in [source, Source { ..source, text: one_of(edit rng, ["", "", "?"]) }] {
     plain.add_table(each)
     named.add_table(each)

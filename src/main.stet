@@ -113,7 +113,7 @@ fn translate(options: Options) -> Batch {
   }
 
   for each in tables_in(options.inputs) {
-    check_hides_no_variable(each.dialect, batch.shape)
+    check_hides_no_variable(each.dialect, batch.translation.shape)
     text = read_text(each.file?.path())
     batch.add_table(Source { name: each.file?.text() else "stdin", text, dialect: each.dialect })
   }

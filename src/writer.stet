@@ -29,13 +29,6 @@ pub fn entry_line(value: Value, shape: Shape, dialect: Dialect) -> Text {
   line
 }
 
-// This is why duplicates can be found by comparing lines.
-pub proof fn same_line_means_same_value(a: Value, b: Value, shape: Shape, dialect: Dialect) {
-  claim if entry_line(a, shape, dialect) returns line_a {
-    if entry_line(b, shape, dialect) returns line_b { (line_a == line_b) == (a == b) }
-  }
-}
-
 // Returns none unless the text is exactly one entry.
 pub fn meaning_of(text: Str, shape: Shape, dialect: Dialect) -> Value? {
   var input = Cursor { text, dialect }
