@@ -1,6 +1,6 @@
 // Compares whole tables with a plain model, which works in small Ints and spells each system's
 // notation by hand.
-import ./helpers
+import ./testing/helpers
 import ./shape as shapes
 
 const curve_shape = "record(j: rational, f: list(polynomial(x)), M: matrix(integer), P: point)"

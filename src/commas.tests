@@ -1,7 +1,7 @@
 // Puts commas into drawn entries, to check that a last one changes nothing and no other gets by.
 import random { Rng }
-import ./drawing { Datum, Kind, flip, one_of }
-import ./helpers { translated }
+import ./testing/drawing { Datum, Kind, flip, one_of }
+import ./testing/helpers { translated }
 
 // Stands wherever a last comma may.
 const slot = "@"

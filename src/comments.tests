@@ -2,8 +2,8 @@
 import random { Rng }
 import server/scenarios { CommandResult, run_command, write_file }
 import ./batch { Batch, Source }
-import ./drawing { one_of }
-import ./helpers
+import ./testing/drawing { one_of }
+import ./testing/helpers
 import ./main { with_tool }
 import ./shape
 

@@ -1,5 +1,5 @@
 import random
-import ./drawing { one_of }
+import ./testing/drawing { one_of }
 
 fn problem_with(description: Str) -> Text {
   _ = parse(description) catch e { return "{e.line}: {e.message}" }

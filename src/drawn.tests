@@ -2,210 +2,11 @@
 import random { Rng }
 import ./batch { BarredName, Batch, Source }
 import ./dialect { Dialect }
-import ./drawing { Brackets, Datum, Kind, Notation, Ratio, Summand, flip, one_of }
-import ./helpers
 import ./shape
-
-fn printed_ratio(ratio: Ratio, style: Notation) -> Text {
-  if ratio.bottom == 1 { "{ratio.top}" } else { "{ratio.top}{style.divide}{ratio.bottom}" }
-}
-
-fn printed_summand(summand: Summand, style: Notation) -> Text {
-  magnitude = Ratio { ..summand.coefficient, top: summand.coefficient.top.abs() }
-  var factors: List<Text> = summand.powers.map(((name, exponent)) => {
-    if exponent == 1 { name } else { "{name}{style.powers[0]}{exponent}" }
-  })
-
-  if factors.is_empty() or magnitude.top != magnitude.bottom {
-    factors.insert(0, printed_ratio(magnitude, style))
-  }
-
-  (if summand.coefficient.top < 0 { "-" } else { "" }) + factors.join(style.times)
-}
-
-// Returns each character as it's written between quotes.
-fn escaped(string: Str, close: Char) -> List<Text> {
-  string.chars.map(char => if char == '\\' or char == close { "\\{char}" } else { "{char}" })
-}
-
-fn printed(datum: Datum, style: Notation) -> Text {
-  match datum {
-    :number(ratio) => printed_ratio(ratio, style)
-    :polynomial([]) => "0"
-    :polynomial(summands) => {
-      summands.map(each => printed_summand(each, style)).join(" + ").replace("+ -", "- ")
-    }
-    :string(string) => {
-      (open, close) = style.quotes[0]
-      "{open}{escaped(string, close).join("")}{close}"
-    }
-    :list(items) | :unordered(items) =>
-      style.lists[0].around(items.map(item => printed(item, style)))
-    :record(fields) => style.record.around(fields.map(((name, field)) => {
-      if style.assign is some(assign) {
-        name + assign + printed(field, style)
-      } else {
-        printed(field, style)
-      }
-    }))
-    :matrix([]) => drawing.empty_matrix
-    :matrix(rows) => {
-      lines = rows.map(row => row.map(cell => printed(cell, style)).join(style.matrix.separator))
-      style.matrix.around([lines.join(style.row_separator)])
-    }
-    :point(at) => {
-      coordinates = at.map(each => printed_ratio(each, style))
-      if style.infinity is some(mark) and coordinates == ["0", "1", "0"] { return mark }
-      if style.affine is some(form) and at[2].top == 1 { return form.around(coordinates[..2]) }
-      style.projective.around(coordinates)
-    }
-  }
-}
-
-// Writes data as a careless person might: nothing reduced or sorted, and spaced in any way.
-type Contributor { rng: Rng, style: read Notation, may_break_lines: Bool }
-
-fn Contributor.gap(edit self) -> Text {
-  var gaps: List<Text> = ["", "", "", " \t"]
-  if @may_break_lines { gaps.append(["\n", "\r\n  "]) }
-  if @style.continuation is some(symbol) { gaps.push(" {symbol}\n ") }
-  for (open, close) in @style.comments {
-    if close is some(mark) { gaps.push(" {open} 7, 8 {mark} ") }
-    if close is none and @may_break_lines { gaps.push(" {open} 7, 8\n") }
-  }
-
-  one_of(edit @rng, gaps)
-}
-
-fn Contributor.joined(edit self, items: [Text], separator: Str) -> Text {
-  items.join("{@gap()}{separator}{@gap()}")
-}
-
-fn Contributor.last_comma(edit self, form: Brackets) -> Text {
-  is_allowed = @style.trailing is some(symbol) and form.separator.trim() == symbol
-  if is_allowed and flip(edit @rng) { @gap() + form.separator } else { "" }
-}
-
-fn Contributor.bracketed(edit self, form: Brackets, items: [Text]) -> Text {
-  last = if items.is_empty() { "" } else { @last_comma(form) }
-  form.around([@gap() + @joined(items, form.separator) + last + @gap()])
-}
-
-// Sometimes continues a number or a name on the next line, between any two of its characters.
-fn Contributor.wrapped(edit self, token: Str) -> Text {
-  symbol = @style.continuation else return token
-  if token.size == 1 or flip(edit @rng) { return token }
-  at = 1 + @rng.below(token.size - 1)
-  "{token[..at]}{symbol}\n{token[at..]}"
-}
-
-fn Contributor.ratio(edit self, ratio: Ratio) -> Text {
-  scale = one_of(edit @rng, [1, -1, 6, -35])
-  parts = [ratio.top, ratio.bottom].map(part => @wrapped("{part * scale}"))
-  @joined(parts, @style.divide)
-}
-
-fn Contributor.summand(edit self, summand: Summand) -> Text {
-  var factors: List<Text> = ["({@ratio(summand.coefficient)})"]
-  for (name, exponent) in summand.powers {
-    if flip(edit @rng) {
-      factors.grow_by(exponent, @wrapped(name))
-    } else {
-      factors.push(@joined([name, "{exponent}"], one_of(edit @rng, @style.powers)))
-    }
-  }
-
-  @rng.shuffle(edit factors)
-  @joined(factors, @style.times)
-}
-
-fn Contributor.string(edit self, string: Str) -> Text {
-  (open, close) = one_of(edit @rng, @style.quotes)
-  var text = "{open}"
-  for piece in escaped(string, close) + ["{close}"] {
-    if @style.continuation is some(symbol) and @rng.below(4) == 0 {
-      text.add(symbol + one_of(edit @rng, ["\n", "\r\n"]))
-    }
-
-    text.add(piece)
-  }
-
-  text
-}
-
-fn Contributor.point(edit self, at: [Ratio; 3]) -> Text {
-  if flip(edit @rng) {
-    if @style.infinity is some(mark) and at.map(each => each.top) == [0, 1, 0] { return mark }
-    if @style.affine is some(form) and at[2].top == 1 {
-      return @bracketed(form, at[..2].map(each => @ratio(each)))
-    }
-  }
-
-  (top, bottom) = one_of(edit @rng, [(1, 1), (-2, 3), (77, 1)])
-  scaled = at.map(each => Ratio { top: each.top * top, bottom: each.bottom * bottom })
-  coordinates = scaled.map(each => @ratio(each))
-  @bracketed(@style.projective, coordinates)
-}
-
-fn Contributor.datum(edit self, datum: Datum) -> Text {
-  match datum {
-    :number(ratio) => @ratio(ratio)
-    :polynomial(summands) => {
-      var terms = summands.map(each => @summand(each))
-      terms.push("3 - 3")
-      @rng.shuffle(edit terms)
-      @joined(terms, " + ")
-    }
-    :string(string) => @string(string)
-    :list(items) => @bracketed(one_of(edit @rng, @style.lists), items.map(item => @datum(item)))
-    :unordered(items) => {
-      var shuffled = copy items
-      @rng.shuffle(edit shuffled)
-      @datum(:list(shuffled))
-    }
-    :record(fields) => {
-      var values = fields.map(((name, field)) => {
-        if @style.assign is some(assign) {
-          @joined([@wrapped(name), @datum(field)], assign)
-        } else {
-          @datum(field)
-        }
-      })
-
-      if @style.assign is not none { @rng.shuffle(edit values) }
-      @bracketed(@style.record, values)
-    }
-    :matrix([]) => drawing.empty_matrix
-    :matrix(rows) => {
-      form = @style.matrix
-      lines =
-        rows.map(row => @joined(row.map(cell => @datum(cell)), form.separator) + @last_comma(form))
-      form.around([@gap() + @joined(lines, @style.row_separator) + @gap()])
-    }
-    :point(at) => @point(at)
-  }
-}
-
-// A table's text, and the line on which each entry begins.
-data Submission { text: Text, lines: List<Int> }
-
-fn submitted(seed: u64, entries: [Datum], kind: Kind, style: Notation) -> Submission {
-  is_bare = style.end is none and kind is :integer | :rational | :polynomial(_)
-  var author = Contributor { rng: random.new(seed), style, may_break_lines: not is_bare }
-  var text = "", lines = List<Int>()
-  for datum in entries {
-    text.add(author.gap())
-    lines.push(1 + text.count("\n"))
-    text.add(author.datum(datum))
-    text.add(if style.end is some(end) { "{author.gap()}{end} " } else { "\n" })
-  }
-
-  Submission { text, lines }
-}
-
-fn printed_table(entries: [Datum], style: Notation) -> Text {
-  entries.map(datum => "{printed(datum, style)}{style.end else ""}\n").join("")
-}
+import ./testing/contributor { submitted }
+import ./testing/drawing { Brackets, Datum, Kind, Notation, flip, one_of }
+import ./testing/helpers
+import ./testing/model
 
 // If anything's rejected, this shows what it was.
 fn outcome(batch: Batch, drops_duplicates: Bool) -> Text {
@@ -238,30 +39,9 @@ test "drawn shapes and notations match a plain model" (seed: u64) {
     }
   }
 
-  expect outcome(batch, drops_duplicates: false) == printed_table(all, target)
-  expect outcome(batch, drops_duplicates: true) == printed_table(distinct, target)
+  expect outcome(batch, drops_duplicates: false) == model.printed_table(all, target)
+  expect outcome(batch, drops_duplicates: true) == model.printed_table(distinct, target)
   expect batch.catalog.report().messages == duplicates
-}
-
-// Compares each row with every one before it, as the rule is worded.
-fn model_report(rows: [List<(Text, Datum)>], places: [Text], keys: [List<Text>]) -> List<Text> {
-  var messages = List<Text>()
-  for index, row in rows {
-    if rows[..index].find(row) is some(first) {
-      messages.push("{places[index]}: duplicate of {places[first]}")
-      continue
-    }
-
-    for key in keys {
-      wanted = row.filter(field => key.has(field.0))
-      first = rows[..index].find_where(other => wanted.all(field => other.has(field))) else continue
-      different = row.filter(field => not rows[first].has(field)).map(field => field.0)
-      fields = "same {key.join(", ")}; different {different.join(", ")}"
-      messages.push("{places[index]}: conflict with {places[first]}: {fields}")
-    }
-  }
-
-  messages
 }
 
 test "drawn keys match a plain model" (seed: u64) {
@@ -291,10 +71,10 @@ test "drawn keys match a plain model" (seed: u64) {
   }
 
   all = rows.map(row => Datum.record(row))
-  expect outcome(batch, drops_duplicates: false) == printed_table(all, target)
-  expect outcome(batch, drops_duplicates: true) == printed_table(Set.of(all).keys(), target)
+  expect outcome(batch, drops_duplicates: false) == model.printed_table(all, target)
+  expect outcome(batch, drops_duplicates: true) == model.printed_table(Set.of(all).keys(), target)
 
-  expected = model_report(rows, places, keys)
+  expected = model.report(rows, places, keys)
   report = batch.catalog.report()
   expect report.messages == expected
   expect report.has_conflict == expected.any(message => message.contains("conflict"))
@@ -344,11 +124,11 @@ test "drawn choices of fields match a plain model" (seed: u64) {
     kept = if drops_duplicates { Set.of(rows).keys() } else { rows }
     excerpts =
       kept.map(row => Datum.record(chosen.flat_map(name => row.filter(field => field.0 == name))))
-    expect outcome(batch, drops_duplicates) == printed_table(excerpts, target)
+    expect outcome(batch, drops_duplicates) == model.printed_table(excerpts, target)
   }
 
   places = file.lines.map(line => "a:{line}")
-  expect batch.catalog.report().messages == model_report(rows, places, keys)
+  expect batch.catalog.report().messages == model.report(rows, places, keys)
 }
 
 test "naming every field in order changes nothing, even if entries are rejected" (seed: u64) {
@@ -395,7 +175,7 @@ test "a long unordered list is printed in one order, however it's shuffled" (see
   entry = drawing.draw_datum(edit rng, kind)
   style = drawing.draw_notation(edit rng)
   batch = reprinted(submitted(seed, [entry, entry], kind, style).text, kind, style)
-  expect outcome(batch, drops_duplicates: true) == printed_table([entry], style)
+  expect outcome(batch, drops_duplicates: true) == model.printed_table([entry], style)
 }
 
 // The program reads each line back alone, so this checks that no line runs into the next.
@@ -403,7 +183,7 @@ test "a printed table reads back as itself" (seed: u64) {
   var rng = random.new(seed)
   kind = drawing.draw_kind(edit rng, 2)
   style = drawing.draw_notation(edit rng)
-  text = printed_table(drawing.draw_data(edit rng, kind, 4), style)
+  text = model.printed_table(drawing.draw_data(edit rng, kind, 4), style)
   expect outcome(reprinted(text, kind, style), drops_duplicates: false) == text
 }
 
@@ -433,7 +213,7 @@ test "whatever table the program prints reads back, even if its forms run on" (s
   kind = drawing.draw_kind(edit rng, 1 + rng.below(2))
   style = drawing.draw_notation(edit rng)
   plain = dialect.parse(style.description())
-  text = printed_table(drawing.draw_data(edit rng, kind, 4), style)
+  text = model.printed_table(drawing.draw_data(edit rng, kind, 4), style)
   notation = dialect.parse(draw_run_on_notation(edit rng).description()) catch _ { return }
   output = read_in(plain, text, kind, notation).output(drops_duplicates: false) else return
   expect outcome(read_in(notation, output, kind, plain), drops_duplicates: false) == text
@@ -469,7 +249,7 @@ test "a table that's cut off after any line is rejected, or loses only whole ent
   for at, byte in text.bytes {
     if byte != '\n' { continue }
     if reprinted(text[..at + 1], kind, style).output(drops_duplicates: false) is some(output) {
-      expect output == printed_table(entries[..output.count("\n")], style)
+      expect output == model.printed_table(entries[..output.count("\n")], style)
     }
   }
 }
@@ -493,7 +273,7 @@ test "double-spacing a table never splits an entry without a word" (seed: u64) {
     submitted(seed, entries, kind, style).text
   } else {
     // This is how an algebra system wraps a long line.
-    printed_table(entries, style).replace("00", "0\\\n0").replace(" - ", " \\\n-")
+    model.printed_table(entries, style).replace("00", "0\\\n0").replace(" - ", " \\\n-")
   }
 
   spaced = text.replace("\n", "\n{draw_empty_line(edit rng, style)}\n")
@@ -506,8 +286,8 @@ test "an entry can't end on an empty line that it was continued onto" (seed: u64
   kind = drawing.draw_kind(edit rng, rng.below(3))
   style = Notation { ..drawing.draw_notation(edit rng), continuation: "\\" }
   datum = drawing.draw_datum(edit rng, kind)
-  whole = printed_table([datum], style)
-  entry = printed(datum, style)
+  whole = model.printed_table([datum], style)
+  entry = model.printed(datum, style)
   empty = draw_empty_line(edit rng, style)
 
   // Straight after a word, `T` would be the rest of that word, and not a comment.
@@ -568,7 +348,7 @@ test "a polynomial that's wrapped at any sign, and indented, is never split" (se
   var rng = random.new(seed)
   kind = Kind.polynomial(["x", "y"])
   style = drawing.draw_notation(edit rng)
-  whole = printed_table(drawing.draw_data(edit rng, kind, 1), style)
+  whole = model.printed_table(drawing.draw_data(edit rng, kind, 1), style)
   (margin, _) = draw_margin(edit rng)
   text = if flip(edit rng) { whole } else { whole.replace("- ", "-") }
   for at, byte in text.bytes {
@@ -590,7 +370,7 @@ test "uneven rows are rejected in any notation" (seed: u64) {
   style = drawing.draw_notation(edit rng)
   batch = reprinted(submitted(seed, [:list([matrix])], kind, style).text, kind, style)
   if lengths.min() == lengths.max() {
-    expect outcome(batch, drops_duplicates: false) == printed_table([:list([matrix])], style)
+    expect outcome(batch, drops_duplicates: false) == model.printed_table([:list([matrix])], style)
   } else {
     expect batch.rejections.first() is some(message) and message.contains("has uneven rows")
   }
@@ -640,7 +420,7 @@ test "a symbol with two jobs is refused, or else does no harm" (seed: u64) {
   text = submitted(seed, entries, kind, style).text
   batch.add_table(Source { name: "a", text, dialect: notation })
   if batch.output(drops_duplicates: false) is some(output) {
-    expect output == printed_table(entries, target)
+    expect output == model.printed_table(entries, target)
   }
 }
 

@@ -1,6 +1,6 @@
 // Where an entry ends, above all in dialects whose forms could run on into the next line.
 import server/scenarios { CommandResult, run_command, write_file }
-import ./helpers { translated }
+import ./testing/helpers { translated }
 import ./main { with_tool }
 
 test "a line that's complete in a shorter form ends there, and others go on" with scenarios {

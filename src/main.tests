@@ -1,7 +1,7 @@
 // These tests run the real main on a simulated machine.
 import random { Rng }
 import server/scenarios { CommandResult, run_command, start_command, write_file }
-import ./drawing
+import ./testing/drawing
 
 pub fn with_tool(scene: fn()) {
   files = [

@@ -1,5 +1,5 @@
 import server/scenarios { CommandResult, run_command }
-import ./helpers { translated }
+import ./testing/helpers { translated }
 import ./main { with_tool }
 
 // Checks that the items are printed as they're given here, however they're rotated or reversed.

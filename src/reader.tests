@@ -1,4 +1,4 @@
-import ./helpers { translated }
+import ./testing/helpers { translated }
 
 fn in_pari(entry: Str, shape: Str, from: Str = "pari") -> Text {
   translated(entry, shape, from, "pari")

@@ -1,5 +1,5 @@
 // Reads and prints strings, whose characters have to arrive unchanged.
-import ./helpers { translated }
+import ./testing/helpers { translated }
 
 fn in_pari(entry: Str, from: Str = "pari") -> Text { translated(entry, "string", from, "pari") }
 

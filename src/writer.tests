@@ -1,4 +1,4 @@
-import ./helpers { translated }
+import ./testing/helpers { translated }
 
 test "a polynomial has one spelling" {
   text = each("(x - y/2)*(x + 1) - 3", "-3 + x - y*(1 + x)/2 + x*x", "x^2-2/4*y*x+x-y/2-3+0*y^7")

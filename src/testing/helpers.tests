@@ -1,8 +1,8 @@
-import ./cursor { Cursor }
-import ./dialect { Dialect }
-import ./reader
-import ./shape
-import ./writer
+import ../cursor { Cursor }
+import ../dialect { Dialect }
+import ../reader
+import ../shape
+import ../writer
 
 // Takes a built-in dialect's name, or a description.
 pub fn dialect_from(text: Str) -> Dialect { dialect.built_in(text) else dialect.parse(text) }

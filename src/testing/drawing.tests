@@ -1,5 +1,5 @@
-// Draws shapes, data and notations at random, for the tests in drawn.tests. It shares no code with
-// the program, and works in small Ints.
+// Draws shapes, data and notations at random. It shares no code with the program, and works in
+// small Ints.
 import random { Rng }
 
 pub fn one_of<T: Copy>(edit rng: Rng, choices: [T]) -> T { choices[rng.below(choices.size)] }
