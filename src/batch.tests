@@ -146,8 +146,8 @@ test "damaged input is printed or rejected, and never ignored" (
   index = 1 + Int(position) % (bytes.size - 1)
   if new_byte is some(byte) { bytes[index] = byte } else { bytes.truncate(index) }
 
-  var batch = Batch(shapes.parse(curve_shape), helpers.dialect_from("sage"))
   text = bytes.utf8() else panic("it's ASCII")
-  batch.add_table(Source { name: "file", text, dialect: helpers.dialect_from(system.name) })
+  from = helpers.dialect_from(system.name)
+  batch = helpers.batch_of(text, curve_shape, from, helpers.dialect_from("sage"))
   expect batch.output(drops_duplicates: false) != ""
 }

@@ -1,25 +1,21 @@
 // Draws comments, to check that none hides data without a word, and that the others are skipped.
 import random { Rng }
 import server/scenarios { CommandResult, run_command, write_file }
-import ./batch { Batch, Source }
-import ./testing/drawing { one_of }
-import ./testing/helpers
 import ./main { with_tool }
-import ./shape
+import ./testing/drawing { one_of }
+import ./testing/helpers { batch_of, output_or_rejections }
 
 // One opening is a word, and two begin with others.
 const closed_kinds = [("/*", "*/"), ("/*!", "!/"), ("(*", "*)"), ("#=", "=#"), ("NOTE", "DONE")]
 const line_openings = ["#", "//", "REM"]
 
-// Returns the table as it's printed, or else the reasons that it's rejected.
-fn outcome(text: Str, declared: Str = "list(integer)") -> Text {
+// Reads a table in a dialect that has all those comments, and returns its output or its rejections.
+fn uncommented(text: Str, declared: Str = "list(integer)") -> Text {
   comments = closed_kinds.map(((open, close)) => "comment = {open} _ {close}\n").join("")
     + line_openings.map(open => "comment = {open} _\n").join("")
 
   dialect = helpers.dialect_from("list = [_, _]\nstring = '_'\n{comments}")
-  var batch = Batch(shape.parse(declared), dialect)
-  batch.add_table(Source { name: "a", text, dialect })
-  batch.output(drops_duplicates: false) else batch.rejections.join("\n")
+  output_or_rejections(batch_of(text, declared, dialect, dialect))
 }
 
 // Returns some words that a comment might hold, none of which closes one.
@@ -41,7 +37,7 @@ fn expect_comment(edit rng: Rng, comment: Str, problem: Str?) {
   ])
 
   expected: Text = if problem is some(message) { "a:{place}: {message}" } else { "[1]\n[2, 3]\n" }
-  expect outcome("{before}{comment}{after}") == expected
+  expect uncommented("{before}{comment}{after}") == expected
 }
 
 test "a comment is rejected exactly if it holds its own opening before its close" (seed: u64) {
@@ -64,18 +60,18 @@ test "a table with any one comment's close left out is rejected" (seed: u64) {
   (open, close) = one_of(edit rng, closed_kinds)
   lacking = rng.below(4)
   lines = List.filled_by(4, at => "[{at}] {open} a {if at == lacking { "" } else { close }}\n")
-  expect outcome(lines.join("")).starts_with("a:{lacking + 1}:5: this comment ")
+  expect uncommented(lines.join("")).starts_with("a:{lacking + 1}:5: this comment ")
 }
 
 test "an opening only counts if it's wholly inside the comment, and isn't part of a word" {
   comment = each("/**/", "/*/ */", "/* a /*/", "/*** a ***/", "NOTE NOTEDONE", "NOTE 1NOTE DONE")
-  expect outcome("[1] {comment}\n[2]") == "[1]\n[2]\n"
-  expect outcome(each("/*/**/", "/* a /**/", "NOTE(NOTE)DONE")).contains("isn't closed before")
-  expect outcome("['/* /* */']", "list(string)") == "['/* /* */']\n"
+  expect uncommented("[1] {comment}\n[2]") == "[1]\n[2]\n"
+  expect uncommented(each("/*/**/", "/* a /**/", "NOTE(NOTE)DONE")).contains("isn't closed before")
+  expect uncommented("['/* /* */']", "list(string)") == "['/* /* */']\n"
 }
 
 test "checking goes on after a rejected comment" {
-  expect outcome("/* a\n/* b */\n[1/0]\n(* c\n[1/0] (* d *)\n") == """
+  expect uncommented("/* a\n/* b */\n[1/0]\n(* c\n[1/0] (* d *)\n") == """
     a:1:1: this comment isn't closed before the next `/*`
     a:3:4: division by zero
     a:4:1: this comment isn't closed before the next `(*`
@@ -93,7 +89,7 @@ test "just the comments that end with their line can't hold another line end" (s
   inside = List.filled_by(rng.below(5), _ => "{one_of(edit rng, chars)}").join("")
   (open, close) = one_of(edit rng, closed_kinds)
   expect_comment(edit rng, "{open} {inside} {close}", none)
-  expect outcome("['# {inside}']", "list(string)") == "['# {inside}']\n"
+  expect uncommented("['# {inside}']", "list(string)") == "['# {inside}']\n"
 
   found = line_ends.first_where(end => inside.chars.has(end.0))
   problem = found.map(end => "this comment holds {end.1}, which doesn't end a line here")
@@ -103,7 +99,7 @@ test "just the comments that end with their line can't hold another line end" (s
 test "a table with any other line ends is rejected, wherever its first comment is" {
   (end, _) = each(line_ends)
   lines = List.filled_by(3, _ => each("[1]", "# a", "[2] // b", "/* c */"))
-  expect outcome(lines.join("{end}")).starts_with("a:1:")
+  expect uncommented(lines.join("{end}")).starts_with("a:1:")
 }
 
 test "a longer opening, or a longer word, doesn't open a comment again" with scenarios {

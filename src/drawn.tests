@@ -1,36 +1,24 @@
 // Translates drawn data of drawn shapes between drawn notations, and compares with a plain model.
 import random { Rng }
 import ./batch { BarredName, Batch, Source }
-import ./dialect { Dialect }
+import ./dialect
 import ./shape
 import ./testing/contributor { submitted }
 import ./testing/drawing { Brackets, Datum, Kind, Notation, flip, one_of }
-import ./testing/helpers
+import ./testing/helpers { batch_of, output_or_rejections, reprinted }
 import ./testing/model
-
-// If anything's rejected, this shows what it was.
-fn outcome(batch: Batch, drops_duplicates: Bool) -> Text {
-  batch.output(drops_duplicates) else "rejected: {batch.rejections}"
-}
 
 test "drawn shapes and notations match a plain model" (seed: u64) {
   var rng = random.new(seed)
   kind = drawing.draw_kind(edit rng, 3)
   target = drawing.draw_notation(edit rng)
-  var batch = Batch(shape.parse(kind.declaration()), dialect.parse(target.description()))
 
   // With only three values to choose from, most tables have duplicates.
   choices = drawing.draw_data(edit rng, kind, 3)
-  var all = List<Datum>(), places = List<Text>()
-  for name in ["a", "b"] {
-    style = drawing.draw_notation(edit rng)
-    entries = List.filled_by(rng.below(4), _ => one_of(edit rng, choices))
-    file = submitted(seed, entries, kind, style)
-    batch.add_table(Source { name, text: file.text, dialect: dialect.parse(style.description()) })
-    all.append(entries)
-    places.append(file.lines.map(line => "{name}:{line}"))
-  }
+  tables = List.filled_by(2, _ => List.filled_by(rng.below(4), _ => one_of(edit rng, choices)))
+  (batch, places) = helpers.merged(edit rng, tables, kind, target)
 
+  all = tables[0] + tables[1]
   var distinct = List<Datum>(), duplicates = List<Text>()
   for index, datum in all {
     distinct.push_unique(datum)
@@ -39,8 +27,9 @@ test "drawn shapes and notations match a plain model" (seed: u64) {
     }
   }
 
-  expect outcome(batch, drops_duplicates: false) == model.printed_table(all, target)
-  expect outcome(batch, drops_duplicates: true) == model.printed_table(distinct, target)
+  expect output_or_rejections(batch) == model.printed_table(all, target)
+  expect output_or_rejections(batch, drops_duplicates: true)
+    == model.printed_table(distinct, target)
   expect batch.catalog.report().messages == duplicates
 }
 
@@ -51,28 +40,16 @@ test "drawn keys match a plain model" (seed: u64) {
   kind = Kind.record(columns)
   keys = List.filled_by(1 + rng.below(3), _ => rng.sample(names, 1 + rng.below(3)))
   target = drawing.draw_notation(edit rng)
-  var batch = Batch(
-    shape.parse(kind.declaration()),
-    dialect.parse(target.description()),
-    keys.map(key => key.join(",")),
-  )
 
-  // With only two values for each field, most tables have both duplicates and conflicts.
-  choices = columns.map(((name, field)) => (name, drawing.draw_data(edit rng, field, 2)))
-  var rows = List<List<(Text, Datum)>>(), places = List<Text>()
-  for name in ["a", "b"] {
-    style = drawing.draw_notation(edit rng)
-    added =
-      List.filled_by(rng.below(5), _ => choices.map(each => (each.0, one_of(edit rng, each.1))))
-    file = submitted(seed, added.map(row => Datum.record(row)), kind, style)
-    batch.add_table(Source { name, text: file.text, dialect: dialect.parse(style.description()) })
-    rows.append(added)
-    places.append(file.lines.map(line => "{name}:{line}"))
-  }
-
-  all = rows.map(row => Datum.record(row))
-  expect outcome(batch, drops_duplicates: false) == model.printed_table(all, target)
-  expect outcome(batch, drops_duplicates: true) == model.printed_table(Set.of(all).keys(), target)
+  // Most pairs of tables have both duplicates and conflicts.
+  first_size = rng.below(5)
+  rows = drawing.draw_rows(edit rng, columns, first_size + rng.below(5))
+  all = drawing.records(rows)
+  tables: List<List<Datum>> = [all[..first_size], all[first_size..]]
+  (batch, places) = helpers.merged(edit rng, tables, kind, target, keys)
+  expect output_or_rejections(batch) == model.printed_table(all, target)
+  expect output_or_rejections(batch, drops_duplicates: true)
+    == model.printed_table(Set.of(all).keys(), target)
 
   expected = model.report(rows, places, keys)
   report = batch.catalog.report()
@@ -84,12 +61,6 @@ test "drawn keys match a plain model" (seed: u64) {
 fn draw_columns(edit rng: Rng) -> List<(Text, Kind)> {
   names: List<Text> = ["label", "N", "a", "a1"]
   names[..1 + rng.below(4)].map(name => (name, drawing.draw_kind(edit rng, 2)))
-}
-
-// With only two values for each field, many rows differ in just one of them.
-fn draw_rows(edit rng: Rng, columns: [(Text, Kind)]) -> List<List<(Text, Datum)>> {
-  choices = columns.map(((name, field)) => (name, drawing.draw_data(edit rng, field, 2)))
-  List.filled_by(rng.below(7), _ => choices.map(each => (each.0, one_of(edit rng, each.1))))
 }
 
 // The model spells a field in the same way wherever it stands, so this compares it with the whole
@@ -104,30 +75,17 @@ test "drawn choices of fields match a plain model" (seed: u64) {
   chosen.truncate(1 + rng.below(names.size))
   keys = List.filled_by(rng.below(3), _ => rng.sample(names, 1 + rng.below(names.size)))
   target = drawing.draw_notation(edit rng)
-  var batch = Batch(
-    shape.parse(kind.declaration()),
-    dialect.parse(target.description()),
-    keys.map(key => key.join(",")),
-    chosen.join(one_of(edit rng, [",", " , "])),
-  )
-
-  rows = draw_rows(edit rng, columns)
-  style = drawing.draw_notation(edit rng)
-  file = submitted(seed, rows.map(row => Datum.record(row)), kind, style)
-  batch.add_table(Source {
-    name: "a",
-    text: file.text,
-    dialect: dialect.parse(style.description()),
-  })
+  printed = chosen.join(one_of(edit rng, [",", " , "]))
+  rows = drawing.draw_rows(edit rng, columns, rng.below(7))
+  (batch, places) = helpers.merged(edit rng, [drawing.records(rows)], kind, target, keys, printed)
 
   for drops_duplicates in [false, true] {
     kept = if drops_duplicates { Set.of(rows).keys() } else { rows }
     excerpts =
       kept.map(row => Datum.record(chosen.flat_map(name => row.filter(field => field.0 == name))))
-    expect outcome(batch, drops_duplicates) == model.printed_table(excerpts, target)
+    expect output_or_rejections(batch, drops_duplicates) == model.printed_table(excerpts, target)
   }
 
-  places = file.lines.map(line => "a:{line}")
   expect batch.catalog.report().messages == model.report(rows, places, keys)
 }
 
@@ -136,8 +94,8 @@ test "naming every field in order changes nothing, even if entries are rejected"
   columns = draw_columns(edit rng)
   kind = Kind.record(columns)
   style = drawing.draw_notation(edit rng)
-  text =
-    submitted(seed, draw_rows(edit rng, columns).map(row => Datum.record(row)), kind, style).text
+  rows = drawing.draw_rows(edit rng, columns, rng.below(7))
+  text = submitted(seed, drawing.records(rows), kind, style).text
   source = Source { name: "a", text, dialect: dialect.parse(style.description()) }
 
   // The output's dialect may lack some forms, and a second table may have a mistake.
@@ -152,21 +110,10 @@ test "naming every field in order changes nothing, even if entries are rejected"
     named.add_table(each)
   }
 
-  expect outcome(named, drops_duplicates: false) == outcome(plain, drops_duplicates: false)
-  expect outcome(named, drops_duplicates: true) == outcome(plain, drops_duplicates: true)
+  expect output_or_rejections(named) == output_or_rejections(plain)
+  expect output_or_rejections(named, drops_duplicates: true)
+    == output_or_rejections(plain, drops_duplicates: true)
   expect named.catalog.report() == plain.catalog.report()
-}
-
-fn read_in(notation: Dialect, text: Str, kind: Kind, target: Dialect) -> Batch {
-  var batch = Batch(shape.parse(kind.declaration()), target)
-  batch.add_table(Source { name: "a", text, dialect: notation })
-  batch
-}
-
-// Returns a batch that has read the table, and prints in the same notation.
-fn reprinted(text: Str, kind: Kind, style: Notation) -> Batch {
-  notation = dialect.parse(style.description())
-  read_in(notation, text, kind, notation)
 }
 
 test "a long unordered list is printed in one order, however it's shuffled" (seed: u64) {
@@ -175,7 +122,7 @@ test "a long unordered list is printed in one order, however it's shuffled" (see
   entry = drawing.draw_datum(edit rng, kind)
   style = drawing.draw_notation(edit rng)
   batch = reprinted(submitted(seed, [entry, entry], kind, style).text, kind, style)
-  expect outcome(batch, drops_duplicates: true) == model.printed_table([entry], style)
+  expect output_or_rejections(batch, drops_duplicates: true) == model.printed_table([entry], style)
 }
 
 // The program reads each line back alone, so this checks that no line runs into the next.
@@ -184,7 +131,7 @@ test "a printed table reads back as itself" (seed: u64) {
   kind = drawing.draw_kind(edit rng, 2)
   style = drawing.draw_notation(edit rng)
   text = model.printed_table(drawing.draw_data(edit rng, kind, 4), style)
-  expect outcome(reprinted(text, kind, style), drops_duplicates: false) == text
+  expect output_or_rejections(reprinted(text, kind, style)) == text
 }
 
 // Gives the form a separator that also spells the end of one entry and the start of the next, as in
@@ -215,8 +162,9 @@ test "whatever table the program prints reads back, even if its forms run on" (s
   plain = dialect.parse(style.description())
   text = model.printed_table(drawing.draw_data(edit rng, kind, 4), style)
   notation = dialect.parse(draw_run_on_notation(edit rng).description()) catch _ { return }
-  output = read_in(plain, text, kind, notation).output(drops_duplicates: false) else return
-  expect outcome(read_in(notation, output, kind, plain), drops_duplicates: false) == text
+  output =
+    batch_of(text, kind.declaration(), plain, notation).output(drops_duplicates: false) else return
+  expect output_or_rejections(batch_of(output, kind.declaration(), notation, plain)) == text
 }
 
 test "an entry that's good alone means the same, whatever is on the next line" (seed: u64) {
@@ -232,12 +180,13 @@ test "an entry that's good alone means the same, whatever is on the next line" (
   var text = "", expected = ""
   for index, datum in drawing.draw_data(edit rng, kind, 4) {
     entry = submitted(seed +% u64(index), [datum], kind, style).text + "\n"
-    alone = read_in(notation, entry, kind, gap).output(drops_duplicates: false) else continue
+    alone = batch_of(entry, kind.declaration(), notation, gap).output(drops_duplicates: false)
+      else continue
     text.add(entry)
     expected.add(alone)
   }
 
-  expect outcome(read_in(notation, text, kind, gap), drops_duplicates: false) == expected
+  expect output_or_rejections(batch_of(text, kind.declaration(), notation, gap)) == expected
 }
 
 test "a table that's cut off after any line is rejected, or loses only whole entries" (seed: u64) {
@@ -296,7 +245,7 @@ test "an entry can't end on an empty line that it was continued onto" (seed: u64
   line = entry + (if would_join or flip(edit rng) { " " } else { "" })
   continued = "{line}\\\n{empty}"
   if style.end is some(end) {
-    expect outcome(reprinted("{continued}\n{end}", kind, style), drops_duplicates: false) == whole
+    expect output_or_rejections(reprinted("{continued}\n{end}", kind, style)) == whole
     return
   }
 
@@ -333,14 +282,13 @@ test "a bare line is rejected exactly if it looks like the rest of a sum" (seed:
   }
 
   pari = helpers.dialect_from("pari")
-  var batch = Batch(shape.parse(kind.declaration()), pari)
-  batch.add_table(Source { name: "a", text, dialect: pari })
+  batch = batch_of(text, kind.declaration(), pari, pari)
   if wrapped_line is some(line) {
     expect batch.rejections.first() is some(message)
       and message.starts_with("a:{line}:")
       and message.contains("seems to continue the line before")
   } else {
-    expect outcome(batch, drops_duplicates: false) == values
+    expect output_or_rejections(batch) == values
   }
 }
 
@@ -370,7 +318,7 @@ test "uneven rows are rejected in any notation" (seed: u64) {
   style = drawing.draw_notation(edit rng)
   batch = reprinted(submitted(seed, [:list([matrix])], kind, style).text, kind, style)
   if lengths.min() == lengths.max() {
-    expect outcome(batch, drops_duplicates: false) == model.printed_table([:list([matrix])], style)
+    expect output_or_rejections(batch) == model.printed_table([:list([matrix])], style)
   } else {
     expect batch.rejections.first() is some(message) and message.contains("has uneven rows")
   }
@@ -416,9 +364,8 @@ test "a symbol with two jobs is refused, or else does no harm" (seed: u64) {
   style = with_clash(edit rng, drawing.draw_notation(edit rng))
   notation = dialect.parse(style.description()) catch _ { return }
 
-  var batch = Batch(shape.parse(kind.declaration()), dialect.parse(target.description()))
   text = submitted(seed, entries, kind, style).text
-  batch.add_table(Source { name: "a", text, dialect: notation })
+  batch = batch_of(text, kind.declaration(), notation, dialect.parse(target.description()))
   if batch.output(drops_duplicates: false) is some(output) {
     expect output == model.printed_table(entries, target)
   }
@@ -467,12 +414,11 @@ test "any description is refused, or can read and print without a panic" (seed: 
 
   // The first example is the table, too.
   text = (lines[0].cut('=').1 else panic("it has a key")).replace("_", "2")
-  var batch = Batch(shape.parse(settings[0].1), notation) catch BarredName(barred) {
+  batch = batch_of(text, settings[0].1, notation, notation) catch BarredName(barred) {
     expect barred.name == "x" and notation.reserved.has("x")
     return
   }
 
-  batch.add_table(Source { name: "a", text, dialect: notation })
   if batch.output(drops_duplicates: false) is some(output) {
     expect output.count("\n") == batch.catalog.entries.size
   }

@@ -2,7 +2,7 @@ import random { Rng }
 import ./dialect
 
 // Lists each term's coefficient and exponents, and then any text that wasn't read.
-fn outcome(text: Str, dialect_name: Str = "pari") -> Text {
+fn terms_of(text: Str, dialect_name: Str = "pari") -> Text {
   notation = dialect.built_in(dialect_name) else panic("no such dialect")
   var input = Cursor { text, dialect: notation, spans_lines: false }
   value = read_polynomial(edit input, ["x", "y"]) catch e { return "{e.offset}: {e.message}" }
@@ -14,74 +14,74 @@ fn outcome(text: Str, dialect_name: Str = "pari") -> Text {
 }
 
 test "operators bind as they do in mathematics" {
-  expect outcome("1 + 2*3^2") == "19/1[]"
-  expect outcome("-2^2") == "-4/1[]"
-  expect outcome("(-2)^2") == "4/1[]"
-  expect outcome("10 - 3 - 2") == "5/1[]"
-  expect outcome("12/2/3") == "2/1[]"
-  expect outcome("12/-8*3") == "-9/2[]"
-  expect outcome("2^-2*3") == "3/4[]"
-  expect outcome("1 - -007") == "8/1[]"
-  expect outcome("x^0") == "1/1[]"
+  expect terms_of("1 + 2*3^2") == "19/1[]"
+  expect terms_of("-2^2") == "-4/1[]"
+  expect terms_of("(-2)^2") == "4/1[]"
+  expect terms_of("10 - 3 - 2") == "5/1[]"
+  expect terms_of("12/2/3") == "2/1[]"
+  expect terms_of("12/-8*3") == "-9/2[]"
+  expect terms_of("2^-2*3") == "3/4[]"
+  expect terms_of("1 - -007") == "8/1[]"
+  expect terms_of("x^0") == "1/1[]"
 }
 
 test "polynomials are multiplied out" {
-  expect outcome("(y + x)^2/2") == "1/2[2] 1/1[1, 1] 1/2[0, 2]"
-  expect outcome("(x - 1)*(x + 1) - x^(4/2)") == "-1/1[]"
-  expect outcome("1/(x - x + 2)") == "1/2[]"
+  expect terms_of("(y + x)^2/2") == "1/2[2] 1/1[1, 1] 1/2[0, 2]"
+  expect terms_of("(x - 1)*(x + 1) - x^(4/2)") == "-1/1[]"
+  expect terms_of("1/(x - x + 2)") == "1/2[]"
 }
 
 test "each dialect has its own operators and comments" {
-  expect outcome("x**2", "sage") == "1/1[2]"
-  expect outcome("x**2", "pari") == "1/1[1]**2"
-  expect outcome("1/2 x^2y (* twice *) (2)", "mathematica") == "1/1[2, 1]"
-  expect outcome("2 x", "pari") == "2/1[]x"
-  expect outcome("1 2", "mathematica") == "1/1[]2"
-  expect outcome("2 *]", "magma") == "2/1[]*]"
-  expect outcome("6 /* six */ / 4 // four", "magma") == "3/2[]"
+  expect terms_of("x**2", "sage") == "1/1[2]"
+  expect terms_of("x**2", "pari") == "1/1[1]**2"
+  expect terms_of("1/2 x^2y (* twice *) (2)", "mathematica") == "1/1[2, 1]"
+  expect terms_of("2 x", "pari") == "2/1[]x"
+  expect terms_of("1 2", "mathematica") == "1/1[]2"
+  expect terms_of("2 *]", "magma") == "2/1[]*]"
+  expect terms_of("6 /* six */ / 4 // four", "magma") == "3/2[]"
 }
 
 test "a line break ends an expression, unless it's in parentheses or continued" {
-  expect outcome("1\n-2") == "1/1[]\n-2"
-  expect outcome("(1\n-2)\n-3") == "-1/1[]\n-3"
-  expect outcome("12\\\n  34\\\r\n56 \\\n+ 1") == "123457/1[]"
+  expect terms_of("1\n-2") == "1/1[]\n-2"
+  expect terms_of("(1\n-2)\n-3") == "-1/1[]\n-3"
+  expect terms_of("12\\\n  34\\\r\n56 \\\n+ 1") == "123457/1[]"
 }
 
 test "a name can be continued on the next line" {
-  expect outcome("x\\\ny", "mathematica") == "0: expected x or y, but found `xy`"
-  expect outcome("x\\\n y", "mathematica") == "1/1[1, 1]"
-  expect outcome("x\\\n^2") == "1/1[2]"
+  expect terms_of("x\\\ny", "mathematica") == "0: expected x or y, but found `xy`"
+  expect terms_of("x\\\n y", "mathematica") == "1/1[1, 1]"
+  expect terms_of("x\\\n^2") == "1/1[2]"
 }
 
 test "a long number keeps every digit" {
   digits = "9876543210".repeat(each(2, 501, 2000))
-  expect outcome("-{digits}") == "-{digits}/1[]"
-  expect outcome("{digits}000/{digits}00") == "10/1[]"
+  expect terms_of("-{digits}") == "-{digits}/1[]"
+  expect terms_of("{digits}000/{digits}00") == "10/1[]"
 }
 
 test "what has no exact value is rejected" {
-  expect outcome("1/(2 - 2)") == "2: division by zero"
-  expect outcome("0^-1") == "2: division by zero"
-  expect outcome("0^0") == "2: 0^0 has no agreed value"
-  expect outcome("1/x") == "2: only division by a number is allowed"
-  expect outcome("x^-1") == "2: only division by a number is allowed"
-  expect outcome("4^(1/2)") == "2: an exponent has to be an integer"
-  expect outcome("2^x") == "2: an exponent has to be an integer"
-  expect outcome("2^3^2") == "2: a power of a power needs parentheses"
-  expect outcome("1 + 0.5") == "4: a decimal may have been rounded, so write it as a fraction"
-  expect outcome("x^99999999999999999999") == "0: an exponent is too large"
-  expect outcome("x^(2^56 + 1)") == "0: an exponent is too large"
-  expect outcome("(x^(2^55) + 1)^3") == "0: an exponent is too large"
-  expect outcome("(x^(2^55) + 1)^2") == "1/1[{1 << 56}] 2/1[{1 << 55}] 1/1[]"
+  expect terms_of("1/(2 - 2)") == "2: division by zero"
+  expect terms_of("0^-1") == "2: division by zero"
+  expect terms_of("0^0") == "2: 0^0 has no agreed value"
+  expect terms_of("1/x") == "2: only division by a number is allowed"
+  expect terms_of("x^-1") == "2: only division by a number is allowed"
+  expect terms_of("4^(1/2)") == "2: an exponent has to be an integer"
+  expect terms_of("2^x") == "2: an exponent has to be an integer"
+  expect terms_of("2^3^2") == "2: a power of a power needs parentheses"
+  expect terms_of("1 + 0.5") == "4: a decimal may have been rounded, so write it as a fraction"
+  expect terms_of("x^99999999999999999999") == "0: an exponent is too large"
+  expect terms_of("x^(2^56 + 1)") == "0: an exponent is too large"
+  expect terms_of("(x^(2^55) + 1)^3") == "0: an exponent is too large"
+  expect terms_of("(x^(2^55) + 1)^2") == "1/1[{1 << 56}] 2/1[{1 << 55}] 1/1[]"
 }
 
 test "what isn't arithmetic is rejected" {
-  expect outcome("x + xy") == "4: expected x or y, but found `xy`"
-  expect outcome("(1 + 2") == "6: expected `)`, but found the end of the input"
-  expect outcome("π") == "0: expected a polynomial, but found `π`"
-  expect outcome("1 /* one") == "2: this comment is never closed"
-  expect outcome("(".repeat(749) + "1" + ")".repeat(749)) == "1/1[]"
-  expect outcome("(".repeat(100_000)) == "0: the parentheses are nested too deeply"
+  expect terms_of("x + xy") == "4: expected x or y, but found `xy`"
+  expect terms_of("(1 + 2") == "6: expected `)`, but found the end of the input"
+  expect terms_of("π") == "0: expected a polynomial, but found `π`"
+  expect terms_of("1 /* one") == "2: this comment is never closed"
+  expect terms_of("(".repeat(749) + "1" + ")".repeat(749)) == "1/1[]"
+  expect terms_of("(".repeat(100_000)) == "0: the parentheses are nested too deeply"
 }
 
 // The claims on polynomials say how coefficients combine. This checks what that's for, and the

@@ -137,6 +137,17 @@ pub fn draw_data(edit rng: Rng, kind: Kind, count: Int) -> List<Datum> {
   List.filled_by(count, _ => draw_datum(edit rng, kind))
 }
 
+// A record's fields, each with its name.
+pub type Row = List<(Text, Datum)>
+
+// With only two values for each field, many rows are equal, or differ in just one of them.
+pub fn draw_rows(edit rng: Rng, columns: [(Text, Kind)], count: Int) -> List<Row> {
+  choices = columns.map(((name, field)) => (name, draw_data(edit rng, field, 2)))
+  List.filled_by(count, _ => choices.map(each => (each.0, one_of(edit rng, each.1))))
+}
+
+pub fn records(rows: [Row]) -> List<Datum> { rows.map(row => Datum.record(row)) }
+
 // Every bottom that's drawn divides 1386.
 fn Ratio.scaled(self) -> Int { @top * 1386 / @bottom }
 

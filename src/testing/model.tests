@@ -1,5 +1,5 @@
 // A plain model of what the program prints and reports for drawn data. It shares no code with it.
-import ./drawing { Datum, Notation, Ratio, Summand }
+import ./drawing { Datum, Notation, Ratio, Row, Summand }
 
 fn printed_ratio(ratio: Ratio, style: Notation) -> Text {
   if ratio.bottom == 1 { "{ratio.top}" } else { "{ratio.top}{style.divide}{ratio.bottom}" }
@@ -62,7 +62,7 @@ pub fn printed_table(entries: [Datum], style: Notation) -> Text {
 }
 
 // Compares each row with every one before it, as the rule is worded.
-pub fn report(rows: [List<(Text, Datum)>], places: [Text], keys: [List<Text>]) -> List<Text> {
+pub fn report(rows: [Row], places: [Text], keys: [List<Text>]) -> List<Text> {
   var messages = List<Text>()
   for index, row in rows {
     if rows[..index].find(row) is some(first) {
