@@ -1,7 +1,7 @@
 // Draws comments, to check that none hides data without a word, and that the others are skipped.
 import random { Rng }
 import server/scenarios { CommandResult, run_command, write_file }
-import ./main { with_tool }
+import ./main { rejected, with_tool }
 import ./testing/drawing { one_of }
 import ./testing/helpers { batch_of, output_or_rejections }
 
@@ -115,14 +115,9 @@ test "a longer opening, or a longer word, doesn't open a comment again" with sce
 test "a rejected comment counts among the rejected entries" with scenarios {
   with_tool(() => {
     input = "/* a\n/* b */\n[1]\n[2, 1/0]\n"
-    expect run_command("-s 'list(rational)' -f pari -t gap", input: input) == CommandResult {
-      exit_code: 1,
-      stderr: """
-        stdin:1:1: this comment isn't closed before the next `/*`
-        stdin:4:7: division by zero
-        mathtrans: rejected 2 entries, so nothing was printed
-
-        """,
-    }
+    expect run_command("-s 'list(rational)' -f pari -t gap", input: input) == rejected([
+      "stdin:1:1: this comment isn't closed before the next `/*`",
+      "stdin:4:7: division by zero",
+    ])
   })
 }

@@ -1,8 +1,10 @@
-// These tests run the real main on a simulated machine.
+// Tests the command line, the files and the exit codes. The helpers here let other tests run the
+// whole command too.
 import random { Rng }
 import server/scenarios { CommandResult, run_command, start_command, write_file }
 import ./testing/drawing
 
+// Runs the scene on a simulated machine, where `run_command` calls the real main.
 pub fn with_tool(scene: fn()) {
   files = [
     ("a.gp", "\\\\ Two curves\n[0, -1, 1, -10, -20]\n\n[2/4, 2^70] /* large */\n"),
@@ -12,11 +14,22 @@ pub fn with_tool(scene: fn()) {
   scenarios.run(main, autostart: false, files: files.map(x => (x.0, x.1.bytes)), scene)
 }
 
-const misplaced = "put --from DIALECT before the files that are written in it"
-
 pub fn setup_error(message: Str) -> CommandResult {
   CommandResult { exit_code: 2, stderr: "mathtrans: {message}\n" }
 }
+
+pub fn barred(role: Str, name: Str) -> CommandResult {
+  setup_error("the output's dialect doesn't allow a {role} called {name}")
+}
+
+// Each reason begins with its file, line and column. `findings` is what's reported before them.
+pub fn rejected(reasons: [Str], findings: Str = "") -> CommandResult {
+  count = if reasons.size == 1 { "1 entry" } else { "{reasons.size} entries" }
+  summary = "mathtrans: rejected {count}, so nothing was printed"
+  CommandResult { exit_code: 1, stderr: "{findings}{reasons.join("\n")}\n{summary}\n" }
+}
+
+const misplaced = "put --from DIALECT before the files that are written in it"
 
 test "files in different dialects become one table" with scenarios {
   with_tool(() => {
@@ -91,26 +104,20 @@ test "duplicates are found across dialects, and --unique drops them" with scenar
 test "every bad entry is reported, and nothing is printed" with scenarios {
   with_tool(() => {
     input = "[1]\n[1/0,\n  2,\n]\n[3, 4\n[5]\n/* é */ [1/2]\n[6]\n/* [7]\n"
-    expect run_command("-s 'list(integer)' -t gap -f pari", input: input) == CommandResult {
-      exit_code: 1,
-      stderr: """
-        stdin:2:4: division by zero
-        stdin:6:1: expected `,` or `]`, but found `[` (the entry begins on line 5)
-        stdin:7:10: expected an integer, but found a fraction
-        stdin:9:1: this comment is never closed
-        mathtrans: rejected 4 entries, so nothing was printed
-
-        """,
-    }
+    expect run_command("-s 'list(integer)' -t gap -f pari", input: input) == rejected([
+      "stdin:2:4: division by zero",
+      "stdin:6:1: expected `,` or `]`, but found `[` (the entry begins on line 5)",
+      "stdin:7:10: expected an integer, but found a fraction",
+      "stdin:9:1: this comment is never closed",
+    ])
   })
 }
 
 test "an entry that the output's dialect can't write is rejected" with scenarios {
   with_tool(() => {
     write_file("bare", "")
-    result = run_command("-s 'list(integer)' -t bare -f pari", input: "\n [1]")
-    expect result.exit_code == 1 and result.stdout == ""
-    expect result.stderr.starts_with("stdin:2:2: the output's dialect has no way to write a list\n")
+    expect run_command("-s 'list(integer)' -t bare -f pari", input: "\n [1]")
+      == rejected(["stdin:2:2: the output's dialect has no way to write a list"])
   })
 }
 
@@ -163,9 +170,8 @@ test "lines that end with CR alone aren't taken for one line" with scenarios {
 test "a number that's cut off where it's continued isn't taken for a shorter one" with scenarios {
   with_tool(() => {
     input = "7\n123\\{each("\n", "\r\n", "\n \n")}"
-    result = run_command("-s integer -t gap -f pari", input: input)
-    expect result.exit_code == 1 and result.stdout == ""
-    expect result.stderr.starts_with("stdin:2:4: this line is continued, but nothing follows it\n")
+    expect run_command("-s integer -t gap -f pari", input: input)
+      == rejected(["stdin:2:4: this line is continued, but nothing follows it"])
   })
 }
 
@@ -175,10 +181,6 @@ test "a reader that goes away ends the tool with 141" with scenarios {
     process.close_output()
     expect process.wait_for_exit(1m) == 141
   })
-}
-
-fn barred(role: Str, name: Str) -> CommandResult {
-  setup_error("the output's dialect doesn't allow a {role} called {name}")
 }
 
 test "a name that means something else in the output's dialect is refused" with scenarios {
@@ -273,9 +275,9 @@ test "a drawn shape is refused exactly if it has a barred name" (seed: u64) with
 test "a polynomial that's wrapped before a minus sign isn't taken for two" with scenarios {
   with_tool(() => {
     arguments = "-s 'polynomial(x)' -f pari -t gap"
-    result = run_command(arguments, input: "x^2\n  -3*x\n")
-    expect result.exit_code == 1 and result.stdout == ""
-    expect result.stderr.starts_with("stdin:2:3: this sign seems to continue the line before")
+    advice = "this sign seems to continue the line before; if so, put the entry in parentheses"
+    expect run_command(arguments, input: "x^2\n  -3*x\n")
+      == rejected(["stdin:2:3: {advice} (the entry begins on line 1)"])
     expect run_command(arguments, input: "  x^2\n  -3*x\n-x\n   x + 1\n")
       == CommandResult { stdout: "x^2;\n-3*x;\n-x;\nx + 1;\n" }
   })
@@ -285,8 +287,8 @@ test "Sage's last comma is read, and isn't printed" with scenarios {
   with_tool(() => {
     torsion = "-s 'list(integer)' -f sage -t sage"
     expect run_command(torsion, input: "(5,)\n") == CommandResult { stdout: "[5]\n" }
-    result = run_command("-s 'list(integer)' -f sage -t pari", input: "(5,)\n(,)\n")
-    expect result.exit_code == 1 and result.stdout == "" and result.stderr.starts_with("stdin:2:")
+    expect run_command("-s 'list(integer)' -f sage -t pari", input: "(5,)\n(,)\n")
+      == rejected(["stdin:2:2: expected a number, but found `,`"])
 
     declared = "record(t: list(integer, 1), m: matrix(integer), P: point)"
     input = `{'t': (5,), 'm': matrix([[1, 2,], [3, 4],]), 'P': (2, 4, 2,),}`
@@ -308,8 +310,8 @@ test "strings are translated, and a bad one is rejected" with scenarios {
       stdout: `["it's", "a \"b\"", "# [1, 2]; /*", "a\\", "", " Néron ", "007", "37 a1"]` + "\n",
     }
 
-    result = run_command("-s string -f gap -t sage", input: "\"11a1\";\n\"11\\na2\";\n")
-    expect result.exit_code == 1 and result.stdout == "" and result.stderr.starts_with("stdin:2:4:")
+    expect run_command("-s string -f gap -t sage", input: "\"11a1\";\n\"11\\na2\";\n")
+      == rejected(["stdin:2:4: in a string, a backslash can only come before `\\` or `\"`"])
   })
 }
 
@@ -460,16 +462,13 @@ test "a rejected entry is in no conflict, and its exit code wins" with scenarios
   with_tool(() => {
     input = "<1, [1, 0, 0]>;\n<1, [0, 0, 0]>;\n<1, [0, 0]>;\n<1, [0, 1]>;\n"
     arguments = "-s 'record(N: integer, P: point)' -k N -f magma -t pari"
-    expect run_command(arguments, input: input) == CommandResult {
-      exit_code: 1,
-      stderr: """
-        stdin:4: conflict with stdin:3: same N; different P
-        stdin:1:1: the output's dialect has no way to write this point at infinity
-        stdin:2:5: a point's coordinates can't all be zero
-        mathtrans: rejected 2 entries, so nothing was printed
-
-        """,
-    }
+    expect run_command(arguments, input: input) == rejected(
+      [
+        "stdin:1:1: the output's dialect has no way to write this point at infinity",
+        "stdin:2:5: a point's coordinates can't all be zero",
+      ],
+      findings: "stdin:4: conflict with stdin:3: same N; different P\n",
+    )
 
     expect run_command("{arguments} - missing", input: input)
       == setup_error("missing: no such file or folder")
@@ -556,9 +555,10 @@ test "only the printed fields need a form in the output's dialect" with scenario
     expect run_command("{ranked} -f pari -t plain -p a,N", input: two_curves)
       == CommandResult { stdout: "<[0, 0, 1, -1, 0]; 37>\n<[0, 1, 1, -2, 0]; 389>\n" }
 
-    result = run_command("{ranked} -f pari -t plain -p a,label", input: two_curves)
-    expect result.exit_code == 1 and result.stdout == ""
-    expect result.stderr.starts_with("stdin:1:1: the output's dialect has no way to write a string")
+    expect run_command("{ranked} -f pari -t plain -p a,label", input: two_curves) == rejected([
+      "stdin:1:1: the output's dialect has no way to write a string",
+      "stdin:2:1: the output's dialect has no way to write a string",
+    ])
   })
 }
 
@@ -582,8 +582,9 @@ test "only the printed fields need names that the output's dialect allows" with 
 test "a field that's left out is still checked" with scenarios {
   with_tool(() => {
     arguments = "-s 'record(N: integer, M: matrix(polynomial(REM)))' -p N -t gap"
-    result = run_command("{arguments} -f pari", input: "[11, [1, 2; 3]]")
-    expect result.exit_code == 1 and result.stdout == "" and result.stderr.contains("uneven rows")
+    expect run_command("{arguments} -f pari", input: "[11, [1, 2; 3]]") == rejected([
+      "stdin:1:6: the matrix has uneven rows: row 1 has length 2, but row 2 has length 1",
+    ])
 
     write_file("basic", "comment = REM _")
     expect run_command("{arguments} -f basic")
@@ -596,8 +597,8 @@ test "a line is rejected if its fields' new order would begin a comment" with sc
     write_file("haskell", "record = \{_, _}\ncomment = \{- _ -}")
     arguments = "-s 'record(a: integer, b: integer)' -f pari -t haskell"
     expect run_command(arguments, input: "[1, -2]") == CommandResult { stdout: "\{1, -2}\n" }
-    result = run_command("{arguments} -p b,a", input: "[1, -2]")
-    expect result.exit_code == 1 and result.stdout == "" and result.stderr.contains("read back")
+    expect run_command("{arguments} -p b,a", input: "[1, -2]")
+      == rejected(["stdin:1:1: in the output's dialect, this wouldn't read back as it is"])
   })
 }
 
@@ -651,26 +652,18 @@ test "entries on separate lines aren't joined, even if a form could go on" with 
   })
 }
 
-// `place` is the file, the line and the column.
-fn rejection(place: Str, message: Str) -> CommandResult {
-  CommandResult {
-    exit_code: 1,
-    stderr: "{place}: {message}\nmathtrans: rejected 1 entry, so nothing was printed\n",
-  }
-}
-
 test "a comment that lacks its close doesn't swallow entries" with scenarios {
   with_tool(() => {
     input = "[1];\n/* note\n[2];\n/* checked */\n[3];\n"
     expect run_command("-s 'list(integer)' -f magma -t pari", input: input)
-      == rejection("stdin:2:1", "this comment isn't closed before the next `/*`")
+      == rejected(["stdin:2:1: this comment isn't closed before the next `/*`"])
   })
 }
 
 test "a blank line doesn't split a continued number" with scenarios {
   with_tool(() => {
     expect run_command("-s integer -f pari -t gap", input: "123\\\n\n456\n")
-      == rejection("stdin:1:4", "this line is continued, but the next one is empty")
+      == rejected(["stdin:1:4: this line is continued, but the next one is empty"])
   })
 }
 
@@ -692,7 +685,7 @@ test "unusual line ends don't let a comment hide a whole table" with scenarios {
     (end, name) = each(("\u{2028}", "U+2028"), ("\u{85}", "U+0085"))
     input = "# table{end}[1]{end}[2]{end}"
     expect run_command("-s 'list(integer)' -f sage -t pari", input: input)
-      == rejection("stdin:1:1", "this comment holds {name}, which doesn't end a line here")
+      == rejected(["stdin:1:1: this comment holds {name}, which doesn't end a line here"])
   })
 }
 
