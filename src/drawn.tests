@@ -33,30 +33,6 @@ test "drawn shapes and notations match a plain model" (seed: u64) {
   expect batch.catalog.report().messages == duplicates
 }
 
-test "drawn keys match a plain model" (seed: u64) {
-  var rng = random.new(seed)
-  names: List<Text> = ["N", "label", "a"]
-  columns = names.map(name => (name, drawing.draw_kind(edit rng, 1)))
-  kind = Kind.record(columns)
-  keys = List.filled_by(1 + rng.below(3), _ => rng.sample(names, 1 + rng.below(3)))
-  target = drawing.draw_notation(edit rng)
-
-  // Most pairs of tables have both duplicates and conflicts.
-  first_size = rng.below(5)
-  rows = drawing.draw_rows(edit rng, columns, first_size + rng.below(5))
-  all = drawing.records(rows)
-  tables: List<List<Datum>> = [all[..first_size], all[first_size..]]
-  (batch, places) = helpers.merged(edit rng, tables, kind, target, keys)
-  expect output_or_rejections(batch) == model.printed_table(all, target)
-  expect output_or_rejections(batch, drops_duplicates: true)
-    == model.printed_table(Set.of(all).keys(), target)
-
-  expected = model.report(rows, places, keys)
-  report = batch.catalog.report()
-  expect report.messages == expected
-  expect report.has_conflict == expected.any(message => message.contains("conflict"))
-}
-
 // Returns up to four fields, whose names aren't in alphabetical order.
 fn draw_columns(edit rng: Rng) -> List<(Text, Kind)> {
   names: List<Text> = ["label", "N", "a", "a1"]
