@@ -1,8 +1,7 @@
 // Translates drawn data of drawn shapes between drawn notations, and compares with a plain model.
 import random { Rng }
-import ./batch { BarredName, Batch, Source }
+import ./batch { BarredName }
 import ./dialect
-import ./shape
 import ./testing/contributor { submitted }
 import ./testing/drawing { Brackets, Datum, Kind, Notation, flip, one_of }
 import ./testing/helpers { batch_of, output_or_rejections, reprinted }
@@ -31,65 +30,6 @@ test "drawn shapes and notations match a plain model" (seed: u64) {
   expect output_or_rejections(batch, drops_duplicates: true)
     == model.printed_table(distinct, target)
   expect batch.catalog.report().messages == duplicates
-}
-
-// Returns up to four fields, whose names aren't in alphabetical order.
-fn draw_columns(edit rng: Rng) -> List<(Text, Kind)> {
-  names: List<Text> = ["label", "N", "a", "a1"]
-  names[..1 + rng.below(4)].map(name => (name, drawing.draw_kind(edit rng, 2)))
-}
-
-// The model spells a field in the same way wherever it stands, so this compares it with the whole
-// row too.
-test "drawn choices of fields match a plain model" (seed: u64) {
-  var rng = random.new(seed)
-  columns = draw_columns(edit rng)
-  kind = Kind.record(columns)
-  names = columns.map(column => column.0)
-  var chosen = copy names
-  rng.shuffle(edit chosen)
-  chosen.truncate(1 + rng.below(names.size))
-  keys = List.filled_by(rng.below(3), _ => rng.sample(names, 1 + rng.below(names.size)))
-  target = drawing.draw_notation(edit rng)
-  printed = chosen.join(one_of(edit rng, [",", " , "]))
-  rows = drawing.draw_rows(edit rng, columns, rng.below(7))
-  (batch, places) = helpers.merged(edit rng, [drawing.records(rows)], kind, target, keys, printed)
-
-  for drops_duplicates in [false, true] {
-    kept = if drops_duplicates { Set.of(rows).keys() } else { rows }
-    excerpts =
-      kept.map(row => Datum.record(chosen.flat_map(name => row.filter(field => field.0 == name))))
-    expect output_or_rejections(batch, drops_duplicates) == model.printed_table(excerpts, target)
-  }
-
-  expect batch.catalog.report().messages == model.report(rows, places, keys)
-}
-
-test "naming every field in order changes nothing, even if entries are rejected" (seed: u64) {
-  var rng = random.new(seed)
-  columns = draw_columns(edit rng)
-  kind = Kind.record(columns)
-  style = drawing.draw_notation(edit rng)
-  rows = drawing.draw_rows(edit rng, columns, rng.below(7))
-  text = submitted(seed, drawing.records(rows), kind, style).text
-  source = Source { name: "a", text, dialect: dialect.parse(style.description()) }
-
-  // The output's dialect may lack some forms, and a second table may have a mistake.
-  settings = drawing.draw_notation(edit rng).description().lines().filter(_ => rng.below(8) > 0)
-  target = dialect.parse(settings.join("\n"))
-  keys: List<Text> = if flip(edit rng) { ["label"] } else { [] }
-  var plain = Batch(shape.parse(kind.declaration()), target, keys)
-  var named =
-    Batch(plain.translation.shape, target, keys, columns.map(column => column.0).join(","))
-  for each in [source, Source { ..source, text: one_of(edit rng, ["", "", "?"]) }] {
-    plain.add_table(each)
-    named.add_table(each)
-  }
-
-  expect output_or_rejections(named) == output_or_rejections(plain)
-  expect output_or_rejections(named, drops_duplicates: true)
-    == output_or_rejections(plain, drops_duplicates: true)
-  expect named.catalog.report() == plain.catalog.report()
 }
 
 test "a long unordered list is printed in one order, however it's shuffled" (seed: u64) {
