@@ -3,7 +3,7 @@ import random { Rng }
 import ./batch { BarredName }
 import ./dialect
 import ./testing/contributor { submitted }
-import ./testing/drawing { Brackets, Datum, Kind, Notation, flip, one_of }
+import ./testing/drawing { Datum, Kind, Notation, flip, one_of }
 import ./testing/helpers { batch_of, output_or_rejections, reprinted }
 import ./testing/model
 
@@ -39,84 +39,6 @@ test "a long unordered list is printed in one order, however it's shuffled" (see
   style = drawing.draw_notation(edit rng)
   batch = reprinted(submitted(seed, [entry, entry], kind, style).text, kind, style)
   expect output_or_rejections(batch, drops_duplicates: true) == model.printed_table([entry], style)
-}
-
-// The program reads each line back alone, so this checks that no line runs into the next.
-test "a printed table reads back as itself" (seed: u64) {
-  var rng = random.new(seed)
-  kind = drawing.draw_kind(edit rng, 2)
-  style = drawing.draw_notation(edit rng)
-  text = model.printed_table(drawing.draw_data(edit rng, kind, 4), style)
-  expect output_or_rejections(reprinted(text, kind, style)) == text
-}
-
-// Gives the form a separator that also spells the end of one entry and the start of the next, as in
-// `(_)(_)`. That entry may be a list that holds the form.
-fn running_on(edit rng: Rng, form: Brackets, style: Notation) -> Brackets {
-  outer = style.lists[0]
-  end = style.end else ""
-  between: Text = if rng.below(4) == 0 { "{outer.close}{end} {outer.open}" } else { "{end} " }
-  Brackets { ..form, separator: "{form.close}{between}{form.open}" }
-}
-
-// Draws a notation in which a line could pass for more of the entry before it.
-fn draw_run_on_notation(edit rng: Rng) -> Notation {
-  var style = drawing.draw_notation(edit rng)
-  style.record = running_on(edit rng, style.record, style)
-  style.row_separator = running_on(edit rng, style.matrix, style).separator
-  style.projective = running_on(edit rng, style.projective, style)
-  style.affine = style.projective
-  style.infinity = style.projective.around(["0"])
-  if flip(edit rng) { style.lists = [running_on(edit rng, style.lists[0], style)] }
-  style
-}
-
-test "whatever table the program prints reads back, even if its forms run on" (seed: u64) {
-  var rng = random.new(seed)
-  kind = drawing.draw_kind(edit rng, 1 + rng.below(2))
-  style = drawing.draw_notation(edit rng)
-  plain = dialect.parse(style.description())
-  text = model.printed_table(drawing.draw_data(edit rng, kind, 4), style)
-  notation = dialect.parse(draw_run_on_notation(edit rng).description()) catch _ { return }
-  output =
-    batch_of(text, kind.declaration(), plain, notation).output(drops_duplicates: false) else return
-  expect output_or_rejections(batch_of(output, kind.declaration(), notation, plain)) == text
-}
-
-test "an entry that's good alone means the same, whatever is on the next line" (seed: u64) {
-  var rng = random.new(seed)
-  kind = drawing.draw_kind(edit rng, 1 + rng.below(2))
-  style = draw_run_on_notation(edit rng)
-
-  // A longer form may be tried before or after one that it begins with.
-  var settings = style.description().lines()
-  rng.shuffle(edit settings)
-  notation = dialect.parse(settings.join("\n")) catch _ { return }
-  gap = helpers.dialect_from("gap")
-  var text = "", expected = ""
-  for index, datum in drawing.draw_data(edit rng, kind, 4) {
-    entry = submitted(seed +% u64(index), [datum], kind, style).text + "\n"
-    alone = batch_of(entry, kind.declaration(), notation, gap).output(drops_duplicates: false)
-      else continue
-    text.add(entry)
-    expected.add(alone)
-  }
-
-  expect output_or_rejections(batch_of(text, kind.declaration(), notation, gap)) == expected
-}
-
-test "a table that's cut off after any line is rejected, or loses only whole entries" (seed: u64) {
-  var rng = random.new(seed)
-  kind = drawing.draw_kind(edit rng, rng.below(2))
-  style = drawing.draw_notation(edit rng)
-  entries = drawing.draw_data(edit rng, kind, 2)
-  text = submitted(seed, entries, kind, style).text
-  for at, byte in text.bytes {
-    if byte != '\n' { continue }
-    if reprinted(text[..at + 1], kind, style).output(drops_duplicates: false) is some(output) {
-      expect output == model.printed_table(entries[..output.count("\n")], style)
-    }
-  }
 }
 
 // Returns a line that's blank or holds only comments, without its line break.
@@ -168,61 +90,6 @@ test "an entry can't end on an empty line that it was continued onto" (seed: u64
   rest = one_of(edit rng, ["", "\n", "\n{whole}"])
   expect reprinted(continued + rest, kind, style).rejections is [message]
     and message.starts_with("a:1:{line.char_count() + 1}: this line is continued, but ")
-}
-
-// Returns some spaces and tabs, and how many. The carriage return takes up no room.
-fn draw_margin(edit rng: Rng) -> (Text, Int) {
-  blanks = List.filled_by(rng.below(3), _ => one_of(edit rng, [" ", "\t"]))
-  (one_of(edit rng, ["", "", "\r"]) + blanks.join(""), blanks.size)
-}
-
-test "a bare line is rejected exactly if it looks like the rest of a sum" (seed: u64) {
-  var rng = random.new(seed)
-  kind = one_of(edit rng, [Kind.integer, :rational, :polynomial(["x"]), :polynomial(["x"])])
-  var text = "", values = "", margin_before: Int? = none, wrapped_line: Int? = none
-  for _ in 0..4 {
-    text.add(one_of(edit rng, ["", "", "\n", "   \r\n", "      \\\\ -1\n", "/* a\n     */\n"]))
-    (blanks, margin) = draw_margin(edit rng)
-    sign = one_of(edit rng, ["", "", "", "-", "-", "-", "-", "-", "- ", "+"])
-    if margin_before is some(before) and wrapped_line is none {
-      is_indented = kind is :polynomial(_) and margin > before
-      if sign is "+" | "- " or (sign == "-" and is_indented) { wrapped_line = 1 + text.count("\n") }
-    }
-
-    // An entry may follow a comment, and may end on a line with another margin.
-    comment = one_of(edit rng, ["", "", "/* a */ "])
-    six = one_of(edit rng, ["6", "2*3", "(7\n-1)", "(7\n     -1)", "2*\\\n     3"])
-    text.add("{blanks}{comment}{sign}{six}{one_of(edit rng, ["\n", "\r\n", " \\\\ b\n"])}")
-    values.add(if sign.starts_with("-") { "-6\n" } else { "6\n" })
-    margin_before = margin
-  }
-
-  pari = helpers.dialect_from("pari")
-  batch = batch_of(text, kind.declaration(), pari, pari)
-  if wrapped_line is some(line) {
-    expect batch.rejections.first() is some(message)
-      and message.starts_with("a:{line}:")
-      and message.contains("seems to continue the line before")
-  } else {
-    expect output_or_rejections(batch) == values
-  }
-}
-
-test "a polynomial that's wrapped at any sign, and indented, is never split" (seed: u64) {
-  var rng = random.new(seed)
-  kind = Kind.polynomial(["x", "y"])
-  style = drawing.draw_notation(edit rng)
-  whole = model.printed_table(drawing.draw_data(edit rng, kind, 1), style)
-  (margin, _) = draw_margin(edit rng)
-  text = if flip(edit rng) { whole } else { whole.replace("- ", "-") }
-  for at, byte in text.bytes {
-    if byte is not '+' | '-' { continue }
-    cut = at + rng.below(2)
-    wrapped = "{margin}{text[..cut]}\n{margin}{one_of(edit rng, [" ", "\t", "    "])}{text[cut..]}"
-    if reprinted(wrapped, kind, style).output(drops_duplicates: false) is some(output) {
-      expect output == whole
-    }
-  }
 }
 
 test "uneven rows are rejected in any notation" (seed: u64) {

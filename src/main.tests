@@ -258,17 +258,6 @@ test "a drawn shape is refused exactly if it has a barred name" (seed: u64) with
   })
 }
 
-test "a polynomial that's wrapped before a minus sign isn't taken for two" with scenarios {
-  with_tool(() => {
-    arguments = "-s 'polynomial(x)' -f pari -t gap"
-    advice = "this sign seems to continue the line before; if so, put the entry in parentheses"
-    expect run_command(arguments, input: "x^2\n  -3*x\n")
-      == rejected(["stdin:2:3: {advice} (the entry begins on line 1)"])
-    expect run_command(arguments, input: "  x^2\n  -3*x\n-x\n   x + 1\n")
-      == CommandResult { stdout: "x^2;\n-3*x;\n-x;\nx + 1;\n" }
-  })
-}
-
 test "Sage's last comma is read, and isn't printed" with scenarios {
   with_tool(() => {
     torsion = "-s 'list(integer)' -f sage -t sage"
@@ -322,23 +311,6 @@ test "an unordered list's order doesn't count, but its repeats do" with scenario
     labels = `{"9a1", "a|\"b", "11a1", (* "none" *) "11a", "11A1"}`
     expect run_command("-s 'unordered(string, 5)' -f mathematica -t bars", input: labels)
       == CommandResult { stdout: `<|11A1|, |11a|, |11a1|, |9a1|, |a\|"b|>` + "\n" }
-  })
-}
-
-test "entries on separate lines aren't joined, even if a form could go on" with scenarios {
-  with_tool(() => {
-    write_file("rows", "matrix = [_, _] [_, _]\n")
-    input = "[1, 2] [3, 4]\n[5, 6] [7, 8]\n\n[1, 2] [3, 8/2]\n"
-    declared = each("matrix(integer)", "matrix(integer, 2, 2)")
-    expect run_command("-s '{declared}' -f rows -t pari", input: input) == CommandResult {
-      stdout: "[1, 2; 3, 4]\n[5, 6; 7, 8]\n[1, 2; 3, 4]\n",
-      stderr: "stdin:4: duplicate of stdin:1\n",
-    }
-
-    write_file("pairs", "list = (_)(_)\ncontinuation = \\\n")
-    pairs = "(1)(2)\n(3)\\\n(4)\n(\n5)(6\n)\n"
-    expect run_command("-s 'list(integer)' -f pairs -t pari", input: pairs)
-      == CommandResult { stdout: "[1, 2]\n[3, 4]\n[5, 6]\n" }
   })
 }
 

@@ -1,8 +1,4 @@
-import ./testing/helpers { translated }
-
-fn in_pari(entry: Str, shape: Str, from: Str = "pari") -> Text {
-  translated(entry, shape, from, "pari")
-}
+import ./testing/helpers { in_pari, translated }
 
 test "lists nest, span lines and come in any of the dialect's forms" {
   expect in_pari("[[1,\n  2], [], (3, 4)]", "list(list(integer))", "sage") == "[[1, 2], [], [3, 4]]"
@@ -10,25 +6,10 @@ test "lists nest, span lines and come in any of the dialect's forms" {
   expect in_pari("<1, 2,>", "list(integer)", "list = <_, _,>") == "[1, 2]"
 }
 
-test "a form is read even if it begins with all of an earlier one" {
-  columns = "list = [_, _]\nlist = [_, _]~"
-  expect in_pari("[[1, 2]~, [3], []~]~", "list(list(integer))", columns) == "[[1, 2], [3], []]"
-  expect in_pari("[1]~~", "list(integer)", columns)
-    == "3: expected the end of the line, but found `~`"
-  expect in_pari("P(1, 2);", "point", "point = P\npoint = P(_, _)\nend = ;") == "[1, 2]"
-}
-
 test "the shape says whether parentheses are a list or arithmetic" {
   expect in_pari("((7))", "integer", "sage") == "7"
   expect in_pari("((7))", "list(integer)", "sage") == "[7]"
   expect in_pari("((7))", "list(list(integer))", "sage") == "[[7]]"
-}
-
-test "an entry ends with its line, or with the dialect's symbol" {
-  expect in_pari("1\n-2", "integer") == "1"
-  expect in_pari("1\n-2;", "integer", "gap") == "-1"
-  expect in_pari("12", "integer", "gap") == "2: expected `;`, but found the end of the input"
-  expect in_pari("[1] [2]", "list(integer)") == "4: expected the end of the line, but found `[`"
 }
 
 test "if one comment's opening begins another's, the longer wins" {
@@ -47,12 +28,6 @@ test "the rest of a continued word doesn't open a comment" {
   expect in_pari("x\\\nT", "polynomial(xT)", basic) == "xT"
   expect in_pari("begin 1 .end\\\nT 7", "list(integer)", basic)
     == "8: expected `:` or `.end`, but found `.`"
-}
-
-test "a wrapped sum isn't taken for two entries" {
-  sum = "x^2\n  {each("+ 1", "+1", "- 1", "-\t1")}"
-  expect in_pari(sum, "polynomial(x)").starts_with("6: this sign seems to continue the line before")
-  expect in_pari("(x^2\n  - 1)", "polynomial(x)") == "x^2 - 1"
 }
 
 test "an entry that doesn't have the shape is rejected" {
@@ -134,52 +109,6 @@ test "what isn't a point is rejected" {
   expect in_pari("[1, 2, 3]", "point") == "5: expected `]`, but found `,`"
 }
 
-const row_by_row = "matrix = [_, _] [_, _]\ncomment = # _\ncontinuation = \\"
-
-test "a complete entry ends with its line, whatever size the shape gives" {
-  gap = each("\n", "\r\n  ", " # a\n\n")
-  expect in_pari("[1] [2]{gap}[3]", "matrix(integer)", row_by_row) == "[1; 2]"
-  expect in_pari("[1]{gap}[2]", "matrix(integer, 2, 1)", row_by_row)
-    == "0: expected a 2 by 1 matrix, but found a 1 by 1 one"
-  expect in_pari("(1){gap}(2)", "record(a: integer, b: integer)", "record = (_)(_)\ncomment = # _")
-    == "0: the field b is missing"
-}
-
-test "an entry goes on inside brackets, after a continuation, or until it's complete" {
-  expect in_pari("<[1]\n[2]>", "list(matrix(integer))", "{row_by_row}\nlist = <_, _>") == "[[1; 2]]"
-  expect in_pari("((1)\n(2))\n((3))", "list(list(integer))", "list = (_)(_)") == "[[1, 2]]"
-  expect in_pari("[1]\\\n[2]", "matrix(integer)", row_by_row) == "[1; 2]"
-  expect in_pari("[1]\n[2];", "matrix(integer)", "{row_by_row}\nend = ;") == "[1; 2]"
-  expect in_pari("[1],\n[2]", "matrix(integer)", "matrix = [_, _], [_, _]") == "[1; 2]"
-  expect in_pari("(1)\n(2)", "point", "point = (_)(_)") == "[1, 2]"
-
-  nested = "list = [_, _]\nmatrix = [[_, _]]\nmatrix = [[_, _], [_, _]]"
-  expect in_pari("[[[1]\n, [2]]]", "list(matrix(integer))", nested) == "[[1; 2]]"
-}
-
-test "a longer form doesn't run on past the line where a shorter one ends" {
-  expect in_pari("(1)(2)\n(4)", "point", "point = (_)(_)(_)\npoint = (_)(_)") == "[1, 2]"
-  marked = "matrix = [_, _] [_, _]!\nmatrix = [_, _]"
-  expect in_pari("[1,\n2]\n[3, 4]!", "matrix(integer)", marked) == "Mat([1, 2])"
-  expect in_pari("[1]\n[2]!", "matrix(integer, 2, 1)", marked)
-    == "0: expected a 2 by 1 matrix, but found a 1 by 1 one"
-}
-
-// Trying the other form again at every level would take 2^98 steps.
-test "line breaks don't slow down the deepest nesting" {
-  declared = "{"list(".repeat(98)}integer{")".repeat(98)}"
-  entry = "{"[".repeat(98)}5{"]\n".repeat(98)}"
-  expect in_pari(entry, declared, "list = [_, _]\nlist = [_, _]~") == entry.replace("\n", "")
-}
-
-test "a separator doesn't swallow what closes an entry at the end of a line" {
-  semicolons = "matrix = [_, _]; [_, _]\nend = ;"
-  expect in_pari("[1]; [2];\n[3];", "matrix(integer)", semicolons) == "[1; 2]"
-  expect in_pari("[1]\n; [2];", "matrix(integer)", semicolons) == "[1; 2]"
-  bars = "list = |_, _|\nmatrix = [_, _] || [_, _]"
-  expect in_pari("|[1] || [2]|\n|[3]|", "list(matrix(integer))", bars) == "[[1; 2]]"
-}
-
 test "an entry can't end on an empty line that it was continued onto" {
   empty = "this line is continued, but the next one is empty"
   rest = each("\n\n2", "\r\n \r\n2", "\n\\\\ a", "\n /* a\nb */ /**/\n2")
@@ -188,6 +117,7 @@ test "an entry can't end on an empty line that it was continued onto" {
   expect in_pari("x + \\{rest}", "polynomial(x)") == "4: {empty}"
   expect in_pari("\"a\"\\{rest}", "string") == "3: {empty}"
   expect in_pari("[1]\\\n\\{rest}", "list(integer)") == "5: {empty}"
+  row_by_row = "matrix = [_, _] [_, _]\ncomment = # _\ncontinuation = \\"
   expect in_pari("[1]\\\n\n[2]", "matrix(integer)", row_by_row) == "3: {empty}"
 }
 

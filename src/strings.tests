@@ -1,31 +1,33 @@
 // Reads and prints strings, whose characters have to arrive unchanged.
 import ./testing/helpers { translated }
 
-fn in_pari(entry: Str, from: Str = "pari") -> Text { translated(entry, "string", from, "pari") }
+fn string_in_pari(entry: Str, from: Str = "pari") -> Text {
+  translated(entry, "string", from, "pari")
+}
 
 test "what means something outside a string is just data inside one" {
   system = each("gap", "magma", "mathematica", "pari", "sage")
   inside = each("", "  ", " [1, 2]; ", "# a", "// a", "/* a", "(* a *)", "é\u{85}\u{feff}𝔽", "007")
   end = if system is "gap" | "magma" { ";" } else { "" }
-  expect in_pari("\"{inside}\"{end}", system) == "\"{inside}\""
+  expect string_in_pari("\"{inside}\"{end}", system) == "\"{inside}\""
 }
 
 test "only a backslash and the closing character are escaped" {
-  expect in_pari(`'a\\\'"'`, "sage") == `"a\\'\""`
+  expect string_in_pari(`'a\\\'"'`, "sage") == `"a\\'\""`
   expect translated(`"a\\'\""`, "string", "pari", "sage") == `'a\\\'"'`
   expect translated(`"«a»"`, "string", "pari", "string = «_»") == `««a\»»`
-  expect in_pari(`««a\»»`, "string = «_»") == `"«a»"`
-  expect in_pari(`q\quoteq`, "string = q_q") == `"quote"`
+  expect string_in_pari(`««a\»»`, "string = «_»") == `"«a»"`
+  expect string_in_pari(`q\quoteq`, "string = q_q") == `"quote"`
 }
 
 test "any other backslash is rejected" {
-  expect in_pari(each(`"a\n"`, `"a\'"`, `"a\ "`, `"a\`), "sage")
+  expect string_in_pari(each(`"a\n"`, `"a\'"`, `"a\ "`, `"a\`), "sage")
     == "2: in a string, a backslash can only come before `\\` or `\"`"
 }
 
 test "a control character or a missing close is rejected" {
   code = each(0..=127)
-  result = in_pari("'a{Char(u8(code))}b'", "sage")
+  result = string_in_pari("'a{Char(u8(code))}b'", "sage")
   if code == '\n' {
     expect result == "0: this string isn't closed on its line"
   } else {
@@ -34,25 +36,25 @@ test "a control character or a missing close is rejected" {
 }
 
 test "a string has to be closed by its own quote" {
-  expect in_pari(each(`"a`, `"a\"`, `"a'`, "\"a\r\n\""), "sage")
+  expect string_in_pari(each(`"a`, `"a\"`, `"a'`, "\"a\r\n\""), "sage")
     == "0: this string isn't closed on its line"
 }
 
 test "a continuation joins a string's lines, and the indentation is kept" {
-  expect in_pari("\"a\\{each("\n", "\r\n")}  b\"") == `"a  b"`
-  expect in_pari("\"a\\\\\\\nb\"") == `"a\\b"`
-  expect in_pari("\"a\\\\\nb\"") == "0: this string isn't closed on its line"
-  expect in_pari("'a~b~\nc~'", "string = '_'\ncontinuation = ~") == `"a~bc~"`
-  expect in_pari("'a\\\nb'", "string = '_'").starts_with("2: in a string, a backslash")
+  expect string_in_pari("\"a\\{each("\n", "\r\n")}  b\"") == `"a  b"`
+  expect string_in_pari("\"a\\\\\\\nb\"") == `"a\\b"`
+  expect string_in_pari("\"a\\\\\nb\"") == "0: this string isn't closed on its line"
+  expect string_in_pari("'a~b~\nc~'", "string = '_'\ncontinuation = ~") == `"a~bc~"`
+  expect string_in_pari("'a\\\nb'", "string = '_'").starts_with("2: in a string, a backslash")
 }
 
 test "a number isn't a string, nor a string a number" {
-  expect in_pari("11") == "0: expected a string, but found `1`"
+  expect string_in_pari("11") == "0: expected a string, but found `1`"
   expect translated(`"11"`, "integer", "pari", "pari") == "0: expected a number, but found `\"`"
 }
 
 test "a dialect with no form for a string can't read or print one" {
-  expect in_pari(`"a"`, "") == "0: the input's dialect has no way to write a string"
+  expect string_in_pari(`"a"`, "") == "0: the input's dialect has no way to write a string"
   expect translated(`"a"`, "string", "pari", "")
     == "the output's dialect has no way to write a string"
 }

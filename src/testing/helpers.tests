@@ -24,6 +24,10 @@ pub fn translated(entry: Str, shape_text: Str, from: Str, to: Str) -> Text {
   line.trim_suffix("\n")
 }
 
+pub fn in_pari(entry: Str, shape_text: Str, from: Str = "pari") -> Text {
+  translated(entry, shape_text, from, "pari")
+}
+
 // Returns a batch that has read one table, which its messages call `a`.
 pub fn batch_of(text: Str, shape_text: Str, from: Dialect, to: Dialect) -> Batch {
   var batch = Batch(shape.parse(shape_text), to)
