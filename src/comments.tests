@@ -1,9 +1,9 @@
-// Draws comments, to check that none hides data without a word, and that the others are skipped.
+// Checks that no comment hides data without a word, and that the others are skipped.
 import random { Rng }
 import server/scenarios { CommandResult, run_command, write_file }
-import ./main { rejected, with_tool }
+import ./main { rejected, setup_error, with_tool }
 import ./testing/drawing { one_of }
-import ./testing/helpers { batch_of, output_or_rejections }
+import ./testing/helpers { batch_of, in_pari, output_or_rejections }
 
 // One opening is a word, and two begin with others.
 const closed_kinds = [("/*", "*/"), ("/*!", "!/"), ("(*", "*)"), ("#=", "=#"), ("NOTE", "DONE")]
@@ -16,6 +16,33 @@ fn uncommented(text: Str, declared: Str = "list(integer)") -> Text {
 
   dialect = helpers.dialect_from("list = [_, _]\nstring = '_'\n{comments}")
   output_or_rejections(batch_of(text, declared, dialect, dialect))
+}
+
+test "if one comment's opening begins another's, the longer wins" {
+  julia = each("comment = # _\ncomment = #= _ =#", "comment = #= _ =#\ncomment = # _")
+  expect in_pari("1 #= one =# + 2 # + 4", "integer", julia) == "3"
+}
+
+test "a comment that begins with a word hides no variable" with scenarios {
+  with_tool(() => {
+    write_file("basic", "comment = REM _")
+    input = "REM two\nREMAINDER\n2 REM+1\n"
+    expect run_command("-s 'polynomial(REMAINDER)' -t pari -f basic", input: input)
+      == CommandResult { stdout: "REMAINDER\n2\n" }
+
+    for declared in ["polynomial(x, REM)", "record(a: point, b: list(matrix(polynomial(REM))))"] {
+      expect run_command("-s '{declared}' -t pari -f basic")
+        == setup_error("the variable REM would begin a comment")
+    }
+  })
+}
+
+test "a comment that lacks its close doesn't swallow entries" with scenarios {
+  with_tool(() => {
+    input = "[1];\n/* note\n[2];\n/* checked */\n[3];\n"
+    expect run_command("-s 'list(integer)' -f magma -t pari", input: input)
+      == rejected(["stdin:2:1: this comment isn't closed before the next `/*`"])
+  })
 }
 
 // Returns some words that a comment might hold, none of which closes one.
@@ -70,12 +97,32 @@ test "an opening only counts if it's wholly inside the comment, and isn't part o
   expect uncommented("['/* /* */']", "list(string)") == "['/* /* */']\n"
 }
 
+test "a longer opening, or a longer word, doesn't open a comment again" with scenarios {
+  with_tool(() => {
+    comments = "comment = /* _ */\ncomment = /** _ **/\ncomment = NOTE _ DONE\n"
+    write_file("mine", "list = [_, _]\n{comments}")
+    input = "[1, /* a /** b */ 2]\nNOTE KEYNOTE NOTES\n[9] DONE\n/** c */ [9] **/ [3]\n"
+    expect run_command("-s 'list(integer)' -f mine -t pari", input: input)
+      == CommandResult { stdout: "[1, 2]\n[3]\n" }
+  })
+}
+
 test "checking goes on after a rejected comment" {
   expect uncommented("/* a\n/* b */\n[1/0]\n(* c\n[1/0] (* d *)\n") == """
     a:1:1: this comment isn't closed before the next `/*`
     a:3:4: division by zero
     a:4:1: this comment isn't closed before the next `(*`
     """
+}
+
+test "a rejected comment counts among the rejected entries" with scenarios {
+  with_tool(() => {
+    input = "/* a\n/* b */\n[1]\n[2, 1/0]\n"
+    expect run_command("-s 'list(rational)' -f pari -t gap", input: input) == rejected([
+      "stdin:1:1: this comment isn't closed before the next `/*`",
+      "stdin:4:7: division by zero",
+    ])
+  })
 }
 
 // These are the ones beyond ASCII in Unicode's rules for breaking lines.
@@ -102,22 +149,21 @@ test "a table with any other line ends is rejected, wherever its first comment i
   expect uncommented(lines.join("{end}")).starts_with("a:1:")
 }
 
-test "a longer opening, or a longer word, doesn't open a comment again" with scenarios {
+test "unusual line ends don't let a comment hide a whole table" with scenarios {
   with_tool(() => {
-    comments = "comment = /* _ */\ncomment = /** _ **/\ncomment = NOTE _ DONE\n"
-    write_file("mine", "list = [_, _]\n{comments}")
-    input = "[1, /* a /** b */ 2]\nNOTE KEYNOTE NOTES\n[9] DONE\n/** c */ [9] **/ [3]\n"
-    expect run_command("-s 'list(integer)' -f mine -t pari", input: input)
-      == CommandResult { stdout: "[1, 2]\n[3]\n" }
+    (end, name) = each(("\u{2028}", "U+2028"), ("\u{85}", "U+0085"))
+    input = "# table{end}[1]{end}[2]{end}"
+    expect run_command("-s 'list(integer)' -f sage -t pari", input: input)
+      == rejected(["stdin:1:1: this comment holds {name}, which doesn't end a line here"])
   })
 }
 
-test "a rejected comment counts among the rejected entries" with scenarios {
+test "strings and other kinds of comment may still hold openings and line ends" with scenarios {
   with_tool(() => {
-    input = "/* a\n/* b */\n[1]\n[2, 1/0]\n"
-    expect run_command("-s 'list(rational)' -f pari -t gap", input: input) == rejected([
-      "stdin:1:1: this comment isn't closed before the next `/*`",
-      "stdin:4:7: division by zero",
-    ])
+    input = "\\\\ Ångström… /* /*\n/**/ [\"/* /*\", /* a \\\\ b\u{2028} */ \\\n\n\"a\u{2028}b\"]\n"
+      + "/*** last ***/\n[\"c\"]\n"
+
+    expect run_command("-s 'list(string)' -f pari -t gap", input: input)
+      == CommandResult { stdout: "[ \"/* /*\", \"a\u{2028}b\" ];\n[ \"c\" ];\n" }
   })
 }

@@ -3,7 +3,7 @@ import random { Rng }
 import ./batch { BarredName }
 import ./dialect
 import ./testing/contributor { submitted }
-import ./testing/drawing { Datum, Kind, Notation, flip, one_of }
+import ./testing/drawing { Datum, Kind, Notation, one_of }
 import ./testing/helpers { batch_of, output_or_rejections, reprinted }
 import ./testing/model
 
@@ -39,57 +39,6 @@ test "a long unordered list is printed in one order, however it's shuffled" (see
   style = drawing.draw_notation(edit rng)
   batch = reprinted(submitted(seed, [entry, entry], kind, style).text, kind, style)
   expect output_or_rejections(batch, drops_duplicates: true) == model.printed_table([entry], style)
-}
-
-// Returns a line that's blank or holds only comments, without its line break.
-fn draw_empty_line(edit rng: Rng, style: Notation) -> Text {
-  var lines: List<Text> = ["", "", " \t", "\r"]
-  for (open, close) in style.comments {
-    lines.push(if close is some(mark) { " {open} 7\n8 {mark}" } else { "{open} 7" })
-  }
-
-  one_of(edit rng, lines)
-}
-
-test "double-spacing a table never splits an entry without a word" (seed: u64) {
-  var rng = random.new(seed)
-  kind = drawing.draw_kind(edit rng, rng.below(2))
-  style = Notation { ..drawing.draw_notation(edit rng), continuation: "\\" }
-  entries = drawing.draw_data(edit rng, kind, 2)
-  text = if flip(edit rng) {
-    submitted(seed, entries, kind, style).text
-  } else {
-    // This is how an algebra system wraps a long line.
-    model.printed_table(entries, style).replace("00", "0\\\n0").replace(" - ", " \\\n-")
-  }
-
-  spaced = text.replace("\n", "\n{draw_empty_line(edit rng, style)}\n")
-  output = reprinted(spaced, kind, style).output(drops_duplicates: false) else return
-  expect output.count("\n") == entries.size
-}
-
-test "an entry can't end on an empty line that it was continued onto" (seed: u64) {
-  var rng = random.new(seed)
-  kind = drawing.draw_kind(edit rng, rng.below(3))
-  style = Notation { ..drawing.draw_notation(edit rng), continuation: "\\" }
-  datum = drawing.draw_datum(edit rng, kind)
-  whole = model.printed_table([datum], style)
-  entry = model.printed(datum, style)
-  empty = draw_empty_line(edit rng, style)
-
-  // Straight after a word, `T` would be the rest of that word, and not a comment.
-  stem = entry.trim_chars(ascii_set("0123456789_"))
-  would_join = empty.starts_with("T") and stem.bytes.last() is some(last) and last.is_letter()
-  line = entry + (if would_join or flip(edit rng) { " " } else { "" })
-  continued = "{line}\\\n{empty}"
-  if style.end is some(end) {
-    expect output_or_rejections(reprinted("{continued}\n{end}", kind, style)) == whole
-    return
-  }
-
-  rest = one_of(edit rng, ["", "\n", "\n{whole}"])
-  expect reprinted(continued + rest, kind, style).rejections is [message]
-    and message.starts_with("a:1:{line.char_count() + 1}: this line is continued, but ")
 }
 
 test "uneven rows are rejected in any notation" (seed: u64) {

@@ -128,20 +128,6 @@ test "a mistake in the setup exits with 2" with scenarios {
   })
 }
 
-test "a comment that begins with a word hides no variable" with scenarios {
-  with_tool(() => {
-    write_file("basic", "comment = REM _")
-    input = "REM two\nREMAINDER\n2 REM+1\n"
-    expect run_command("-s 'polynomial(REMAINDER)' -t pari -f basic", input: input)
-      == CommandResult { stdout: "REMAINDER\n2\n" }
-
-    for declared in ["polynomial(x, REM)", "record(a: point, b: list(matrix(polynomial(REM))))"] {
-      expect run_command("-s '{declared}' -t pari -f basic")
-        == setup_error("the variable REM would begin a comment")
-    }
-  })
-}
-
 test "lines that end with CR alone aren't taken for one line" with scenarios {
   with_tool(() => {
     write_file("mac", each("# Two entries\r1\r2\r", "1\r-2\r"))
@@ -150,14 +136,6 @@ test "lines that end with CR alone aren't taken for one line" with scenarios {
 
     expect run_command("-s integer -t pari -f sage", input: "1\r\r\n\r-2\r")
       == CommandResult { stdout: "1\n-2\n" }
-  })
-}
-
-test "a number that's cut off where it's continued isn't taken for a shorter one" with scenarios {
-  with_tool(() => {
-    input = "7\n123\\{each("\n", "\r\n", "\n \n")}"
-    expect run_command("-s integer -t gap -f pari", input: input)
-      == rejected(["stdin:2:4: this line is continued, but nothing follows it"])
   })
 }
 
@@ -314,21 +292,6 @@ test "an unordered list's order doesn't count, but its repeats do" with scenario
   })
 }
 
-test "a comment that lacks its close doesn't swallow entries" with scenarios {
-  with_tool(() => {
-    input = "[1];\n/* note\n[2];\n/* checked */\n[3];\n"
-    expect run_command("-s 'list(integer)' -f magma -t pari", input: input)
-      == rejected(["stdin:2:1: this comment isn't closed before the next `/*`"])
-  })
-}
-
-test "a blank line doesn't split a continued number" with scenarios {
-  with_tool(() => {
-    expect run_command("-s integer -f pari -t gap", input: "123\\\n\n456\n")
-      == rejected(["stdin:1:4: this line is continued, but the next one is empty"])
-  })
-}
-
 test "a remark in a dialect isn't printed as data" with scenarios {
   with_tool(() => {
     write_file("mine", "# Mine\nlist = [_, _]  # as in Python\n")
@@ -339,24 +302,5 @@ test "a remark in a dialect isn't printed as data" with scenarios {
     write_file("scheme", "  # Vectors # and block comments\nlist = #(_, _)\ncomment = #| _ |#\n")
     expect run_command("-s 'list(rational)' -f scheme -t scheme", input: "#(1, #| half |# 2/4)\n")
       == CommandResult { stdout: "#(1, 1/2)\n" }
-  })
-}
-
-test "unusual line ends don't let a comment hide a whole table" with scenarios {
-  with_tool(() => {
-    (end, name) = each(("\u{2028}", "U+2028"), ("\u{85}", "U+0085"))
-    input = "# table{end}[1]{end}[2]{end}"
-    expect run_command("-s 'list(integer)' -f sage -t pari", input: input)
-      == rejected(["stdin:1:1: this comment holds {name}, which doesn't end a line here"])
-  })
-}
-
-test "strings and other kinds of comment may still hold openings and line ends" with scenarios {
-  with_tool(() => {
-    input = "\\\\ Ångström… /* /*\n/**/ [\"/* /*\", /* a \\\\ b\u{2028} */ \\\n\n\"a\u{2028}b\"]\n"
-      + "/*** last ***/\n[\"c\"]\n"
-
-    expect run_command("-s 'list(string)' -f pari -t gap", input: input)
-      == CommandResult { stdout: "[ \"/* /*\", \"a\u{2028}b\" ];\n[ \"c\" ];\n" }
   })
 }

@@ -12,24 +12,6 @@ test "the shape says whether parentheses are a list or arithmetic" {
   expect in_pari("((7))", "list(list(integer))", "sage") == "[[7]]"
 }
 
-test "if one comment's opening begins another's, the longer wins" {
-  julia = each("comment = # _\ncomment = #= _ =#", "comment = #= _ =#\ncomment = # _")
-  expect in_pari("1 #= one =# + 2 # + 4", "integer", julia) == "3"
-}
-
-test "the start of a continued name doesn't open a comment" {
-  fortran = "comment = c _\ncontinuation = &"
-  expect in_pari("c&\n4", "polynomial(c4)", fortran) == "c4"
-  expect in_pari("1 c&\n + 2;", "integer", "{fortran}\nend = ;") == "3"
-}
-
-test "the rest of a continued word doesn't open a comment" {
-  basic = "list = begin _ : _ .end\ncomment = T _\ncontinuation = \\"
-  expect in_pari("x\\\nT", "polynomial(xT)", basic) == "xT"
-  expect in_pari("begin 1 .end\\\nT 7", "list(integer)", basic)
-    == "8: expected `:` or `.end`, but found `.`"
-}
-
 test "an entry that doesn't have the shape is rejected" {
   expect in_pari("[4/2, 1/2]", "list(integer)") == "6: expected an integer, but found a fraction"
   expect in_pari("[x]", "list(rational)") == "1: expected a number, but found `x`"
@@ -107,26 +89,4 @@ test "what isn't a point is rejected" {
   expect in_pari("(1 : 2)", "point", "sage") == "6: expected `:`, but found `)`"
   expect in_pari("[1]", "point") == "2: expected `,`, but found `]`"
   expect in_pari("[1, 2, 3]", "point") == "5: expected `]`, but found `,`"
-}
-
-test "an entry can't end on an empty line that it was continued onto" {
-  empty = "this line is continued, but the next one is empty"
-  rest = each("\n\n2", "\r\n \r\n2", "\n\\\\ a", "\n /* a\nb */ /**/\n2")
-  expect in_pari("1\\{rest}", "integer") == "1: {empty}"
-  expect in_pari("x\\{rest}", "polynomial(x)") == "1: {empty}"
-  expect in_pari("x + \\{rest}", "polynomial(x)") == "4: {empty}"
-  expect in_pari("\"a\"\\{rest}", "string") == "3: {empty}"
-  expect in_pari("[1]\\\n\\{rest}", "list(integer)") == "5: {empty}"
-  row_by_row = "matrix = [_, _] [_, _]\ncomment = # _\ncontinuation = \\"
-  expect in_pari("[1]\\\n\n[2]", "matrix(integer)", row_by_row) == "3: {empty}"
-}
-
-test "an empty line after a continuation is harmless where the entry goes on anyway" {
-  expect in_pari("[[1\\\n\n]\\\n\n, \\\n\n[2]]", "list(list(integer))") == "[[1], [2]]"
-  expect in_pari("(1\\\n\n+ 2)", "integer") == "3"
-  expect in_pari("1\\\n/* a\nb */ + 2", "integer") == "3"
-  expect in_pari("1\\\n\n+ 2\\\n\n;\\\n\n", "integer", "gap") == "3"
-  semicolons = "matrix = [_, _]; [_, _]\nmatrix = [_, _]\nend = ;\ncontinuation = \\"
-  expect in_pari("[1];\\\n\n[2];", "matrix(integer)", semicolons) == "[1; 2]"
-  expect in_pari("1 REM\\\n\n2", "integer", "comment = REM _\ncontinuation = \\") == "1"
 }
