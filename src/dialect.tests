@@ -1,5 +1,11 @@
-import random
-import ./testing/drawing { one_of }
+import random { Rng }
+import server/scenarios { CommandResult, run_command, write_file }
+import ./batch { BarredName }
+import ./main { setup_error, with_tool }
+import ./testing/contributor { submitted }
+import ./testing/drawing { Notation, one_of }
+import ./testing/helpers { batch_of }
+import ./testing/model
 
 fn problem_with(description: Str) -> Text {
   _ = parse(description) catch e { return "{e.line}: {e.message}" }
@@ -111,6 +117,19 @@ test "two kinds of comment can't begin alike" {
   expect problem_with("comment = # _\ncomment = # _") == "none"
 }
 
+test "a remark in a dialect isn't printed as data" with scenarios {
+  with_tool(() => {
+    write_file("mine", "# Mine\nlist = [_, _]  # as in Python\n")
+    dialects = each("-f pari -t mine", "-f mine -t pari")
+    expect run_command("-s 'list(integer)' {dialects}", input: "[1,2]\n")
+      == setup_error("mine:2: a remark needs a line of its own")
+
+    write_file("scheme", "  # Vectors # and block comments\nlist = #(_, _)\ncomment = #| _ |#\n")
+    expect run_command("-s 'list(rational)' -f scheme -t scheme", input: "#(1, #| half |# 2/4)\n")
+      == CommandResult { stdout: "#(1, 1/2)\n" }
+  })
+}
+
 test "a remark is refused after any setting, and changes nothing on its own line" (seed: u64) {
   var rng = random.new(seed)
   description = drawing.draw_notation(edit rng).description() + "\nreserved = E\nkeywords = if"
@@ -128,4 +147,104 @@ test "a # is a mark if it begins the value or touches the character before it" {
     == "none"
   expect problem_with(each("keywords = if # a comment", "list = [_ # _]", "comment = _ #"))
     == "1: a remark needs a line of its own"
+}
+
+// Gives a comment or the continuation a symbol that has another job too.
+fn with_clash(edit rng: Rng, take style: Notation) -> Notation {
+  list = style.lists[0]
+  taken: List<Text> = [
+    "+",
+    "-",
+    "(",
+    ")",
+    "3",
+    "*",
+    "/",
+    "^",
+    style.divide,
+    style.powers[0],
+    list.open,
+    list.separator,
+    list.close,
+    style.row_separator,
+    style.end else "#",
+    "{style.quotes[0].0}",
+    "{style.quotes[0].1}",
+  ]
+  symbol: Text = one_of(edit rng, taken).trim()
+  match rng.below(3) {
+    0 => style.comments.push((symbol, none))
+    1 => style.comments.push((symbol, "!"))
+    else => style.continuation = symbol
+  }
+
+  style
+}
+
+test "a symbol with two jobs is refused, or else does no harm" (seed: u64) {
+  var rng = random.new(seed)
+  kind = drawing.draw_kind(edit rng, 1)
+  entries = drawing.draw_data(edit rng, kind, 4)
+  target = drawing.draw_notation(edit rng)
+  style = with_clash(edit rng, drawing.draw_notation(edit rng))
+  notation = parse(style.description()) catch _ { return }
+
+  text = submitted(seed, entries, kind, style).text
+  batch = batch_of(text, kind.declaration(), notation, parse(target.description()))
+  if batch.output(drops_duplicates: false) is some(output) {
+    expect output == model.printed_table(entries, target)
+  }
+}
+
+// Each character is one scrap. Some of them are spaces to one function and not to another.
+const scraps = "[](),;*/-.\\=#x1é_ \t\r\u{b}\u{c}\u{a0}\u{feff}"
+
+// Replaces each `?` with up to two scraps.
+fn scribbled(edit rng: Rng, pattern: Str) -> Text {
+  var text = ""
+  for char in pattern.chars {
+    if char != '?' {
+      text.push_char(char)
+    } else {
+      for _ in 0..rng.below(3) { text.push_char(one_of(edit rng, scraps.char_list())) }
+    }
+  }
+
+  text
+}
+
+test "any description is refused, or can read and print without a panic" (seed: u64) {
+  var rng = random.new(seed)
+  settings = rng.sample(
+    [
+      ("list = ?_?_?", "list(integer)"),
+      ("record = ?NAME:_?NAME:_?", "record(NAME: integer)"),
+      ("matrix = ?_?", "matrix(integer)"),
+      ("matrix = [_,_?_,_]", "matrix(integer)"),
+      ("point = ?", "point"),
+      ("point = ?_?_?", "point"),
+      ("string = ?_?", "string"),
+      ("times = _?_", "polynomial(x)"),
+      ("divide = _?_", "rational"),
+      ("comment = ? _ ?", "integer"),
+      ("end = ?", "integer"),
+      ("continuation = ?", "integer"),
+      ("trailing = ?", "integer"),
+      ("reserved = ?", "integer"),
+    ],
+    2,
+  )
+  lines = settings.map(setting => scribbled(edit rng, setting.0))
+  notation = parse(lines.join("\n")) catch _ { return }
+
+  // The first example is the table, too.
+  text = (lines[0].cut('=').1 else panic("it has a key")).replace("_", "2")
+  batch = batch_of(text, settings[0].1, notation, notation) catch BarredName(barred) {
+    expect barred.name == "x" and notation.reserved.has("x")
+    return
+  }
+
+  if batch.output(drops_duplicates: false) is some(output) {
+    expect output.count("\n") == batch.catalog.entries.size
+  }
 }

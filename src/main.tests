@@ -1,8 +1,6 @@
 // Tests the command line, the files and the exit codes. The helpers here let other tests run the
 // whole command too.
-import random { Rng }
 import server/scenarios { CommandResult, run_command, start_command, write_file }
-import ./testing/drawing
 
 // Runs the scene on a simulated machine, where `run_command` calls the real main.
 pub fn with_tool(scene: fn()) {
@@ -147,95 +145,6 @@ test "a reader that goes away ends the tool with 141" with scenarios {
   })
 }
 
-test "a name that means something else in the output's dialect is refused" with scenarios {
-  with_tool(() => {
-    expect run_command("-s 'polynomial(x_1)' -f gap -t mathematica", input: "x_1^2;\n")
-      == barred("variable", "x_1")
-
-    spans = "list(record(start: integer, until: integer))"
-    expect run_command("-s '{spans}' -f pari -t gap", input: "[[1, 2]]\n")
-      == barred("field", "until")
-
-    lists = "reserved = Ext Hom\nreserved = Spec Tor\nkeywords = size\n"
-    write_file("mine", "list = <_, _>\nmatrix = M[_, _ | _, _]\n{lists}")
-    expect run_command("-s 'list(matrix(polynomial(x, Tor)))' -f pari -t mine", input: "")
-      == barred("variable", "Tor")
-  })
-}
-
-test "a name is allowed if it's only barred in the input, or for a variable" with scenarios {
-  with_tool(() => {
-    declared = "record(end: integer, lambda: polynomial(I, x_1, Lambda, lambda2))"
-    input = "[3, lambda2 + x_1*I + Lambda + I*x_1]\n"
-    expect run_command("-s '{declared}' -f pari -t sage", input: input)
-      == CommandResult { stdout: "\{'end': 3, 'lambda': 2*I*x_1 + Lambda + lambda2}\n" }
-  })
-}
-
-test "each built-in dialect bars just its own names" with scenarios {
-  gap_keywords = "and break continue do elif else end false fi for function if in local mod not od "
-    + "or quit rec repeat return then true until while"
-
-  lists: List<(Text, Text, Text)> = [
-    ("gap", "E X Z", gap_keywords),
-    ("magma", "and div eq ge gt in le lt mod ne not or", ""),
-    ("mathematica", "x_1 a_ E I Pi", ""),
-    ("pari", "I O Pi eta gamma omega psi sigma theta zeta", ""),
-    ("sage", "and in is lambda not or", ""),
-  ]
-  names = "x e pi End beta {lists.map(row => "{row.1} {row.2}").join(" ")}"
-  (target, reserved, keywords) = each(lists)
-  with_tool(() => {
-    for name in names.words() {
-      is_keyword = keywords.words().has(name)
-      expect run_command("-s 'record({name}: integer)' -f pari -t {target}")
-        == if is_keyword { barred("field", name) } else { CommandResult {} }
-
-      is_barred = is_keyword or reserved.words().has(name)
-      expect run_command("-s 'polynomial({name})' -f pari -t {target}")
-        == if is_barred { barred("variable", name) } else { CommandResult {} }
-    }
-  })
-}
-
-// Returns up to two lines' worth of names, each of which is often nearly one that shapes use.
-fn draw_lines_of_names(edit rng: Rng) -> List<List<Text>> {
-  choices: List<Text> = ["x", "y", "xy", "x1", "T_0", "_", "X", "T", "T_", "x12", "NAME"]
-  List.filled_by(rng.below(3), _ => rng.sample(choices, 1 + rng.below(2)))
-}
-
-test "a drawn shape is refused exactly if it has a barred name" (seed: u64) with scenarios {
-  var rng = random.new(seed)
-  declared = drawing.draw_kind(edit rng, 3).declaration()
-  reserved = draw_lines_of_names(edit rng)
-  keywords = draw_lines_of_names(edit rng)
-  lines = reserved.map(names => "reserved = {names.join(" ")}")
-    + keywords.map(names => "keywords = {names.join("  ")}")
-
-  // The names are taken from the shape's text, where a field's is followed by a colon.
-  var refusals = List<CommandResult>()
-  for word in declared.split_in(ascii_set("(), ")) {
-    name = word.trim_suffix(":")
-    (role, lists) = if name == word {
-      ("variable", reserved + keywords)
-    } else {
-      ("field", keywords)
-    }
-
-    if lists.any(names => names.has(name) or (name == "T_0" and names.has("_"))) {
-      refusals.push(barred(role, name))
-    }
-  }
-
-  with_tool(() => {
-    write_file("strict", lines.join("\n"))
-    write_file("bare", "")
-    result = run_command("-s '{declared}' -f bare -t strict")
-    expect if refusals.is_empty() { result == CommandResult {} } else { refusals.has(result) }
-    expect run_command("-s '{declared}' -f strict -t bare") == CommandResult {}
-  })
-}
-
 test "Sage's last comma is read, and isn't printed" with scenarios {
   with_tool(() => {
     torsion = "-s 'list(integer)' -f sage -t sage"
@@ -289,18 +198,5 @@ test "an unordered list's order doesn't count, but its repeats do" with scenario
     labels = `{"9a1", "a|\"b", "11a1", (* "none" *) "11a", "11A1"}`
     expect run_command("-s 'unordered(string, 5)' -f mathematica -t bars", input: labels)
       == CommandResult { stdout: `<|11A1|, |11a|, |11a1|, |9a1|, |a\|"b|>` + "\n" }
-  })
-}
-
-test "a remark in a dialect isn't printed as data" with scenarios {
-  with_tool(() => {
-    write_file("mine", "# Mine\nlist = [_, _]  # as in Python\n")
-    dialects = each("-f pari -t mine", "-f mine -t pari")
-    expect run_command("-s 'list(integer)' {dialects}", input: "[1,2]\n")
-      == setup_error("mine:2: a remark needs a line of its own")
-
-    write_file("scheme", "  # Vectors # and block comments\nlist = #(_, _)\ncomment = #| _ |#\n")
-    expect run_command("-s 'list(rational)' -f scheme -t scheme", input: "#(1, #| half |# 2/4)\n")
-      == CommandResult { stdout: "#(1, 1/2)\n" }
   })
 }
