@@ -1,7 +1,27 @@
-// Puts commas into drawn entries, to check that a last one changes nothing and no other gets by.
+// Checks that a last comma changes nothing, and that no other stray one gets by.
 import random { Rng }
+import server/scenarios { CommandResult, run_command }
+import ./main { rejected, with_tool }
 import ./testing/drawing { Datum, Kind, flip, one_of }
 import ./testing/helpers { translated }
+
+test "Sage's last comma is read, and isn't printed" with scenarios {
+  with_tool(() => {
+    torsion = "-s 'list(integer)' -f sage -t sage"
+    expect run_command(torsion, input: "(5,)\n") == CommandResult { stdout: "[5]\n" }
+    expect run_command("-s 'list(integer)' -f sage -t pari", input: "(5,)\n(,)\n")
+      == rejected(["stdin:2:2: expected a number, but found `,`"])
+
+    declared = "record(t: list(integer, 1), m: matrix(integer), P: point)"
+    input = `{'t': (5,), 'm': matrix([[1, 2,], [3, 4],]), 'P': (2, 4, 2,),}`
+      + "\n\{'t': [5, # order\n ], 'm': [[1, 2], [3, 4,],], 'P': [1, 2,]}\n"
+
+    expect run_command("-s '{declared}' -f sage -t pari", input: input) == CommandResult {
+      stdout: "[[5], [1, 2; 3, 4], [1, 2]]\n".repeat(2),
+      stderr: "stdin:2: duplicate of stdin:1\n",
+    }
+  })
+}
 
 // Stands wherever a last comma may.
 const slot = "@"

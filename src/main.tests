@@ -144,59 +144,3 @@ test "a reader that goes away ends the tool with 141" with scenarios {
     expect process.wait_for_exit(1m) == 141
   })
 }
-
-test "Sage's last comma is read, and isn't printed" with scenarios {
-  with_tool(() => {
-    torsion = "-s 'list(integer)' -f sage -t sage"
-    expect run_command(torsion, input: "(5,)\n") == CommandResult { stdout: "[5]\n" }
-    expect run_command("-s 'list(integer)' -f sage -t pari", input: "(5,)\n(,)\n")
-      == rejected(["stdin:2:2: expected a number, but found `,`"])
-
-    declared = "record(t: list(integer, 1), m: matrix(integer), P: point)"
-    input = `{'t': (5,), 'm': matrix([[1, 2,], [3, 4],]), 'P': (2, 4, 2,),}`
-      + "\n\{'t': [5, # order\n ], 'm': [[1, 2], [3, 4,],], 'P': [1, 2,]}\n"
-
-    expect run_command("-s '{declared}' -f sage -t pari", input: input) == CommandResult {
-      stdout: "[[5], [1, 2; 3, 4], [1, 2]]\n".repeat(2),
-      stderr: "stdin:2: duplicate of stdin:1\n",
-    }
-  })
-}
-
-test "strings are translated, and a bad one is rejected" with scenarios {
-  with_tool(() => {
-    input = `['it\'s', "a \"b\"", '# [1, 2]; /*', 'a\\', '', ' Néron ', '007', '37\`
-      + "\n a1',]  # 'a comment\n"
-
-    expect run_command("-s 'list(string)' -f sage -t pari", input: input) == CommandResult {
-      stdout: `["it's", "a \"b\"", "# [1, 2]; /*", "a\\", "", " Néron ", "007", "37 a1"]` + "\n",
-    }
-
-    expect run_command("-s string -f gap -t sage", input: "\"11a1\";\n\"11\\na2\";\n")
-      == rejected(["stdin:2:4: in a string, a backslash can only come before `\\` or `\"`"])
-  })
-}
-
-test "an unordered list's order doesn't count, but its repeats do" with scenarios {
-  with_tool(() => {
-    input = """
-      [ [ 2, 2 ], [ 10, 2, 1/2, -3 ], [ ], [ 2 ] ];
-      [ [ 4/2 ], [ ], [ 2/4, -3, 10, 2 ], [ 2, 2 ] ];
-      [ [ 2 ], [ 10, 2, 1/2, -3 ], [ ], [ 2 ] ];
-      """
-
-    expect run_command("-s 'unordered(unordered(rational))' -u -f gap -t mathematica", input: input)
-      == CommandResult {
-        stdout: `{{}, {-3, 1/2, 2, 10}, {2}, {2, 2}}`
-          + "\n"
-          + `{{}, {-3, 1/2, 2, 10}, {2}, {2}}`
-          + "\n",
-        stderr: "stdin:2: duplicate of stdin:1\n",
-      }
-
-    write_file("bars", "list = <_, _>\nstring = |_|\n")
-    labels = `{"9a1", "a|\"b", "11a1", (* "none" *) "11a", "11A1"}`
-    expect run_command("-s 'unordered(string, 5)' -f mathematica -t bars", input: labels)
-      == CommandResult { stdout: `<|11A1|, |11a|, |11a1|, |9a1|, |a\|"b|>` + "\n" }
-  })
-}

@@ -1,6 +1,10 @@
-import server/scenarios { CommandResult, run_command }
-import ./testing/helpers { translated }
+import random
+import server/scenarios { CommandResult, run_command, write_file }
 import ./main { with_tool }
+import ./testing/contributor { submitted }
+import ./testing/drawing { Kind }
+import ./testing/helpers { output_or_rejections, reprinted, translated }
+import ./testing/model
 
 // Checks that the items are printed as they're given here, however they're rotated or reversed.
 fn expect_ascending(item: Str, items: [Str]) {
@@ -71,4 +75,37 @@ test "polynomials are multiplied out before they're put in order" with scenarios
     expect run_command("-s 'unordered(polynomial(x, y))' -f mathematica -t sage", input: input)
       == CommandResult { stdout: "[0, -4, y, x, x - 1, 2*x*y, 1/2*x^2 + x*y]\n" }
   })
+}
+
+test "an unordered list's order doesn't count, but its repeats do" with scenarios {
+  with_tool(() => {
+    input = """
+      [ [ 2, 2 ], [ 10, 2, 1/2, -3 ], [ ], [ 2 ] ];
+      [ [ 4/2 ], [ ], [ 2/4, -3, 10, 2 ], [ 2, 2 ] ];
+      [ [ 2 ], [ 10, 2, 1/2, -3 ], [ ], [ 2 ] ];
+      """
+
+    expect run_command("-s 'unordered(unordered(rational))' -u -f gap -t mathematica", input: input)
+      == CommandResult {
+        stdout: `{{}, {-3, 1/2, 2, 10}, {2}, {2, 2}}`
+          + "\n"
+          + `{{}, {-3, 1/2, 2, 10}, {2}, {2}}`
+          + "\n",
+        stderr: "stdin:2: duplicate of stdin:1\n",
+      }
+
+    write_file("bars", "list = <_, _>\nstring = |_|\n")
+    labels = `{"9a1", "a|\"b", "11a1", (* "none" *) "11a", "11A1"}`
+    expect run_command("-s 'unordered(string, 5)' -f mathematica -t bars", input: labels)
+      == CommandResult { stdout: `<|11A1|, |11a|, |11a1|, |9a1|, |a\|"b|>` + "\n" }
+  })
+}
+
+test "a long unordered list is printed in one order, however it's shuffled" (seed: u64) {
+  var rng = random.new(seed)
+  kind = Kind.unordered(drawing.draw_kind(edit rng, 1), 25)
+  entry = drawing.draw_datum(edit rng, kind)
+  style = drawing.draw_notation(edit rng)
+  batch = reprinted(submitted(seed, [entry, entry], kind, style).text, kind, style)
+  expect output_or_rejections(batch, drops_duplicates: true) == model.printed_table([entry], style)
 }

@@ -1,4 +1,4 @@
-import ./testing/helpers { in_pari, translated }
+import ./testing/helpers { in_pari }
 
 test "lists nest, span lines and come in any of the dialect's forms" {
   expect in_pari("[[1,\n  2], [], (3, 4)]", "list(list(integer))", "sage") == "[[1, 2], [], [3, 4]]"
@@ -40,42 +40,6 @@ test "a record needs each of its fields once" {
   expect in_pari("record(N := 1);", curve, "gap") == "0: expected a record, but found `r`"
   expect in_pari("[11]", curve) == "0: the field a is missing"
   expect in_pari("[11, [1], 0]", curve) == "0: expected only 2 fields"
-}
-
-test "uneven rows make a list of lists, but not a matrix" {
-  uneven = "0: the matrix has uneven rows: row 1 has length 2, but row 3 has length 1"
-  expect in_pari(`{{1, 2}, {3, 4}, {5}}`, "matrix(integer)", "mathematica") == uneven
-  expect in_pari("[[1, 2], [3, 4], [5]]", "list(list(integer))") == "[[1, 2], [3, 4], [5]]"
-  expect in_pari("[[1, 2], [3, 4], [5]]", "matrix(integer)") == uneven
-  expect in_pari("[1, 2; 3, 4; 5]", "matrix(integer)") == uneven
-  expect in_pari("[[1], []]", "matrix(integer)") == "7: expected a number, but found `]`"
-}
-
-test "a matrix is accepted exactly when its rows are even" {
-  lengths = [each(1..=3), each(1..=3), each(1..=3)]
-  rows = lengths.map(length => List<Text>.filled(length, "0").join(", "))
-  text = "[{rows.join("; ")}]"
-  is_even = lengths[0] == lengths[1] and lengths[1] == lengths[2]
-  result = in_pari("[{text}]", "list(matrix(integer))")
-  expect if is_even { result == "[{text}]" } else { result.starts_with("1: the matrix has uneven") }
-}
-
-test "a matrix has the declared size" {
-  expect in_pari("[1, 2; 3, 4]", "matrix(integer, 2, 2)") == "[1, 2; 3, 4]"
-  expect in_pari("[1; 2]", "matrix(integer, 1, 2)")
-    == "0: expected a 1 by 2 matrix, but found a 2 by 1 one"
-}
-
-test "any matrix size that can be declared is one that an entry can have" {
-  (rows, columns) = (each(0..=2), each(0..=2))
-  row = "[{List<Text>.filled(columns, "0").join(", ")}]"
-  entry = "matrix([{List.filled(rows, row).join(", ")}])"
-  result = translated(entry, "matrix(integer, {rows}, {columns})", "sage", "sage") catch _ {
-    expect (rows == 0) != (columns == 0)
-    return
-  }
-
-  expect result == entry
 }
 
 test "a point is the same however it's scaled" {

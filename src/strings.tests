@@ -1,8 +1,24 @@
 // Reads and prints strings, whose characters have to arrive unchanged.
+import server/scenarios { CommandResult, run_command }
+import ./main { rejected, with_tool }
 import ./testing/helpers { translated }
 
 fn string_in_pari(entry: Str, from: Str = "pari") -> Text {
   translated(entry, "string", from, "pari")
+}
+
+test "strings are translated, and a bad one is rejected" with scenarios {
+  with_tool(() => {
+    input = `['it\'s', "a \"b\"", '# [1, 2]; /*', 'a\\', '', ' Néron ', '007', '37\`
+      + "\n a1',]  # 'a comment\n"
+
+    expect run_command("-s 'list(string)' -f sage -t pari", input: input) == CommandResult {
+      stdout: `["it's", "a \"b\"", "# [1, 2]; /*", "a\\", "", " Néron ", "007", "37 a1"]` + "\n",
+    }
+
+    expect run_command("-s string -f gap -t sage", input: "\"11a1\";\n\"11\\na2\";\n")
+      == rejected(["stdin:2:4: in a string, a backslash can only come before `\\` or `\"`"])
+  })
 }
 
 test "what means something outside a string is just data inside one" {
