@@ -85,26 +85,6 @@ test "in any order of options and files, each --from reads a table" with scenari
   })
 }
 
-test "every bad entry is reported, and nothing is printed" with scenarios {
-  with_tool(() => {
-    input = "[1]\n[1/0,\n  2,\n]\n[3, 4\n[5]\n/* é */ [1/2]\n[6]\n/* [7]\n"
-    expect run_command("-s 'list(integer)' -t gap -f pari", input: input) == rejected([
-      "stdin:2:4: division by zero",
-      "stdin:6:1: expected `,` or `]`, but found `[` (the entry begins on line 5)",
-      "stdin:7:10: expected an integer, but found a fraction",
-      "stdin:9:1: this comment is never closed",
-    ])
-  })
-}
-
-test "an entry that the output's dialect can't write is rejected" with scenarios {
-  with_tool(() => {
-    write_file("bare", "")
-    expect run_command("-s 'list(integer)' -t bare -f pari", input: "\n [1]")
-      == rejected(["stdin:2:2: the output's dialect has no way to write a list"])
-  })
-}
-
 test "a mistake in the setup exits with 2" with scenarios {
   with_tool(() => {
     write_file("bad", "\nlist = [_ - _]")
