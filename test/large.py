@@ -2,12 +2,12 @@
 # Runs huge numbers and long tables through the built program, $PROGRAM, and compares the answers
 # with Python's own exact arithmetic.
 import math
-import os
 import random
 import re
-import subprocess
 import sys
 from fractions import Fraction
+
+from program import run
 
 if hasattr(sys, "set_int_max_str_digits"):
     sys.set_int_max_str_digits(0)
@@ -16,13 +16,12 @@ rng = random.Random(11)
 
 
 def check(what, shape, entries, expected, duplicates=0, source="pari"):
-    command = [os.environ["PROGRAM"], "--shape", shape, "--from", source, "--to", "pari"]
-    result = subprocess.run(command, input="\n".join(entries), capture_output=True, text=True)
-    assert result.returncode == 0, f"{what}: {result.stderr[:300]}"
-    for entry, found, wanted in zip(entries, result.stdout.splitlines(), expected):
+    exit_code, output, messages = run(shape, "\n".join(entries), source=source)
+    assert exit_code == 0, f"{what}: {messages[:300]}"
+    for entry, found, wanted in zip(entries, output.splitlines(), expected):
         assert found == wanted, f"{what}: {entry[:200]} became {found[:200]}, not {wanted[:200]}"
-    assert result.stdout.count("\n") == len(expected), f"{what}: the number of entries changed"
-    assert result.stderr.count("\n") == duplicates, f"{what}: wrong number of duplicates"
+    assert output.count("\n") == len(expected), f"{what}: the number of entries changed"
+    assert messages.count("\n") == duplicates, f"{what}: wrong number of duplicates"
 
 
 def digits(count):
@@ -90,14 +89,6 @@ check("a matrix that does run on", "list(matrix(integer))", ["<", *(f"[{n}]" for
 check("a comment of near openings", "integer", ["REM " + "REM" * 1_000_000 + " END 1"], ["1"],
       source="rows.dialect")
 
-
-# Returns the messages. This takes a second or so, unless the work grows faster than the table.
-def messages_for(points):
-    command = [os.environ["PROGRAM"], "--shape", "point", "--from", "gap", "--to", "pari"]
-    result = subprocess.run(command, input=points, capture_output=True, text=True, timeout=60)
-    return result.stderr.splitlines()
-
-
 # Whatever becomes of the entries, and however they're laid out, the last one's place is right.
 count, width = 50_000, 200
 for per_line in [1, 1000, count]:
@@ -107,5 +98,6 @@ for per_line in [1, 1000, count]:
         ("[1, 0, 0];", f"stdin:{line}:{column}: the output's dialect has no way"),
         ("[1, 1/0];", f"stdin:{line}:7: division by zero"),  # The rest of its line is skipped.
     ]:
-        messages = messages_for((entry.ljust(width) * per_line + "\n") * line)
+        table = (entry.ljust(width) * per_line + "\n") * line
+        messages = run("point", table, source="gap", timeout=60)[2].splitlines()
         assert any(each.startswith(wanted) for each in messages[-2:]), f"{wanted}: {messages[-2:]}"

@@ -1,20 +1,12 @@
 #!/usr/bin/env python3
 # Runs every character, long unordered lists and long tables with --key and --print through the built
 # program, $PROGRAM, and compares the answers with Python's.
-import os
 import random
-import subprocess
 from fractions import Fraction
 
+from program import run
+
 rng = random.Random(37)
-
-
-# Returns the exit code, the output and the messages. Each run takes seconds, unless the work grows
-# faster than the table.
-def run(shape, table, *options, source="pari"):
-    command = [os.environ["PROGRAM"], "--shape", shape, "--from", source, "--to", "pari", *options]
-    result = subprocess.run(command, input=table.encode(), capture_output=True, timeout=120)
-    return result.returncode, result.stdout.decode(), result.stderr.decode()
 
 
 def quoted(string, quote='"'):
