@@ -1,6 +1,6 @@
 // A position in a table's text, which knows the dialect's spacing and comments.
+import ./continuations
 import ./dialect { Dialect }
-import ./forms { Quotes }
 import ./names
 import ./template { Mark }
 
@@ -25,6 +25,8 @@ pub fn line_start(text: [u8], offset: Size) -> Size {
 
 pub fn Cursor.rest(self) -> [u8] { @text.bytes[@at..] }
 
+pub fn Cursor.is_at_line_end(self) -> Bool { @rest() is [] | ['\n', ..] }
+
 // Skips spaces and comments, and returns the next byte without consuming it.
 pub fn Cursor.peek(edit self) -> u8? {
   start = @at
@@ -36,28 +38,20 @@ pub fn Cursor.peek(edit self) -> u8? {
       before = @text.bytes[..start]
       if @dialect.last_tokens.any(token => before.ends_with(token)) { @possible_end = @at }
       @at += 1
-    } else if not (@dialect.may_begin_gap[byte] and (@eat_comment() or @continue_entry())) {
+    } else if not (@dialect.may_begin_gap[byte]
+        and (@eat_comment() or continuations.eat_refusing_empty_line(edit self))) {
       return byte
     }
   }
 }
 
-// Skips spaces and comments, and returns true if the line ends there.
-pub fn Cursor.skip_to_line_end(edit self) -> Bool {
+// Stops at a line break or a continuation, where `peek` might go on.
+pub fn Cursor.skip_blanks_and_comments(edit self) {
   loop {
     @at = @text.skip(@at, names.indentation)
-    if @rest() is [] | ['\n', ..] { return true }
-    if not @eat_comment() { return false }
+    byte = @text.get(@at) else return
+    if not (@dialect.may_begin_gap[byte] and @eat_comment()) { return }
   }
-}
-
-// Does the same, but goes on after each continuation.
-pub fn Cursor.skip_to_joined_line_end(edit self) -> Bool {
-  while not @skip_to_line_end() {
-    if not @eat_continuation() { return false }
-  }
-
-  true
 }
 
 // Consumes `symbol` if it's the very next thing, with no space before it.
@@ -96,7 +90,7 @@ pub fn Cursor.expect_mark(edit self, mark: Mark) {
 pub fn Cursor.eat_word(edit self) -> Text {
   var word = @eat_while(names.word_bytes)
   var end = @at
-  while @eat_continuation() {
+  while continuations.eat_allowing_empty_line(edit self) {
     more = @eat_while(names.word_bytes)
     if not more.is_empty() { end = @at }
     word.add(more)
@@ -110,40 +104,12 @@ pub fn Cursor.eat_word(edit self) -> Text {
 // Consumes a number's digits. Algebra systems break a long one over several lines.
 pub fn Cursor.eat_digits(edit self) -> Text {
   var digits = @eat_while(names.digits)
-  while @continue_entry() {
+  while continuations.eat_refusing_empty_line(edit self) {
     @at = @text.skip(@at, names.indentation)
     digits.add(@eat_while(names.digits))
   }
 
   digits
-}
-
-// Consumes a string, and returns the characters that it stands for.
-pub fn Cursor.expect_string(edit self, quotes: Quotes) -> Text {
-  start = @at
-  if not @eat_exactly(quotes.open) { fail @expected("a string") }
-  var string = ""
-  loop {
-    if @eat_continuation() { continue }
-    if @eat_exactly(quotes.close) { return string }
-    if @rest() is [] | ['\n', ..] | ['\r', '\n', ..] {
-      fail Rejection { offset: start, message: "this string isn't closed on its line" }
-    }
-
-    offset = @at
-    if names.controls.has(@text[offset]) {
-      fail Rejection { offset, message: "a string can't hold a control character" }
-    }
-
-    if @eat_exactly("\\") and not (@rest() is ['\\', ..] or @rest().starts_with(quotes.close)) {
-      message = "in a string, a backslash can only come before `\\` or `{quotes.close}`"
-      fail Rejection { offset, message }
-    }
-
-    (char, size) = @rest().decode_char(0) else panic("there's a next character")
-    string.push_char(char)
-    @at += size
-  }
 }
 
 // Returns a rejection that points at the next token.
@@ -232,34 +198,4 @@ fn Cursor.eat_opening(edit self, open: Str) -> Bool {
   is_in_longer_word = open[0].is_letter() and @eat_word().size > open.size
   @at = start
   not is_in_longer_word and @eat_exactly(open)
-}
-
-// Consumes a continuation. If a line break would end the entry, the next line can't be empty, or
-// the rest of the entry would pass for another one.
-fn Cursor.continue_entry(edit self) -> Bool {
-  start = @at
-  if not @eat_continuation() { return false }
-  next_line = @at
-  if not @spans_lines and @skip_to_line_end() {
-    fail Rejection { offset: start, message: "this line is continued, but the next one is empty" }
-  }
-
-  @at = next_line
-  true
-}
-
-fn Cursor.eat_continuation(edit self) -> Bool {
-  symbol = @dialect.continuation else return false
-  start = @at
-  if not (@eat_exactly(symbol) and (@eat_exactly("\n") or @eat_exactly("\r\n"))) {
-    @at = start
-    return false
-  }
-
-  // The table was cut short here, and the start of a number could pass for all of it.
-  if @rest().trim_start().is_empty() {
-    fail Rejection { offset: start, message: "this line is continued, but nothing follows it" }
-  }
-
-  true
 }

@@ -13,6 +13,7 @@
 //      `(4)` fit the first, but it's passed over, since the second completes the entry (`runs_on`).
 // 3. Within a line, a form doesn't end a value if it leaves over something that can't follow one.
 //    So `[_, _]` leaves `[1, 2]~` to a later `[_, _]~` (`can_end_value`).
+import ./continuations
 import ./cursor { Cursor, Rejection }
 import ./forms { Series }
 import ./names
@@ -79,9 +80,13 @@ fn completes_entry(edit input: Cursor, nesting: Nesting) -> Bool {
   is_complete = if nesting.enclosing is some(form) {
     input.eat(form.close) and completes_entry(edit input, form.outer)
   } else if input.dialect.end is some(end) {
-    input.eat(end) and input.skip_to_line_end() and not input.rest().is_empty()
+    // The entry is over at its `end`, so a continuation after that would belong to the next.
+    has_end = input.eat(end)
+    if has_end { input.skip_blanks_and_comments() }
+    has_end and input.rest() is ['\n', ..]
   } else {
-    input.skip_to_joined_line_end() and not input.rest().is_empty()
+    skip_blanks_comments_and_continuations(edit input)
+    input.rest() is ['\n', ..]
   }
 
   input.at = start
@@ -148,7 +153,15 @@ pub fn runs_on(
 pub fn can_end_value(edit input: Cursor) -> Bool {
   start = input.at
   followers = input.dialect.followers
-  can_end = input.skip_to_joined_line_end() or followers.any(mark => input.eat(mark))
+  skip_blanks_comments_and_continuations(edit input)
+  can_end = input.is_at_line_end() or followers.any(mark => input.eat(mark))
   input.at = start
   can_end
+}
+
+fn skip_blanks_comments_and_continuations(edit input: Cursor) {
+  loop {
+    input.skip_blanks_and_comments()
+    if not continuations.eat_allowing_empty_line(edit input) { return }
+  }
 }

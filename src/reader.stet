@@ -10,6 +10,7 @@ import ./order
 import ./point { Point }
 import ./rational { Rational }
 import ./shape { Field, Scalar, Shape }
+import ./strings
 import ./template { Mark }
 import ./value { NamedValue, Value }
 
@@ -168,7 +169,7 @@ fn read_in_form(edit input: Cursor, shape: Shape, nesting: Nesting, form: Size) 
   dialect = input.dialect
   match shape {
     :scalar(_) => panic("arithmetic has no forms")
-    :string => :string(input.expect_string(dialect.strings[form]))
+    :string => :string(strings.read_string(edit input, dialect.strings[form]))
     :list(item, size) => :list(read_items(edit input, dialect.lists[form], item, size, nesting))
     :unordered(item, size) => {
       :list(order.ascending(read_items(edit input, dialect.lists[form], item, size, nesting)))
