@@ -37,6 +37,10 @@ test "a comment that begins with a word hides no variable" with scenarios {
   })
 }
 
+test "a word opens a comment straight after a number, but doesn't open it again there" {
+  expect uncommented("[1NOTE 2NOTE 3 DONE]") == "[1]\n"
+}
+
 test "a comment that lacks its close doesn't swallow entries" with scenarios {
   with_tool(() => {
     input = "[1];\n/* note\n[2];\n/* checked */\n[3];\n"

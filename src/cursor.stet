@@ -1,4 +1,6 @@
-// A position in a table's text, which knows the dialect's spacing and comments.
+// A position in a table's text, which moves a token at a time. The rules for what it skips between
+// tokens are in comments.stet and continuations.stet.
+import ./comments
 import ./continuations
 import ./dialect { Dialect }
 import ./names
@@ -38,8 +40,7 @@ pub fn Cursor.peek(edit self) -> u8? {
       before = @text.bytes[..start]
       if @dialect.last_tokens.any(token => before.ends_with(token)) { @possible_end = @at }
       @at += 1
-    } else if not (@dialect.may_begin_gap[byte]
-        and (@eat_comment() or continuations.eat_refusing_empty_line(edit self))) {
+    } else if not (@dialect.may_begin_gap[byte] and @eat_comment_or_continuation()) {
       return byte
     }
   }
@@ -50,7 +51,7 @@ pub fn Cursor.skip_blanks_and_comments(edit self) {
   loop {
     @at = @text.skip(@at, names.indentation)
     byte = @text.get(@at) else return
-    if not (@dialect.may_begin_gap[byte] and @eat_comment()) { return }
+    if not (@dialect.may_begin_gap[byte] and comments.eat(edit self)) { return }
   }
 }
 
@@ -123,6 +124,10 @@ pub fn Cursor.expected(edit self, what: Str) -> Rejection {
   Rejection { offset: @at, message: "expected {what}, but found {found}" }
 }
 
+fn Cursor.eat_comment_or_continuation(edit self) -> Bool {
+  comments.eat(edit self) or continuations.eat_refusing_empty_line(edit self)
+}
+
 fn Cursor.skip_last_comma(edit self) {
   if @dialect.trailing is some(symbol) and @eat_exactly(symbol) { _ = @peek() }
 }
@@ -131,71 +136,4 @@ fn Cursor.eat_while(edit self, set: AsciiSet) -> Text {
   start = @at
   @at = @text.skip(start, set)
   @text[start..@at]
-}
-
-fn Cursor.eat_comment(edit self) -> Bool {
-  start = @at
-  for comment in @dialect.comments {
-    if not @eat_opening(comment.open) { continue }
-    if comment.close is some(close) {
-      length = @rest().find_bytes(close) else {
-        @at = @text.size
-        fail Rejection { offset: start, message: "this comment is never closed" }
-      }
-
-      is_reopened = @has_opening(comment.open, @at + length)
-      @at += length + close.size
-      if is_reopened {
-        message = "this comment isn't closed before the next `{comment.open}`"
-        fail Rejection { offset: start, message }
-      }
-    } else {
-      @at += @rest().find_or_end('\n')
-      check_hides_no_lines(@text[start..@at], start)
-    }
-
-    return true
-  }
-
-  false
-}
-
-// Some editors end a line with each of these.
-const other_line_ends = [("\u{85}", "U+0085"), ("\u{2028}", "U+2028"), ("\u{2029}", "U+2029")]
-
-fn check_hides_no_lines(comment: Str, offset: Size) {
-  if comment.is_ascii() { return }
-  if other_line_ends.first_where(end => comment.contains(end.0)) is some((_, name)) {
-    fail Rejection { offset, message: "this comment holds {name}, which doesn't end a line here" }
-  }
-}
-
-// Returns true if `open` comes before `end`, and not as part of a word or of a longer opening.
-fn Cursor.has_opening(self, open: Str, end: Size) -> Bool {
-  var at = @at
-  while @text.bytes[at..end].find_bytes(open) is some(length) {
-    at += length
-    longest = @dialect.comments.first_where(comment => {
-      @text.bytes[at..end].starts_with(comment.open) and not @is_part_of_word(comment.open, at)
-    })
-
-    if longest is some(comment) and comment.open == open { return true }
-    at += 1
-  }
-
-  false
-}
-
-fn Cursor.is_part_of_word(self, open: Str, at: Size) -> Bool {
-  open[0].is_letter()
-    and (names.word_bytes.has(@text[at - 1]) or @text.skip(at, names.word_bytes) > at + open.size)
-}
-
-// A word only opens a comment by itself, so `REM` doesn't hide a variable called `REMAINDER`.
-fn Cursor.eat_opening(edit self, open: Str) -> Bool {
-  if not @rest().starts_with(open) { return false }
-  start = @at
-  is_in_longer_word = open[0].is_letter() and @eat_word().size > open.size
-  @at = start
-  not is_in_longer_word and @eat_exactly(open)
 }
