@@ -38,9 +38,9 @@ pub fn Cursor.peek(edit self) -> u8? {
       @at += 1
     } else if byte == '\n' and @spans_lines {
       before = @text.bytes[..start]
-      if @dialect.last_tokens.any(token => before.ends_with(token)) { @possible_end = @at }
+      if @dialect.lookups.last_tokens.any(token => before.ends_with(token)) { @possible_end = @at }
       @at += 1
-    } else if not (@dialect.may_begin_gap[byte] and @eat_comment_or_continuation()) {
+    } else if not (@dialect.lookups.may_begin_gap[byte] and @eat_comment_or_continuation()) {
       return byte
     }
   }
@@ -51,7 +51,7 @@ pub fn Cursor.skip_blanks_and_comments(edit self) {
   loop {
     @at = @text.skip(@at, names.indentation)
     byte = @text.get(@at) else return
-    if not (@dialect.may_begin_gap[byte] and comments.eat(edit self)) { return }
+    if not (@dialect.lookups.may_begin_gap[byte] and comments.eat(edit self)) { return }
   }
 }
 

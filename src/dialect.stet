@@ -1,4 +1,6 @@
 // A notation, and the description that it's read from. README.md gives that format.
+part lookups
+
 import ./forms { MatrixForm, PointForm, Quotes, RecordForm, Series }
 import ./names
 import ./template { Mark, Template }
@@ -20,17 +22,14 @@ pub type Dialect {
   pub readonly end: Mark? = none,
   // What joins a line to the next one, even in the middle of a number.
   pub readonly continuation: Text? = none,
-  // Says of each byte whether a comment or the continuation begins with it. Few do.
-  pub readonly may_begin_gap: [Bool; 256] = [false; 256],
   // The last comma: a symbol that may follow the last item too, wherever it separates items.
   pub readonly trailing: Text? = none,
-  // Each mark that can come after a string, a list, a record, a matrix or a point.
-  pub readonly followers: List<Mark> = [],
-  // The last token of each form that can come last in an entry, or just that of `end`.
-  pub readonly last_tokens: List<Text> = [],
   // No variable is printed under a name in either list, and no field under a keyword.
   pub readonly reserved: List<Text> = [],
   pub readonly keywords: List<Text> = [],
+
+  // All of the above is what the description says. This is worked out from it, for the reader.
+  pub readonly lookups: Lookups = Lookups {},
 }
 
 pub fn Dialect.bars_field(self, name: Str) -> Bool {
@@ -88,12 +87,9 @@ pub fn parse(description: Str) -> Dialect {
   if dialect.divide.is_empty() { dialect.divide.push(Mark("/")) }
   if dialect.power.is_empty() { dialect.power.push(Mark("^")) }
   dialect.comments.sort_by(comment => -comment.open.size)
-  for comment in dialect.comments { dialect.may_begin_gap[comment.open[0]] = true }
-  if dialect.continuation is some(symbol) { dialect.may_begin_gap[symbol[0]] = true }
   if dialect.trailing is some(symbol) { dialect.allow_last(Mark(symbol)) }
-  dialect.followers = dialect.find_followers()
-  dialect.last_tokens = dialect.find_last_tokens(settings)
   for setting in settings { dialect.check_for_clashes(setting) }
+  dialect.lookups = Lookups.of(dialect)
   dialect
 }
 
@@ -102,19 +98,6 @@ fn Dialect.allow_last(edit self, comma: Mark) {
   for edit form in @records { form.series.allow_last(comma) }
   for edit form in @matrices { form.allow_last(comma) }
   for edit form in @points { form.allow_last(comma) }
-}
-
-fn Dialect.find_followers(self) -> List<Mark> {
-  containers = @lists + @records.map(form => form.series)
-  var marks = containers.flat_map(series => [series.separator, series.close])
-  if @end is some(end) { marks.push(end) }
-  marks
-}
-
-fn Dialect.find_last_tokens(self, settings: [Setting]) -> List<Text> {
-  if @end is some(end) { return end.tokens.last_items(1) }
-  examples = settings.filter(setting => setting.key is :list | :record | :matrix | :point)
-  Set.of(examples.filter_map(setting => Mark(setting.example).tokens.last())).keys()
 }
 
 fn parse_settings(description: Str) -> List<Setting> {

@@ -152,7 +152,7 @@ pub fn runs_on(
 // Returns true if the line ends here, or a mark that can follow a value is next. Consumes nothing.
 pub fn can_end_value(edit input: Cursor) -> Bool {
   start = input.at
-  followers = input.dialect.followers
+  followers = input.dialect.lookups.followers
   skip_blanks_comments_and_continuations(edit input)
   can_end = input.is_at_line_end() or followers.any(mark => input.eat(mark))
   input.at = start

@@ -66,6 +66,13 @@ pub fn matrix_form(example: Template) -> MatrixForm? {
   }
 }
 
+pub fn MatrixForm.last_mark(self) -> Mark {
+  match self {
+    :empty(last) | :one_cell(_, last) => last
+    :one_row(series) | :rows(series, _) => series.close
+  }
+}
+
 // It may follow a row's last cell, and the last row.
 pub fn MatrixForm.allow_last(edit self, comma: Mark) {
   match edit self {
@@ -102,6 +109,13 @@ pub fn point_form(example: Template) -> PointForm? {
       :projective(try Series.of(open, separator, close))
     }
     else => none
+  }
+}
+
+pub fn PointForm.last_mark(self) -> Mark {
+  match self {
+    :infinity(whole) => whole
+    :affine(series) | :projective(series) => series.close
   }
 }
 
