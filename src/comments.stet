@@ -1,6 +1,6 @@
 // Skips a table's comments, and rejects those that could be hiding data.
+import ./characters
 import ./cursor { Cursor, Rejection }
-import ./names
 
 // Consumes a comment, if one opens right here.
 pub fn eat(edit input: Cursor) -> Bool {
@@ -38,8 +38,8 @@ fn is_part_of_word(edit input: Cursor, open: Str, surroundings: Surroundings) ->
       word.size > open.size
     }
     // A comment has neither tokens nor continuations, so just the bytes on each side count.
-    :in_comment => names.word_bytes.has(input.text[start - 1])
-      or input.text.skip(start, names.word_bytes) > start + open.size
+    :in_comment => characters.word_bytes.has(input.text[start - 1])
+      or input.text.skip(start, characters.word_bytes) > start + open.size
   }
 }
 

@@ -1,9 +1,9 @@
 // A position in a table's text, which moves a token at a time. The rules for what it skips between
 // tokens are in comments.stet and continuations.stet.
+import ./characters
 import ./comments
 import ./continuations
 import ./dialect { Dialect }
-import ./names
 import ./template { Mark }
 
 // Why an entry can't be accepted, and the byte offset of the trouble.
@@ -34,7 +34,7 @@ pub fn Cursor.peek(edit self) -> u8? {
   start = @at
   loop {
     byte = try @text.get(@at)
-    if names.indentation.has(byte) {
+    if characters.blanks.has(byte) {
       @at += 1
     } else if byte == '\n' and @spans_lines {
       before = @text.bytes[..start]
@@ -49,7 +49,7 @@ pub fn Cursor.peek(edit self) -> u8? {
 // Stops at a line break or a continuation, where `peek` might go on.
 pub fn Cursor.skip_blanks_and_comments(edit self) {
   loop {
-    @at = @text.skip(@at, names.indentation)
+    @at = @text.skip(@at, characters.blanks)
     byte = @text.get(@at) else return
     if not (@dialect.lookups.may_begin_gap[byte] and comments.eat(edit self)) { return }
   }
@@ -68,7 +68,7 @@ pub fn Cursor.eat(edit self, mark: Mark, follows_item: Bool = true) -> Bool {
   for index, token in mark.tokens {
     _ = @peek()
     if follows_item and mark.comma_slots.has(index) { @skip_last_comma() }
-    is_found = if names.word_bytes.has(token[0]) {
+    is_found = if characters.word_bytes.has(token[0]) {
       @eat_word() == token
     } else {
       @eat_exactly(token)
@@ -89,10 +89,10 @@ pub fn Cursor.expect_mark(edit self, mark: Mark) {
 
 // A word goes on after a continuation, unless the next line is indented.
 pub fn Cursor.eat_word(edit self) -> Text {
-  var word = @eat_while(names.word_bytes)
+  var word = @eat_while(characters.word_bytes)
   var end = @at
   while continuations.eat_allowing_empty_line(edit self) {
-    more = @eat_while(names.word_bytes)
+    more = @eat_while(characters.word_bytes)
     if not more.is_empty() { end = @at }
     word.add(more)
   }
@@ -104,10 +104,10 @@ pub fn Cursor.eat_word(edit self) -> Text {
 
 // Consumes a number's digits. Algebra systems break a long one over several lines.
 pub fn Cursor.eat_digits(edit self) -> Text {
-  var digits = @eat_while(names.digits)
+  var digits = @eat_while(characters.digits)
   while continuations.eat_refusing_empty_line(edit self) {
-    @at = @text.skip(@at, names.indentation)
-    digits.add(@eat_while(names.digits))
+    @at = @text.skip(@at, characters.blanks)
+    digits.add(@eat_while(characters.digits))
   }
 
   digits

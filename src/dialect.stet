@@ -1,8 +1,8 @@
 // A notation, and the description that it's read from. README.md gives that format.
 part lookups
 
+import ./characters
 import ./forms { MatrixForm, PointForm, Quotes, RecordForm, Series }
-import ./names
 import ./template { Mark, Template }
 
 // Any of a kind's forms is read, and the first one that fits a value is printed.
@@ -171,14 +171,20 @@ fn symbol_in(example: Template) -> Mark? {
 
 fn names_in(example: Str) -> List<Text>? {
   words: List<Text> = example.words().map(word => copy word)
-  if words.is_empty() or words.any(word => word != "_" and not names.is_name(word)) { return none }
+  if words.is_empty() or words.any(word => word != "_" and not is_name(word)) { return none }
   words
+}
+
+fn is_name(word: Str) -> Bool {
+  word.get(0) is some(first)
+    and first.is_letter()
+    and word.skip(0, characters.word_bytes) == word.size
 }
 
 // Signs and parentheses mean the same in every dialect's arithmetic, so no symbol can have them.
 fn is_symbol(text: Str) -> Bool {
   not text.is_empty()
-    and text.bytes.all(byte => not (names.starts_operand(byte) or byte.is_space() or byte == ')'))
+    and text.bytes.all(c => not (characters.starts_operand(c) or c.is_space() or c == ')'))
 }
 
 // Refuses a setting under which data could be misread without any error, as `1//2` would be if
@@ -241,7 +247,7 @@ fn Dialect.check_ends_arithmetic(self, mark: Mark, setting: Setting) {
 
     // A sign never begins a factor that stands beside another, so `->` suits a dialect like that.
     if operator.is_blank() and rest[0] is '+' | '-' { continue }
-    if rest.is_blank() or names.starts_operand(rest.trim()[0]) {
+    if rest.is_blank() or characters.starts_operand(rest.trim()[0]) {
       fail setting.problem("{mark.quoted()} would be read as arithmetic")
     }
   }

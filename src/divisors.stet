@@ -165,9 +165,10 @@ pub proof fn powers_stay_coprime(a: Int, b: Int, exponent: Int) {
   require are_coprime(a, b)
   claim are_coprime(power(a, exponent), power(b, exponent))
 
+  // `coprime_to_power` only raises its second number, so the two change places in between.
   coprime_to_power(a, b, exponent)
   coprime_in_any_order_or_sign(a, power(b, exponent))
-  coprime_to_power(power(b, exponent), a, exponent)  // The same again, from the other side.
+  coprime_to_power(power(b, exponent), a, exponent)
 }
 
 // If a/b and c/d are equal, and both are in lowest terms, they're written alike.

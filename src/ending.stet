@@ -13,10 +13,10 @@
 //      `(4)` fit the first, but it's passed over, since the second completes the entry (`runs_on`).
 // 3. Within a line, a form doesn't end a value if it leaves over something that can't follow one.
 //    So `[_, _]` leaves `[1, 2]~` to a later `[_, _]~` (`can_end_value`).
+import ./characters
 import ./continuations
 import ./cursor { Cursor, Rejection }
 import ./forms { Series }
-import ./names
 import ./shape { Scalar, Shape }
 import ./template { Mark }
 
@@ -70,7 +70,7 @@ fn check_not_wrapped(edit input: Cursor, scalar: Scalar, start: Size) {
 // Counts the spaces and tabs that begin the line that `offset` is on.
 fn indent_at(text: [u8], offset: Size) -> Size {
   line = cursor.line_start(text, offset)
-  text[line..text.skip(line, names.indentation)].count(byte => byte != '\r')
+  text[line..text.skip(line, characters.blanks)].count(byte => characters.indentation.has(byte))
 }
 
 // Returns true if all that's left before a line break is the enclosing forms' closing marks, and

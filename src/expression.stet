@@ -1,9 +1,9 @@
 // Reads arithmetic, such as `-2^4 * 3` or `(x + 1)^2 / 2`, and works it out exactly.
 import big
 import system
+import ./characters
 import ./cursor { Cursor, Rejection }
 import ./monomials { ExponentTooLarge }
-import ./names
 import ./polynomial { Polynomial, Sum }
 import ./rational { Rational }
 import ./template { Mark }
@@ -143,7 +143,7 @@ fn eat_operator(edit input: Cursor, spellings: [Mark]) -> Bool {
 fn eat_before_operand(edit input: Cursor, symbol: Str) -> Bool {
   _ = input.peek()
   start = input.at
-  if input.eat_exactly(symbol) and input.peek() is some(next) and names.starts_operand(next) {
+  if input.eat_exactly(symbol) and input.peek() is some(next) and characters.starts_operand(next) {
     return true
   }
 

@@ -1,6 +1,6 @@
 // The ways that a dialect can bracket each kind of value. Each is made from an example, and is none
 // if the example doesn't show that kind.
-import ./names
+import ./characters
 import ./point { Point }
 import ./template { Mark, Template }
 
@@ -13,7 +13,7 @@ pub fn string_form(example: Str) -> Quotes? {
   quotes = Quotes { open: "{open}", close: "{close}" }
 
   // These mean something else inside a string, so they couldn't close one.
-  if close == '\\' or names.controls.has(quotes.close[0]) { none } else { quotes }
+  if close == '\\' or characters.controls.has(quotes.close[0]) { none } else { quotes }
 }
 
 // Items in a row, as in `[_, _]`.

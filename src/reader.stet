@@ -1,11 +1,11 @@
 // Reads entries. The shape says what comes next, so brackets never have to be guessed at.
+import ./characters
 import ./cursor { Cursor, Rejection }
 import ./dialect { Dialect }
 import ./ending { Nesting }
 import ./expression
 import ./forms { MatrixForm, PointForm, RecordForm, Series }
 import ./matrix { Matrix }
-import ./names
 import ./order
 import ./point { Point }
 import ./rational { Rational }
@@ -55,11 +55,11 @@ pub fn read_entry(edit input: Cursor, shape: Shape) -> Value {
 fn skip_rejected_entry(edit input: Cursor, start: Size) {
   text = input.text.bytes
   first_line = cursor.line_start(text, start)
-  margin = text.skip(first_line, names.indentation) - first_line
+  margin = text.skip(first_line, characters.blanks) - first_line
   var at = start
   while text[at..].find('\n') is some(length) {
     line = at + length + 1
-    at = text.skip(line, names.indentation)
+    at = text.skip(line, characters.blanks)
     is_inside = at < input.at or at - line > margin or text.get(at) is some('\n' | ')' | ']' | '}')
     if not is_inside {
       input.at = at

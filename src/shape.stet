@@ -1,6 +1,6 @@
 // What an entry is expected to be, such as `list(polynomial(x, y), 3)`.
 import scan { Scanner }
-import ./names
+import ./characters
 
 pub type Shape =
   | scalar(Scalar)
@@ -116,7 +116,9 @@ fn parse_scalar(edit input: Scanner) -> Scalar? {
   :polynomial(variables)
 }
 
-fn eat_kind(edit input: Scanner, kind: Str) -> Bool { input.eat_keyword(kind, names.word_bytes) }
+fn eat_kind(edit input: Scanner, kind: Str) -> Bool {
+  input.eat_keyword(kind, characters.word_bytes)
+}
 
 fn parse_new_name(edit input: Scanner, taken: [Text]) -> Text {
   starts_well = input.skip_to_token() is some(first) and first.is_letter()
@@ -125,7 +127,7 @@ fn parse_new_name(edit input: Scanner, taken: [Text]) -> Text {
   }
 
   start = input.offset()
-  name: Text = input.eat_word(names.word_bytes)
+  name: Text = input.eat_word(characters.word_bytes)
   if taken.has(name) { fail input.error_at(start, "{name} is declared twice") }
   name
 }
@@ -133,7 +135,7 @@ fn parse_new_name(edit input: Scanner, taken: [Text]) -> Text {
 fn parse_size(edit input: Scanner) -> Size {
   _ = input.skip_to_token()
   start = input.offset()
-  if input.eat_word(names.digits).to_int() is some(number) and Size.of(number) is some(size) {
+  if input.eat_word(characters.digits).to_int() is some(number) and Size.of(number) is some(size) {
     return size
   }
 

@@ -1,8 +1,8 @@
 // Reads a string: its quotes, its escapes, and the characters that it can't hold.
+import ./characters
 import ./continuations
 import ./cursor { Cursor, Rejection }
 import ./forms { Quotes }
-import ./names
 
 // Returns the characters that it stands for.
 pub fn read_string(edit input: Cursor, quotes: Quotes) -> Text {
@@ -17,7 +17,7 @@ pub fn read_string(edit input: Cursor, quotes: Quotes) -> Text {
     }
 
     offset = input.at
-    if names.controls.has(input.text[offset]) {
+    if characters.controls.has(input.text[offset]) {
       fail Rejection { offset, message: "a string can't hold a control character" }
     }
 

@@ -1,6 +1,6 @@
 // The examples that a dialect description is made of, such as `[_, _]`.
 import scan
-import ./names
+import ./characters
 
 // The fixed text around a value. It's printed as it was written, and read token by token, with any
 // spacing. A token is a word, or any other single character.
@@ -58,7 +58,7 @@ pub fn Template.new(example: Str) -> Template {
 pub fn Template.has_names(self) -> Bool { @holes.has(:field_name) }
 
 fn next_token(edit input: scan.Scanner) -> Text {
-  word = input.eat_while(names.word_bytes)
+  word = input.eat_while(characters.word_bytes)
   if not word.is_empty() { return word }
   "{input.next() else panic("the caller saw that there's more")}"
 }

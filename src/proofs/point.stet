@@ -87,9 +87,11 @@ proof fn sameness_is_transitive(a: Ratios, b: Ratios, c: Ratios) {
   require a.are_the_same_as(b), b.are_the_same_as(c), not b.are_all_zero()
   claim a.are_the_same_as(c)
 
+  // Going through b gives each of the claim's equations, but multiplied by a coordinate of b. So
+  // one that isn't zero has to be cancelled.
   nonzero = if b.z != 0 { b.z } else if b.y != 0 { b.y } else { b.x }
   divisors.cancel(a.x * c.y, a.y * c.x, nonzero)
-  divisors.cancel(a.y * c.z, a.z * c.y, nonzero)  // The same goes for y and z.
+  divisors.cancel(a.y * c.z, a.z * c.y, nonzero)
 }
 
 proof fn same_ratios_have_the_same_zeros(a: Ratios, b: Ratios) {
