@@ -142,6 +142,7 @@ pub fn Batch.add_table(edit self, source: Source) {
     invariant @rejections.size > (old @rejections).size
       or source.end_of(@catalog.entries[known..], @translation) == at
 
+    // Entries are still added after a rejection, so this remembers where the table went wrong.
     invariant @rejections.size == (old @rejections).size
       or (known <= good <= @catalog.entries.size
         and source.goes_wrong_after(@catalog.entries[known..good], @translation))

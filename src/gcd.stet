@@ -105,9 +105,11 @@ fn Steps.applied_to(self, take a: Nat, take b: Nat) -> (Nat, Nat) {
     invariant left.size == size and left[index..] == xs[index..]
     invariant right.size == size and right[index..] == ys[index..]
 
-    // The limbs that are done, with the carries, are the weighted sums of the old ones. At the end
-    // the carries are 0, so each of these lines becomes the claim on one of the two results.
+    // The limbs that are done, with the carry, are the weighted sum of the old ones. The carry ends
+    // at 0, so this becomes the claim on the first result.
     invariant is_summed_to(index, left, left_carry, @p, xs, @q, ys)
+
+    // The second result is worked out in the same pass, and its claim rests on this.
     invariant is_summed_to(index, right, right_carry, @r, xs, @s, ys)
 
     x = left[index]

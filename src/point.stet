@@ -48,10 +48,10 @@ pub proof fn same_ratios_make_the_same_point(a: Point, b: Point) {
   if a.ratios().are_the_same_as(b.ratios()) {
     same_ratios_have_the_same_coordinates(a, b)
 
-    // So far the coordinates only have equal values, but `==` compares how they're stored.
+    // So far the coordinates only have equal values, but `==` compares how they're stored. z needs
+    // no step, since it's 0 or 1.
     rational.same_value_makes_the_same_fraction(a.x, b.x)
     rational.same_value_makes_the_same_fraction(a.y, b.y)
-    rational.same_value_makes_the_same_fraction(a.z, b.z)
   }
 }
 

@@ -87,10 +87,13 @@ proof fn sameness_is_transitive(a: Ratios, b: Ratios, c: Ratios) {
   require a.are_the_same_as(b), b.are_the_same_as(c), not b.are_all_zero()
   claim a.are_the_same_as(c)
 
+  nonzero = if b.z != 0 { b.z } else if b.y != 0 { b.y } else { b.x }
+
   // Going through b gives each of the claim's equations, but multiplied by a coordinate of b. So
   // one that isn't zero has to be cancelled.
-  nonzero = if b.z != 0 { b.z } else if b.y != 0 { b.y } else { b.x }
   divisors.cancel(a.x * c.y, a.y * c.x, nonzero)
+
+  // If x is 0 in all three, the equations with x say nothing, and this one has to compare them.
   divisors.cancel(a.y * c.z, a.z * c.y, nonzero)
 }
 
