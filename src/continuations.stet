@@ -24,6 +24,9 @@ pub fn eat_refusing_empty_line(edit input: Cursor) -> Bool {
 pub fn eat_allowing_empty_line(edit input: Cursor) -> Bool {
   symbol = input.dialect.continuation else return false
   start = input.at
+
+  // This is asked at each character of a string, so the cheapest test comes first.
+  if input.text.get(start) != symbol[0] { return false }
   if not (input.eat_exactly(symbol) and (input.eat_exactly("\n") or input.eat_exactly("\r\n"))) {
     input.at = start
     return false
