@@ -108,3 +108,13 @@ test "double-spacing a table never splits an entry without a word" (seed: u64) {
   output = reprinted(spaced, kind, style).output(drops_duplicates: false) else return
   expect output.count("\n") == entries.size
 }
+
+// README.md gives these as a limit.
+test "double-spacing can change a continued name" {
+  fortran = helpers.dialect_from("comment = c _\ncontinuation = \\")
+  (text, output) = each(("c\\\n4", "c4\n"), ("c\\\n\n4", "4\n"))
+  expect output_or_rejections(helpers.batch_of(text, "polynomial(c4)", fortran, fortran)) == output
+
+  expect in_pari("(x\\\ny)", "polynomial(x, y, xy)", "mathematica") == "xy"
+  expect in_pari("(x\\\n\ny)", "polynomial(x, y, xy)", "mathematica") == "x*y"
+}
